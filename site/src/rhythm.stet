@@ -1,0 +1,80 @@
+// The pattern that Grand-maman keeps up: one bar of equal steps, and what she plays on each.
+// Time is counted in whole ticks, so a beat never drifts.
+
+pub const ticks_per_second = 112
+pub const ticks_per_bar = 240
+
+pub type BarTick = Int where 0 <= it < ticks_per_bar
+
+// A grace note is an ornament of her own, so it's the one voice that can't be taught as a part.
+pub type Voice = clack | heel | roll | grace
+pub type Part = Voice where it != :grace
+
+pub const parts: [Part; 3] = [:clack, :heel, :roll]
+
+pub data Step { clack: Bool = false, heel: Bool = false, roll: Bool = false }
+
+pub fn Step.has(self, part: Part) -> Bool {
+  match part {
+    :clack => @clack
+    :heel => @heel
+    else => @roll
+  }
+}
+
+pub fn Step.is_rest(self) -> Bool { self == Step {} }
+
+// A jig has 12 steps to the bar, a crooked tune 15 and a reel 16. All of their bars last as long.
+pub data Rhythm { steps: List<Step> } where steps.size is 12 | 15 | 16
+
+// Reads a line for each part, in which "x" is a stroke, as in "x...x...x...x...".
+pub fn Rhythm.written(clacks: Str, heels: Str, rolls: Str) -> Rhythm {
+  require clacks.size is 12 | 15 | 16
+  require heels.size == clacks.size and rolls.size == clacks.size
+
+  Rhythm {
+    steps: List.filled_by(clacks.size, k => Step {
+      clack: clacks[k] == 'x',
+      heel: heels[k] == 'x',
+      roll: rolls[k] == 'x',
+    }),
+  }
+}
+
+pub fn Rhythm.is_silent(self) -> Bool { @steps.all(step => step.is_rest()) }
+
+pub fn Rhythm.ticks_per_step(self) -> Int {
+  claim result * @steps.size == ticks_per_bar
+
+  ticks_per_bar / @steps.size
+}
+
+// The bar repeats, so the step before the first is the last.
+pub fn Rhythm.step(self, number: Int) -> Step { @steps[number.floor_mod(@steps.size)] }
+
+// The number of the step that begins at exactly this tick, if one does.
+pub fn Rhythm.step_starting(self, tick: BarTick) -> Size? {
+  if tick % @ticks_per_step() == 0 { tick / @ticks_per_step() } else { none }
+}
+
+pub fn Rhythm.set(edit self, number: Int, part: Part, is_played: Bool) {
+  claim @steps.size == old @steps.size
+  claim @step(number).has(part) == is_played
+  claim every k in 0..@steps.size {
+    every other in parts {
+      (k == number.floor_mod(@steps.size) and other == part)
+        or @steps[k].has(other) == (old @steps)[k].has(other)
+    }
+  }
+
+  place = number.floor_mod(@steps.size)
+  match part {
+    :clack => @steps[place].clack = is_played
+    :heel => @steps[place].heel = is_played
+    else => @steps[place].roll = is_played
+  }
+}
+
+pub fn Rhythm.clear(edit self, part: Part) {
+  for number in 0..@steps.size { @set(number, part, false) }
+}

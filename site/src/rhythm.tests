@@ -1,0 +1,24 @@
+const jig = Rhythm.written("x.....x.....", "x..x........", "...........x")
+
+test "a written rhythm has its strokes where the crosses are" {
+  expect jig.step(0) == Step { clack: true, heel: true }
+  expect jig.step(1).is_rest()
+  expect jig.step(3) == Step { heel: true }
+  expect jig.step(-1) == Step { roll: true }
+  expect jig.step(18) == Step { clack: true }
+}
+
+test "a step starts on just one tick" {
+  expect jig.step_starting(60) == 3
+  expect jig.step_starting(each(59, 61, 239)) is none
+}
+
+test "clearing a part leaves the others" {
+  var rhythm = jig
+  rhythm.clear(:clack)
+  expect rhythm == Rhythm.written("............", "x..x........", "...........x")
+  rhythm.clear(:heel)
+  expect not rhythm.is_silent()
+  rhythm.clear(:roll)
+  expect rhythm.is_silent()
+}

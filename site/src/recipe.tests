@@ -1,0 +1,28 @@
+const gallop = Rhythm.written("x.xx............", "x.......x.......", "............x...")
+
+fn recipe(seed: Seed) -> Recipe { Recipe { rhythm: gallop, flame: matching_flame, seed } }
+
+fn grace_ticks(played: Recipe) -> List<Int> {
+  List
+    .filled_by(ticks_per_phrase, tick => tick)
+    .filter(tick => played.beats_at(tick).any(beat => beat.voice == :grace))
+}
+
+test "a stroke is as hard as the wait before it was long" {
+  swings = [0, 30, 45].map(tick => recipe(0).beats_at(tick)[0].swing)
+  expect swings == [48, 30, 15]
+}
+
+test "spoons and a heel can land together" {
+  expect recipe(0).beats_at(240).map(beat => beat.voice) == [:clack, :heel]
+}
+
+test "the seed chooses her ornaments, which come in the last two bars of a phrase" {
+  expect grace_ticks(recipe(1)) == [495, 615, 735, 855]  // These follow the heels.
+  expect grace_ticks(recipe(2)) == [495, 705, 735, 945]  // These lead into the clacks.
+}
+
+test "she doesn't ornament a silence" (seed: Seed) {
+  silence = Rhythm { steps: List.filled(16, Step {}) }
+  expect grace_ticks(Recipe { ..recipe(seed), rhythm: silence }).is_empty()
+}

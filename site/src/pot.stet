@@ -1,0 +1,69 @@
+// The marks on the soup, and the current that carries them. Other modules can't write a Pot's
+// fields, so these methods are the only ways to make a mark or to move one.
+import ./recipe { Beat, Flame, PhraseTick, Recipe, matching_flame, ticks_per_phrase }
+import ./rhythm { Part, Voice, ticks_per_bar }
+
+// The current is one spiral groove, and the soup moves along it by the flame's number at each tick.
+// A mark's journey runs from the spot where it's knocked up to the middle, where it sinks.
+pub const turn = ticks_per_bar * matching_flame
+pub const journey = 12 * turn
+
+pub type Distance = Int where 0 <= it < journey
+
+// `flame` is the one that was burning when the beat was played, `age` ticks ago.
+pub data Mark { beat: Beat, flame: Flame, age: Size = 0, carried: Distance = 0 }
+  where age <= carried
+
+// The marks run from the oldest to the newest.
+pub type Pot { pub readonly tick: PhraseTick = 0, pub readonly marks: List<Mark> = [] }
+  // A mark is exactly as old as its beat.
+  claim every mark in @marks {
+    (mark.beat.tick + mark.age) % ticks_per_bar == @tick % ticks_per_bar
+  }
+
+pub fn Pot.new() -> Pot { Pot {} }
+
+// Lets one tick pass. The current carries every mark, and she plays whatever is due.
+pub fn Pot.advance(edit self, recipe: Recipe) {
+  claim @tick == (old @tick + 1) % ticks_per_phrase
+  claim @marks == carry(old @marks, recipe.flame) + struck(recipe, @tick)
+
+  @tick = (@tick + 1) % ticks_per_phrase
+  @marks = carry(@marks, recipe.flame) + struck(recipe, @tick)
+}
+
+// She answers a tap with a stroke of her own, there and then.
+pub fn Pot.knock(edit self, part: Part, flame: Flame) {
+  claim @tick == old @tick
+  claim @marks.size == old @marks.size + 1 and @marks[..old @marks.size] == old @marks
+  claim @marks.last() is some(mark) and mark.beat.voice == part and mark.carried == 0
+
+  beat = Beat { voice: part, tick: @tick % ticks_per_bar, swing: recipe.longest_swing }
+  @marks.push(Mark { beat, flame })
+}
+
+// How many ticks ago she last played this voice.
+pub fn Pot.ticks_since(self, voice: Voice) -> Size? {
+  @marks.last_where(mark => mark.beat.voice == voice)?.age
+}
+
+// Each beat makes one mark, at the spot.
+pub fn struck(recipe: Recipe, tick: PhraseTick) -> List<Mark> {
+  claim result.map(mark => mark.beat) == recipe.beats_at(tick)
+  claim every mark in result { mark.carried == 0 and mark.age == 0 }
+
+  recipe.beats_at(tick).map(beat => Mark { beat, flame: recipe.flame })
+}
+
+pub fn carry(marks: [Mark], flame: Flame) -> List<Mark> {
+  marks.filter_map(mark => mark.drifted(flame))
+}
+
+// The same mark a tick later, or none if it has reached the middle and sunk.
+pub fn Mark.drifted(self, flame: Flame) -> Mark? {
+  claim (result is none) == (@carried + flame >= journey)
+  claim if result is some(mark) { mark.beat == @beat and mark.carried == @carried + flame }
+
+  carried = try Distance.of(@carried + flame)
+  Mark { ..self, age: @age + 1, carried }
+}

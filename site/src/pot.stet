@@ -23,10 +23,14 @@ pub type Pot { pub readonly tick: PhraseTick = 0, pub readonly marks: List<Mark>
 
 pub fn Pot.new() -> Pot { Pot {} }
 
-// Lets one tick pass. The current carries every mark, and she plays whatever is due.
+// In one tick the current carries every mark, she plays whatever is due, and nothing else happens.
+pub spec fn follows(before: Pot, after: Pot, recipe: Recipe) -> Bool {
+  after.tick == (before.tick + 1) % ticks_per_phrase
+    and after.marks == carry(before.marks, recipe.flame) + struck(recipe, after.tick)
+}
+
 pub fn Pot.advance(edit self, recipe: Recipe) {
-  claim @tick == (old @tick + 1) % ticks_per_phrase
-  claim @marks == carry(old @marks, recipe.flame) + struck(recipe, @tick)
+  claim follows(old self, self, recipe)
 
   @tick = (@tick + 1) % ticks_per_phrase
   @marks = carry(@marks, recipe.flame) + struck(recipe, @tick)

@@ -17,7 +17,7 @@ pub type PhraseTick = Int where 0 <= it < ticks_per_phrase
 // How many ticks she winds up for. The longer the swing, the harder the knock.
 pub const longest_swing = 48
 const grace_swing = 12
-pub type Swing = Int where 1 <= it <= longest_swing
+pub type Swing = Int where grace_swing <= it <= longest_swing
 
 pub data Beat { voice: Voice, tick: BarTick, swing: Swing }
 

@@ -5,7 +5,7 @@ import shading { Vec2, direction, vec2 }
 import ./pot
 
 // Each beat breaks the surface here, on the side of the pot that's nearest to her.
-pub const spot = vec2(0.85, 0)
+pub const spot = vec2(0.9, 0)
 
 pub const journey_turns = F32(pot.journey / pot.turn)
 
@@ -14,7 +14,7 @@ pub fn in_turns(distance: Int) -> F32 { F32(distance) / F32(pot.turn) }
 // The soup creeps inward more slowly as it nears the middle.
 pub fn radius_at(turns: F32) -> F32 {
   left = max(1 - turns / journey_turns, 0)
-  spot.x * left * (0.65 + 0.35 * left)
+  spot.x * left * (0.85 + 0.15 * left)
 }
 
 // `inward` and `ahead` are how far a speck lies off the middle of the groove, in turns.

@@ -1,0 +1,37 @@
+// The recipe that she's playing and the pot that she's playing it to, as time passes.
+import ./pot { Pot }
+import ./puffs { Flowed }
+import ./recipe { Recipe, ticks_per_phrase }
+import ./rhythm { ticks_per_second }
+
+// `spare` is the part of a tick that has passed since the last whole one. It only smooths the
+// picture, so the marks don't depend on the frame rate.
+pub type Kitchen {
+  pub recipe: Recipe,
+  pub readonly pot: Pot = Pot(),
+  pub readonly flowed: Flowed = 0,
+  pub readonly spare: F64 = 0.0,
+  pub readonly seconds: F64 = 0.0,
+}
+
+// She has been playing for a while when we come in, so the pot is full from the start.
+pub fn Kitchen.new(recipe: Recipe) -> Kitchen {
+  var kitchen = Kitchen { recipe }
+  phrases = pot.journey.ceil_div(recipe.flame * ticks_per_phrase)
+  for _ in 0..phrases * ticks_per_phrase { kitchen.tick() }
+  kitchen
+}
+
+pub fn Kitchen.pass_time(edit self, seconds: F64) {
+  @seconds += seconds
+  @spare += seconds * F64(ticks_per_second)
+  while @spare >= 1.0 {
+    @tick()
+    @spare -= 1.0
+  }
+}
+
+fn Kitchen.tick(edit self) {
+  @pot.advance(@recipe)
+  @flowed = (@flowed + @recipe.flame) % puffs.loop_length
+}

@@ -3,6 +3,7 @@ import browser
 import gpu
 import graphics
 import ./kitchen { Kitchen }
+import ./layout { Layout }
 import ./painter { Painter }
 import ./tunes
 
@@ -11,6 +12,8 @@ const longest_frame_seconds = 0.25
 
 var screen: HTMLCanvasElement? = none
 var has_gpu: Bool? = none
+var aspect: F32 = 1.9
+live layout = Layout(@aspect)
 var kitchen = Kitchen(tunes.all[0].recipe)
 
 // A browser may take its GPU away, as after a long sleep, and then have none for a while.
@@ -35,7 +38,8 @@ task play {
     @kitchen.pass_time(min((now - last_frame) / 1000.0, longest_frame_seconds))
     last_frame = now
     graphics.resize_to_display(canvas)
-    painter.draw(canvas, @kitchen)
+    @aspect = F32(max(canvas.width, 1)) / F32(max(canvas.height, 1))
+    painter.draw(canvas, @layout, @kitchen)
   }
 }
 

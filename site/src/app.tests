@@ -1,17 +1,56 @@
-import test_tabs { css, open_blank_tab, open_tab, wait }
+import shading { vec2 }
+import test_tabs { BrowserTab, css, open_tab, wait }
+import ./looking {
+  color_in, is_blue, is_carrot, is_herb, is_pea, is_red, is_white, layout_of, open_kitchen, skip,
+  spoke,
+}
 
 with test_tabs
+
+// Names what lies on each of some spokes that are spaced evenly round the pot, with a letter each.
+fn petals(tab: BrowserTab, count: Size, from: F32 = 0.5, to: F32 = 0.75) -> Text {
+  letters = List.filled_by(count, k => {
+    colors = spoke(tab, layout_of(tab).pot, F32(k) / F32(count) + 0.008, from, to)
+    if colors.count(is_herb) >= 4 { return "h" }
+    if colors.count(is_carrot) >= 4 { return "c" }
+    if colors.count(is_pea) >= 4 { "p" } else { "." }
+  })
+
+  letters.join("")
+}
 
 test "a browser with no GPU is told what's missing" {
   expect open_tab("/").is_visible("This page needs WebGPU.")
 }
 
-test "the page opens on a pot of soup" {
-  tab = open_blank_tab()
-  tab.add_gpu()
-  tab.resize(440, 440)
-  tab.visit("/")
-  wait(40ms)
-  soup = tab.color_at(css("canvas"), 300.0, 220.0)
-  expect soup.r > 150 and soup.b < 130
+test "the page opens on a rosette of her first tune, which turns clockwise once to a bar" {
+  set_time_limit(120s)
+  tab = open_kitchen()
+  expect petals(tab, 16) == "c.h.c.h.c.h.c.h."
+  expect spoke(tab, layout_of(tab).pot, 0.04, 0.5, 0.7).count(is_pea) >= 5
+  skip(tab, 134ms)  // This is a sixteenth of a bar.
+  expect petals(tab, 16) == ".c.h.c.h.c.h.c.h"
+}
+
+test "her ornaments leave barley between the petals" {
+  set_time_limit(120s)
+  tab = open_kitchen()
+  expect spoke(tab, layout_of(tab).pot, 0.195, 0.78, 0.9).count(is_white) >= 2
+}
+
+test "the soup is in an enamel pot, on a ring of flame" {
+  set_time_limit(120s)
+  tab = open_kitchen()
+  pot = layout_of(tab).pot
+  expect is_white(color_in(tab, pot, vec2(0, 1.058))) and is_red(color_in(tab, pot, vec2(0, 1.085)))
+  expect is_blue(color_in(tab, pot, vec2(0.05, 1.15)))
+}
+
+test "the flower is still there after the GPU is lost" {
+  set_time_limit(120s)
+  tab = open_kitchen()
+  tab.lose_gpu(missing_for: 1s)
+  skip(tab, 3s)
+  seen = petals(tab, 15)
+  expect seen.has('c') and seen.has('h')
 }

@@ -11,8 +11,9 @@ pub const journey_turns = F32(pot.journey / pot.turn)
 
 pub fn in_turns(distance: Int) -> F32 { F32(distance) / F32(pot.turn) }
 
-// The soup creeps inward more slowly as it nears the middle.
+// The soup creeps inward most slowly where it wells up at the wall.
 pub fn radius_at(turns: F32) -> F32 {
+  if turns < 0 { return spot.x - turns * 0.04 }
   left = max(1 - turns / journey_turns, 0)
   spot.x * left * (0.85 + 0.15 * left)
 }

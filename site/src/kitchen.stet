@@ -3,13 +3,14 @@ import ./pot { Pot }
 import ./puffs { Flowed }
 import ./recipe { Recipe, ticks_per_phrase }
 import ./rhythm { ticks_per_second }
+import ./specks { Soup }
 
 // `spare` is the part of a tick that has passed since the last whole one. It only smooths the
 // picture, so the marks don't depend on the frame rate.
 pub type Kitchen {
   pub recipe: Recipe,
   pub readonly pot: Pot = Pot(),
-  pub readonly flowed: Flowed = 0,
+  flowed: Flowed = 0,
   pub readonly spare: F64 = 0.0,
   pub readonly seconds: F64 = 0.0,
 }
@@ -35,3 +36,16 @@ fn Kitchen.tick(edit self) {
   @pot.advance(@recipe)
   @flowed = (@flowed + @recipe.flame) % puffs.loop_length
 }
+
+pub fn Kitchen.soup(self) -> Soup {
+  Soup {
+    marks: @pot.marks,
+    flame: @recipe.flame,
+    seed: @recipe.seed,
+    flowed: @flowed,
+    spare: F32(@spare),
+  }
+}
+
+// The seconds that move the flames and the steam. They begin again each hour, to fit an F32.
+pub fn Kitchen.time(self) -> F32 { F32(@seconds % 3600.0) }

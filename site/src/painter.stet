@@ -2,30 +2,40 @@
 // none of that is state, so a new one can take over if the browser loses its GPU.
 import browser
 import gpu
-import graphics { Frame }
-import shading { Camera2d, black, vec2 }
-import ./current
+import graphics { Frame, RenderPass }
+import shading { black }
 import ./kitchen { Kitchen }
+import ./layout { Layout }
 import ./soup
-import ./specks { Soup, Speck }
+import ./specks { Speck }
+import ./stove
+import ./surface
 
 pub type Painter { specks: gpu.Buffer<Speck> }
 
 pub fn Painter.new() -> Painter { Painter { specks: specks.new() } }
 
-pub fn Painter.draw(edit self, canvas: HTMLCanvasElement, kitchen: Kitchen) {
-  specks.arrange(edit @specks, Soup {
-    marks: kitchen.pot.marks,
-    flame: kitchen.recipe.flame,
-    seed: kitchen.recipe.seed,
-    flowed: kitchen.flowed,
-    spare: F32(kitchen.spare),
-  })
-
+pub fn Painter.draw(edit self, canvas: HTMLCanvasElement, layout: Layout, kitchen: Kitchen) {
+  specks.arrange(edit @specks, kitchen.soup())
   frame = Frame.new(canvas)
-  size = vec2(F32(frame.width) / F32(frame.height), 1) * 2.2
+  pixel_size = layout.view.size.y / F32(frame.height)
   frame.render_to_screen(black, (edit pass) => {
-    pass.camera = Camera2d { top_left: size * -0.5, size }
-    soup.draw(edit pass, @specks, current.in_turns(kitchen.flowed))
+    @draw_stove(edit pass, layout, kitchen, pixel_size)
   })
+}
+
+fn Painter.draw_stove(
+  self,
+  edit pass: RenderPass,
+  layout: Layout,
+  kitchen: Kitchen,
+  pixel_size: F32,
+) {
+  (contents, time) = (kitchen.soup(), kitchen.time())
+  pass.camera = layout.camera(layout.pot)
+  stove.draw_top(edit pass, layout.pot.inward(layout.stove_corner), contents.flame, time)
+  soup.draw(edit pass, @specks, contents.turns())
+  surface.draw_ripples(edit pass, contents, time)
+  stove.draw_pot(edit pass, pixel_size / layout.pot.scale)
+  surface.draw_steam(edit pass, contents, time)
 }

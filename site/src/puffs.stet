@@ -5,8 +5,9 @@ import ./current { in_turns }
 import ./pot { Mark, journey, turn }
 import ./rhythm { Voice }
 
-// The soup wells up at the rim this far before it reaches the spot.
-pub const lead_in = turn * 3 / 2
+// The soup wells up at the rim this far before it reaches the spot. The loop is a whole number of
+// turns, so the broth doesn't jump when it begins again.
+pub const lead_in = 2 * turn
 pub const loop_length = lead_in + journey
 
 // How far round the loop the soup has moved.

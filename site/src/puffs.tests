@@ -21,8 +21,8 @@ test "a mark keeps the same specks as it's carried" (flowed: Flowed, flame: Flam
 
 test "a puff that lies across the end of the numbers keeps all of its specks" {
   mark = Mark { beat: Beat { voice: :clack, tick: 0, swing: 48 }, flame: 120 }
-  pieces = lifted([mark], lead_in + 845).map(puff => (puff.from, puff.to, puff.skipped, puff.size))
-  expect pieces == [(0, 581, 100, 681), (45_900, 46_000, 0, 681)]
+  pieces = lifted([mark], lead_in + 870).map(puff => (puff.from, puff.to, puff.skipped, puff.size))
+  expect pieces == [(0, 557, 100, 657), (45_900, 46_000, 0, 657)]
 }
 
 test "under a steady flame, no two beats lift the same speck" {

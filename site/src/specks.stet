@@ -23,6 +23,9 @@ pub data Speck {
 // The soup at one instant, which is `spare` of a tick after its marks last moved.
 pub data Soup { marks: [Mark], flame: Flame, seed: Seed, flowed: Flowed = 0, spare: F32 = 0 }
 
+// How far the broth has gone round.
+pub fn Soup.turns(self) -> F32 { in_turns(@flowed) + in_turns(@flame) * @spare }
+
 pub fn new() -> gpu.Buffer<Speck> { gpu.Buffer.filled_by(puffs.speck_count, _ => Speck {}) }
 
 pub fn arrange(edit specks: gpu.Buffer<Speck>, soup: Soup) {
@@ -31,7 +34,7 @@ pub fn arrange(edit specks: gpu.Buffer<Speck>, soup: Soup) {
     flowed: in_turns(soup.flowed),
     spare_ticks: soup.spare,
     spare_turns: in_turns(soup.flame) * soup.spare,
-    curl: mix(0.9, 2.4, random(soup.seed)) * (if soup.seed % 5 == 0 { -1 } else { 1 }),
+    curl: mix(0.8, 1.8, random(soup.seed)) * (if soup.seed % 5 == 0 { -1 } else { 1 }),
     fullness: mix(0.8, 1.1, random(soup.seed + 1000)),
     seed: soup.seed,
   }
@@ -81,13 +84,15 @@ fn Boil.lifted_speck(self, number: Size, puff: Puff) -> Speck {
   (turns, age) = (puff.carried + @spare_turns, puff.age + @spare_ticks)
 
   // It bursts from the spot as a round puff, which the current then fans out along the groove.
-  burst = 1 - 0.8 * exp(-age / 9)
+  freshness = exp(-age / 24)
+  burst = 1 + 0.6 * freshness - 1.3 * exp(-age / 4)
   offset = in_disc(rank, puff.size) * (burst * (1 + scatter(ingredient) * stray.powi(3)))
   suppleness = smoothstep(0, 1.5, turns) * smoothstep(0.04, 0.1, puff.length)
   bend = @curl * suppleness * (mix(abs(offset.x), offset.x * offset.x, 0.5) - 0.4)
   inward = offset.y * thickness(ingredient) + bend
   progress = (turns + inward) / journey_turns
-  half_width = 0.004 + puff.length * (0.02 + 0.5 * @fullness * fan(ingredient, progress))
+  half_width =
+    0.005 + 0.005 * freshness + puff.length * (0.02 + 0.5 * @fullness * fan(ingredient, progress))
 
   Speck {
     ingredient,
@@ -96,7 +101,7 @@ fn Boil.lifted_speck(self, number: Size, puff: Puff) -> Speck {
     height: smoothstep(1, 0.7 + 0.28 * luck, turns / journey_turns),
     luck,
     edge: F32(rank) / F32(puff.size),
-    freshness: exp(-age / 16),
+    freshness,
   }
 }
 
@@ -109,9 +114,9 @@ fn in_disc(rank: Int, size: i32) -> Vec2 {
 // once, while carrot is heavy and opens last.
 fn fan(ingredient: Ingredient, progress: F32) -> F32 {
   match ingredient {
-    :pea => 0.78 * smoothstep(-0.1, 0.33, progress)
-    :carrot => 0.14 * smoothstep(0, 0.25, progress) + 0.55 * smoothstep(0.28, 0.7, progress)
-    :herb => 0.45 * smoothstep(-0.08, 0.12, progress) - 0.36 * smoothstep(0.1, 0.45, progress)
+    :pea => 0.85 * smoothstep(-0.1, 0.33, progress)
+    :carrot => 0.1 * smoothstep(0, 0.25, progress) + 0.5 * smoothstep(0.33, 0.75, progress)
+    :herb => 0.32 * smoothstep(-0.08, 0.12, progress) - 0.28 * smoothstep(0.1, 0.45, progress)
     :barley => 0.4 * progress
   }
 }

@@ -1,0 +1,36 @@
+// Where things go in the picture. The stove and the room stand side by side in a wide window, and
+// one above the other in a tall one.
+import shading { Camera2d, Vec2, vec2 }
+
+// Each thing is drawn in units of its own. A Place says where their origin is, and how big they
+// are.
+pub data Place { origin: Vec2, scale: F32 }
+
+pub fn Place.inward(self, point: Vec2) -> Vec2 { (point - @origin) / @scale }
+
+// The stove covers all that's above and to the left of `stove_corner`. The room's origin is the
+// seat of her chair.
+pub data Layout { view: Camera2d, pot: Place, stove_corner: Vec2, room: Place }
+
+// `aspect` is the picture's width over its height.
+pub fn Layout.new(aspect: F32) -> Layout {
+  pot = Place { origin: vec2(50, 50), scale: 40.5 }
+  if aspect >= 1.05 {
+    room = Place { origin: vec2(146, 46), scale: 1 }
+    Layout { view: fit(vec2(190, 100), aspect), pot, stove_corner: vec2(102, 9999), room }
+  } else {
+    room = Place { origin: vec2(50, 135), scale: 0.72 }
+    Layout { view: fit(vec2(100, 174), aspect), pot, stove_corner: vec2(9999, 101), room }
+  }
+}
+
+// The smallest view of this shape that has the whole stage in its middle.
+fn fit(stage: Vec2, aspect: F32) -> Camera2d {
+  size = vec2(aspect, 1) * max(stage.y, stage.x / aspect)
+  Camera2d { top_left: (stage - size) / 2, size }
+}
+
+// The camera for drawing a thing in its own units.
+pub fn Layout.camera(self, place: Place) -> Camera2d {
+  Camera2d { top_left: place.inward(@view.top_left), size: @view.size / place.scale }
+}

@@ -1,0 +1,61 @@
+// Helpers for the tests that look at the picture.
+import math { tau }
+import shading { Vec2, direction, mix }
+import test_tabs { BoundingBox, BrowserTab, TestColor, css, open_blank_tab, wait }
+import ./layout { Layout, Place }
+
+// Opens the page, and lets it draw its first frame, which is at the start of a phrase.
+pub fn open_kitchen(width: Int = 950, height: Int = 640) -> BrowserTab {
+  tab = open_blank_tab()
+  tab.add_gpu()
+  tab.resize(width, height)
+  tab.visit("/")
+  wait(17ms)
+  tab
+}
+
+// Lets time pass without drawing, which is slow here, and then draws the last frames.
+pub fn skip(tab: BrowserTab, time: Duration) {
+  tab.set_gpu_drawing(false)
+  tab.set_frame_rate(5)
+  wait(max(time - 300ms, 0s))
+  tab.set_frame_rate(60)
+  wait(min(time, 300ms) - 20ms)
+  tab.set_gpu_drawing(true)
+  wait(20ms)
+}
+
+pub fn layout_of(tab: BrowserTab) -> Layout { layout_in(tab.bounding_box(css("canvas"))) }
+
+fn layout_in(box: BoundingBox) -> Layout { Layout(F32(box.width / box.height)) }
+
+// The canvas's pixel for a point that's given in a place's own units.
+fn pixel_in(box: BoundingBox, place: Place, point: Vec2) -> (F64, F64) {
+  view = layout_in(box).view
+  uv = (place.origin + point * place.scale - view.top_left) / view.size
+  (F64(uv.x) * box.width, F64(uv.y) * box.height)
+}
+
+pub fn colors_in(tab: BrowserTab, place: Place, points: [Vec2]) -> List<TestColor> {
+  box = tab.bounding_box(css("canvas"))
+  points.map(point => {
+    (x, y) = pixel_in(box, place, point)
+    tab.color_at(css("canvas"), x, y)
+  })
+}
+
+pub fn color_in(tab: BrowserTab, place: Place, point: Vec2) -> TestColor {
+  colors_in(tab, place, [point])[0]
+}
+
+// The colors along a line out from the middle, which is `turns` clockwise from the spot.
+pub fn spoke(tab: BrowserTab, place: Place, turns: F32, from: F32, to: F32) -> List<TestColor> {
+  colors_in(tab, place, List.filled_by(10, k => direction(turns * tau) * mix(from, to, F32(k) / 9)))
+}
+
+pub fn is_pea(color: TestColor) -> Bool { color.r > 200 and color.g > 150 and color.b < 140 }
+pub fn is_carrot(color: TestColor) -> Bool { color.r > 180 and color.g < 135 and color.b < 70 }
+pub fn is_herb(color: TestColor) -> Bool { color.g > color.r + 20 and color.g > color.b + 40 }
+pub fn is_white(color: TestColor) -> Bool { color.r > 200 and color.g > 190 and color.b > 165 }
+pub fn is_red(color: TestColor) -> Bool { color.r > 120 and color.g < 80 and color.b < 80 }
+pub fn is_blue(color: TestColor) -> Bool { color.b > 140 and color.b > color.r + 40 }

@@ -1,8 +1,8 @@
 import shading { vec2 }
 import test_tabs { BrowserTab, css, open_tab, wait }
 import ./looking {
-  color_in, is_blue, is_carrot, is_herb, is_pea, is_red, is_white, layout_of, open_kitchen, skip,
-  spoke,
+  color_in, colors_in, is_blue, is_carrot, is_herb, is_pea, is_red, is_white, layout_of,
+  open_kitchen, skip, spoke,
 }
 
 with test_tabs
@@ -53,4 +53,15 @@ test "the flower is still there after the GPU is lost" {
   skip(tab, 3s)
   seen = petals(tab, 15)
   expect seen.has('c') and seen.has('h')
+}
+
+test "beside the stove are a window on the night and a table with a checked cloth" {
+  set_time_limit(120s)
+  tab = open_kitchen()
+  room = layout_of(tab).room
+  sky = color_in(tab, room, vec2(28, -31))
+  expect sky.b > sky.r + 30 and sky.g < 90
+
+  checks = colors_in(tab, room, [vec2(1.2, 37.5), vec2(3.6, 39.9)])
+  expect is_blue(checks[0]) and is_white(checks[1])
 }

@@ -2,7 +2,7 @@
 import ./pot { Pot }
 import ./puffs { Flowed }
 import ./recipe { Recipe, ticks_per_phrase }
-import ./rhythm { ticks_per_second }
+import ./rhythm { ticks_per_bar, ticks_per_second }
 import ./specks { Soup }
 
 // `spare` is the part of a tick that has passed since the last whole one. It only smooths the
@@ -49,3 +49,8 @@ pub fn Kitchen.soup(self) -> Soup {
 
 // The seconds that move the flames and the steam. They begin again each hour, to fit an F32.
 pub fn Kitchen.time(self) -> F32 { F32(@seconds % 3600.0) }
+
+// How far she is through the bar, from 0.0 to 1.0.
+pub fn Kitchen.bar_progress(self) -> F32 {
+  (F32(@pot.tick % ticks_per_bar) + F32(@spare)) / ticks_per_bar
+}

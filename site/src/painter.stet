@@ -6,6 +6,7 @@ import graphics { Frame, RenderPass }
 import shading { black }
 import ./kitchen { Kitchen }
 import ./layout { Layout }
+import ./room
 import ./soup
 import ./specks { Speck }
 import ./stove
@@ -20,6 +21,8 @@ pub fn Painter.draw(edit self, canvas: HTMLCanvasElement, layout: Layout, kitche
   frame = Frame.new(canvas)
   pixel_size = layout.view.size.y / F32(frame.height)
   frame.render_to_screen(black, (edit pass) => {
+    pass.camera = layout.camera(layout.room)
+    room.draw(edit pass, kitchen.time(), kitchen.bar_progress())
     @draw_stove(edit pass, layout, kitchen, pixel_size)
   })
 }

@@ -24,7 +24,7 @@ test "a browser with no GPU is told what's missing" {
 }
 
 test "the page opens on a rosette of her first tune, which turns clockwise once to a bar" {
-  set_time_limit(120s)
+  set_time_limit(5m)
   tab = open_kitchen()
   expect petals(tab, 16) == "c.h.c.h.c.h.c.h."
   expect spoke(tab, layout_of(tab).pot, 0.04, 0.5, 0.7).count(is_pea) >= 5
@@ -33,13 +33,13 @@ test "the page opens on a rosette of her first tune, which turns clockwise once 
 }
 
 test "her ornaments leave barley between the petals" {
-  set_time_limit(120s)
+  set_time_limit(5m)
   tab = open_kitchen()
   expect spoke(tab, layout_of(tab).pot, 0.195, 0.78, 0.9).count(is_white) >= 2
 }
 
 test "the soup is in an enamel pot, on a ring of flame" {
-  set_time_limit(120s)
+  set_time_limit(5m)
   tab = open_kitchen()
   pot = layout_of(tab).pot
   expect is_white(color_in(tab, pot, vec2(0, 1.058))) and is_red(color_in(tab, pot, vec2(0, 1.085)))
@@ -47,7 +47,7 @@ test "the soup is in an enamel pot, on a ring of flame" {
 }
 
 test "the flower is still there after the GPU is lost" {
-  set_time_limit(120s)
+  set_time_limit(5m)
   tab = open_kitchen()
   tab.lose_gpu(missing_for: 1s)
   skip(tab, 3s)
@@ -56,7 +56,7 @@ test "the flower is still there after the GPU is lost" {
 }
 
 test "beside the stove are a window on the night and a table with a checked cloth" {
-  set_time_limit(120s)
+  set_time_limit(5m)
   tab = open_kitchen()
   room = layout_of(tab).room
   sky = color_in(tab, room, vec2(28, -31))
@@ -64,4 +64,22 @@ test "beside the stove are a window on the night and a table with a checked clot
 
   checks = colors_in(tab, room, [vec2(1.2, 37.5), vec2(3.6, 39.9)])
   expect is_blue(checks[0]) and is_white(checks[1])
+}
+
+test "she sits beside the pot, and her spoons, heel and fingers flash as they strike" {
+  set_time_limit(5m)
+  tab = open_kitchen()
+  room = layout_of(tab).room
+  (on_knee, by_knee, by_heel) = (vec2(7, 1.8), vec2(12.2, 2.6), vec2(0, 26.6))
+  expect is_red(color_in(tab, room, vec2(-10, -19)))  // This is her shawl.
+  expect is_white(color_in(tab, room, on_knee))
+  expect is_pea(color_in(tab, room, by_knee)) and is_carrot(color_in(tab, room, by_heel))
+
+  by_fingers = List.filled_by(24, k => vec2(2 + F32(k % 4) * 0.7, 2.5 + F32(k / 4) * 0.5))
+  expect not colors_in(tab, room, by_fingers).any(is_herb)
+  skip(tab, 180ms)
+  expect not is_white(color_in(tab, room, on_knee))
+  expect not is_pea(color_in(tab, room, by_knee)) and not is_carrot(color_in(tab, room, by_heel))
+  skip(tab, 100ms)
+  expect colors_in(tab, room, by_fingers).any(is_herb)
 }

@@ -12,12 +12,15 @@ pub type Kitchen {
   pub readonly pot: Pot = Pot(),
   flowed: Flowed = 0,
   pub readonly spare: F64 = 0.0,
-  pub readonly seconds: F64 = 0.0,
+  seconds: F64 = 0.0,
+  pub readonly is_on_left_foot: Bool = false,
 }
+
+pub fn Kitchen.empty(recipe: Recipe) -> Kitchen { Kitchen { recipe } }
 
 // She has been playing for a while when we come in, so the pot is full from the start.
 pub fn Kitchen.new(recipe: Recipe) -> Kitchen {
-  var kitchen = Kitchen { recipe }
+  var kitchen = Kitchen.empty(recipe)
   phrases = pot.journey.ceil_div(recipe.flame * ticks_per_phrase)
   for _ in 0..phrases * ticks_per_phrase { kitchen.tick() }
   kitchen
@@ -32,9 +35,10 @@ pub fn Kitchen.pass_time(edit self, seconds: F64) {
   }
 }
 
-fn Kitchen.tick(edit self) {
+pub fn Kitchen.tick(edit self) {
   @pot.advance(@recipe)
   @flowed = (@flowed + @recipe.flame) % puffs.loop_length
+  if @pot.ticks_since(:heel) == 0 { @is_on_left_foot = not @is_on_left_foot }
 }
 
 pub fn Kitchen.soup(self) -> Soup {

@@ -4,9 +4,12 @@ import browser
 import gpu
 import graphics { Frame, RenderPass }
 import shading { black }
+import ./granny
 import ./kitchen { Kitchen }
 import ./layout { Layout }
+import ./pose { Pose }
 import ./room
+import ./shapes
 import ./soup
 import ./specks { Speck }
 import ./stove
@@ -23,6 +26,7 @@ pub fn Painter.draw(edit self, canvas: HTMLCanvasElement, layout: Layout, kitche
   frame.render_to_screen(black, (edit pass) => {
     pass.camera = layout.camera(layout.room)
     room.draw(edit pass, kitchen.time(), kitchen.bar_progress())
+    shapes.draw(edit pass, granny.figure(Pose(kitchen)))
     @draw_stove(edit pass, layout, kitchen, pixel_size)
   })
 }

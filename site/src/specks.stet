@@ -89,10 +89,10 @@ fn Boil.lifted_speck(self, number: Size, puff: Puff) -> Speck {
   offset = in_disc(rank, puff.size) * (burst * (1 + scatter(ingredient) * stray.powi(3)))
   suppleness = smoothstep(0, 1.5, turns) * smoothstep(0.04, 0.1, puff.length)
   bend = @curl * suppleness * (mix(abs(offset.x), offset.x * offset.x, 0.5) - 0.4)
-  inward = offset.y * thickness(ingredient) + bend
+  inward = offset.y * thickness(ingredient) * (1 + freshness) + bend
   progress = (turns + inward) / journey_turns
   half_width =
-    0.005 + 0.005 * freshness + puff.length * (0.02 + 0.5 * @fullness * fan(ingredient, progress))
+    0.005 + 0.002 * freshness + puff.length * (0.02 + 0.5 * @fullness * fan(ingredient, progress))
 
   Speck {
     ingredient,

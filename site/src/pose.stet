@@ -1,0 +1,60 @@
+// How she's holding herself. It's worked out from the pot's newest marks and her next beats, so a
+// stroke lands at the very tick when its mark appears.
+import shading { exp, saturate, smoothstep, sqrt }
+import ./kitchen { Kitchen }
+import ./recipe { ticks_per_phrase }
+import ./rhythm { Voice }
+
+// A stroke that's farther off than this many ticks doesn't affect her pose.
+const horizon = 64
+
+// The ticks since a voice's last stroke, and until its next.
+pub data Stroke { since: F32, until: F32 }
+
+// How far she has drawn back, from 0.0 at the blow to 1.0. She lingers there for long enough that a
+// frame will show it.
+pub fn Stroke.lift(self) -> F32 { min(smoothstep(2, 13, @since), sqrt(saturate(@until / 10))) }
+
+// The same for a limb that stays down until it's about to be needed.
+pub fn Stroke.wind_up(self) -> F32 { @lift() * smoothstep(52, 26, @until) }
+
+// It's 1.0 at the blow, and dies away.
+pub fn Stroke.jolt(self) -> F32 { exp(-@since / 7) }
+
+pub data Pose {
+  clack: Stroke,
+  heel: Stroke,
+  roll: Stroke,
+  grace: Stroke,
+  // The foot that came down last is -1.0 on our left, and 1.0 on our right.
+  planted_foot: F32,
+  bar: F32,
+  time: F32,
+}
+
+pub fn Pose.new(kitchen: Kitchen) -> Pose {
+  Pose {
+    clack: stroke_of(kitchen, :clack),
+    heel: stroke_of(kitchen, :heel),
+    roll: stroke_of(kitchen, :roll),
+    grace: stroke_of(kitchen, :grace),
+    planted_foot: if kitchen.is_on_left_foot { -1 } else { 1 },
+    bar: kitchen.bar_progress(),
+    time: kitchen.time(),
+  }
+}
+
+fn stroke_of(kitchen: Kitchen, voice: Voice) -> Stroke {
+  since = min(kitchen.pot.ticks_since(voice) else horizon, horizon)
+  spare = F32(kitchen.spare)
+  Stroke { since: F32(since) + spare, until: F32(ticks_until(kitchen, voice)) - spare }
+}
+
+fn ticks_until(kitchen: Kitchen, voice: Voice) -> Int {
+  for ahead in 1..horizon {
+    beats = kitchen.recipe.beats_at((kitchen.pot.tick + ahead) % ticks_per_phrase)
+    if beats.any(beat => beat.voice == voice) { return ahead }
+  }
+
+  horizon
+}

@@ -2,10 +2,11 @@
 import browser
 import gpu
 import graphics
-import ./kitchen { Kitchen }
+import widgets/tooltips
+import ./controls { Controls }
 import ./layout { Layout }
 import ./painter { Painter }
-import ./tunes
+import ./session
 
 // A hidden tab gets no frames, so the time between two is limited.
 const longest_frame_seconds = 0.25
@@ -14,7 +15,6 @@ var screen: HTMLCanvasElement? = none
 var has_gpu: Bool? = none
 var aspect: F32 = 1.9
 live layout = Layout(@aspect)
-var kitchen = Kitchen(tunes.all[0].recipe)
 
 // A browser may take its GPU away, as after a long sleep, and then have none for a while.
 task find_gpu {
@@ -35,21 +35,25 @@ task play {
   var painter = Painter(), last_frame = await Window.next_frame()
   loop {
     now = await Window.next_frame()
-    @kitchen.pass_time(min((now - last_frame) / 1000.0, longest_frame_seconds))
+    session.pass_time(min((now - last_frame) / 1000.0, longest_frame_seconds))
     last_frame = now
     graphics.resize_to_display(canvas)
     @aspect = F32(max(canvas.width, 1)) / F32(max(canvas.height, 1))
-    painter.draw(canvas, @layout, @kitchen)
+    painter.draw(canvas, @layout, session.kitchen)
   }
 }
 
 view Page() {
-  <main>
-    <canvas
-      role="img"
-      aria-label="A pot of pea soup, seen from above."
-      on.mount={@screen = element}
-    ></canvas>
-    if @has_gpu == false { <p>"This page needs WebGPU."</p> }
+  <main class="dark">
+    <div class="scene">
+      <canvas
+        role="img"
+        aria-label="A turning pot of pea soup, seen from above. Beside it, Grand-maman plays the spoons and taps her heels, and each beat leaves a mark in the soup."
+        on.mount={@screen = element}
+      ></canvas>
+      if @has_gpu == false { <p>"This page needs WebGPU."</p> }
+    </div>
+    <Controls/>
+    <tooltips.Tooltips/>
   </main>
 }

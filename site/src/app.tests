@@ -7,10 +7,13 @@ import ./looking {
 
 with test_tabs
 
+const flame_tip = vec2(0.052, 1.176)
+
 // Names what lies on each of some spokes that are spaced evenly round the pot, with a letter each.
-fn petals(tab: BrowserTab, count: Size, from: F32 = 0.5, to: F32 = 0.75) -> Text {
+// It looks at their outer part, since farther in the fringes of two petals touch.
+fn petals(tab: BrowserTab, count: Size) -> Text {
   letters = List.filled_by(count, k => {
-    colors = spoke(tab, layout_of(tab).pot, F32(k) / F32(count) + 0.008, from, to)
+    colors = spoke(tab, layout_of(tab).pot, F32(k) / F32(count) + 0.004, 0.58, 0.76)
     if colors.count(is_herb) >= 4 { return "h" }
     if colors.count(is_carrot) >= 4 { return "c" }
     if colors.count(is_pea) >= 4 { "p" } else { "." }
@@ -43,7 +46,7 @@ test "the soup is in an enamel pot, on a ring of flame" {
   tab = open_kitchen()
   pot = layout_of(tab).pot
   expect is_white(color_in(tab, pot, vec2(0, 1.058))) and is_red(color_in(tab, pot, vec2(0, 1.085)))
-  expect is_blue(color_in(tab, pot, vec2(0.05, 1.15)))
+  expect is_blue(color_in(tab, pot, flame_tip))
 }
 
 test "the flower is still there after the GPU is lost" {
@@ -82,4 +85,35 @@ test "she sits beside the pot, and her spoons, heel and fingers flash as they st
   expect not is_pea(color_in(tab, room, by_knee)) and not is_carrot(color_in(tab, room, by_heel))
   skip(tab, 100ms)
   expect colors_in(tab, room, by_fingers).any(is_herb)
+}
+
+test "at half the flame, the fire shrinks and the petals double" {
+  set_time_limit(5m)
+  tab = open_kitchen()
+  tab.click("Half a turn to a bar")
+  expect tab.is_visible("0.50 turns to a bar") and tab.is_visible("The beats are lining up…")
+
+  skip(tab, 42_857ms)  // This is twenty bars.
+  expect tab.is_visible("A rosette of 16 petals!")
+  expect petals(tab, 32) == "c.h.".repeat(8)
+  expect not is_blue(color_in(tab, layout_of(tab).pot, flame_tip))
+}
+
+test "the page says how the flame compares with her tempo" {
+  tab = open_tab("/")
+  expect tab.is_visible("1.00 turns to a bar") and tab.is_visible("A rosette of 8 petals!")
+  tab.type("Flame", "114")
+  expect tab.is_visible("0.95 turns to a bar")
+  expect tab.is_visible("The soup lags behind her. Work the flame.")
+  tab.type("Flame", "126")
+  expect tab.is_visible("The soup outruns her. Turn it down.")
+}
+
+test "she knows other tunes, and leaves the flame as it is" {
+  tab = open_tab("/")
+  tab.type("Flame", "60")
+  tab.click("Seed 6")
+  expect tab.is_visible("Le Reel de la soupe") and tab.is_visible("Seed 7")
+  tab.click("Next tune")
+  expect tab.is_visible("La Marguerite") and tab.is_visible("0.50 turns to a bar")
 }

@@ -26,3 +26,7 @@ pub const all = [
 fn tune(name: Str, seed: Seed, rhythm: Rhythm) -> Tune {
   Tune { name, recipe: Recipe { rhythm, flame: matching_flame, seed } }
 }
+
+pub fn name_of(rhythm: Rhythm) -> Text {
+  all.first_where(known => known.recipe.rhythm == rhythm)?.name else "A tune of your own"
+}

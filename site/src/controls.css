@@ -1,0 +1,21 @@
+.controls {
+  display: flex;
+  flex-wrap: wrap;
+  align-items: center;
+  justify-content: center;
+  gap: 0.4rem clamp(1rem, 3vw, 3rem);
+  padding: 0.6rem 1rem;
+  border-top: 3px solid #8a5426;
+  user-select: none;
+}
+
+.flame { flex: 0 1 19rem; display: grid; }
+.flame header { display: flex; align-items: center; justify-content: center; gap: 0.3rem; font-variant-numeric: tabular-nums; }
+.flame input { width: 100%; margin: 0; }
+.notches { position: relative; height: 1.6rem; margin: 0 8px; }
+.notches button { position: absolute; translate: -50%; min-height: 0; height: 1.6rem; padding: 0 0.6rem; font-size: 1rem; }
+.verdict { margin: 0; text-align: center; white-space: nowrap; font: italic 0.95rem/1.5 var(--font-heading); }
+.in-flower { color: var(--pea); }
+
+.choices { display: grid; gap: 0.35rem; justify-items: center; --gap: 0.35rem; }
+.choices h1 { margin: 0; font: italic 1.2rem/1.3 var(--font-heading); }

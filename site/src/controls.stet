@@ -1,0 +1,71 @@
+// The panel under the picture.
+import icons { Icon }
+import ./recipe { highest_flame, lowest_flame, matching_flame }
+import ./session
+import ./tunes
+
+// These flames are marked on the dial.
+table Notch  | flame: Int | symbol: Str | label: Str {
+  third      | 40         | "⅓"         | "A third of a turn to a bar"
+  half       | 60         | "½"         | "Half a turn to a bar"
+  two_thirds | 80         | "⅔"         | "Two thirds of a turn to a bar"
+  whole      | 120        | "1"         | "One turn to a bar"
+}
+
+pub view Controls() {
+  <div class="controls">
+    <FlameDial/>
+    <Choices/>
+  </div>
+}
+
+view FlameDial() {
+  live speed = "{(F64(session.flame) / F64(matching_flame)).to_fixed(2)} turns to a bar"
+
+  <section class="flame" aria-label="The flame">
+    <header><Icon name={icons.flame}/><span class="speed">{@speed}</span></header>
+    <input
+      type="range"
+      aria-label="Flame"
+      aria-valuetext={@speed}
+      min={lowest_flame}
+      max={highest_flame}
+      value={Int(session.flame)}
+      on.input={session.set_flame(value)}
+    />
+    <div class="notches">
+      for notch in Notch.all {
+        <button
+          class="ghost small"
+          style.left="{F64(notch.flame - lowest_flame) * 100.0 / F64(highest_flame - lowest_flame)}%"
+          aria-label={notch.label}
+          aria-pressed={session.flame == notch.flame}
+          on.click={session.set_flame(notch.flame)}
+        >
+          {notch.symbol}
+        </button>
+      }
+    </div>
+    <p class="verdict" role="status" class.in-flower={session.verdict is :rosette(_)}>
+      {session.verdict.describe()}
+    </p>
+  </section>
+}
+
+view Choices() {
+  <section class="choices" aria-label="The tune">
+    <h1>{tunes.name_of(session.rhythm)}</h1>
+    <div class="row">
+      <button class="small" on.click={session.next_tune()}>
+        <Icon name={icons.music}/>"Next tune"
+      </button>
+      <button
+        class="small"
+        data-tip="Try other ornaments, and another curl to the petals"
+        on.click={session.next_seed()}
+      >
+        <Icon name={icons.sprout}/>"Seed {session.seed}"
+      </button>
+    </div>
+  </section>
+}

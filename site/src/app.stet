@@ -2,7 +2,10 @@
 import browser
 import gpu
 import graphics
+import shading { vec2 }
+import widgets/shortcuts
 import widgets/tooltips
+import ./commands
 import ./controls { Controls }
 import ./layout { Layout }
 import ./painter { Painter }
@@ -43,13 +46,26 @@ task play {
   }
 }
 
+fn touch(event: PointerEvent) {
+  uv = vec2(F32(event.x / event.width), F32(event.y / event.height))
+  if event.button == 0 and commands.part_touched(@layout, uv) is some(part) { session.tap(part) }
+}
+
 view Page() {
-  <main class="dark">
+  var keys = shortcuts.Listener()
+
+  <main
+    class="dark"
+    on.keydown={
+      if @keys.press(event, commands.all) is some(chosen) { commands.run(chosen, event.repeat) }
+    }
+  >
     <div class="scene">
       <canvas
         role="img"
         aria-label="A turning pot of pea soup, seen from above. Beside it, Grand-maman plays the spoons and taps her heels, and each beat leaves a mark in the soup."
         on.mount={@screen = element}
+        on.pointerdown={touch(event)}
       ></canvas>
       if @has_gpu == false { <p>"This page needs WebGPU."</p> }
     </div>

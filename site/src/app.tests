@@ -2,7 +2,7 @@ import shading { vec2 }
 import test_tabs { BrowserTab, css, open_tab, wait }
 import ./looking {
   color_in, colors_in, is_blue, is_carrot, is_herb, is_pea, is_red, is_white, layout_of,
-  open_kitchen, skip, spoke,
+  open_kitchen, skip, spoke, touch_at,
 }
 
 with test_tabs
@@ -20,6 +20,11 @@ fn petals(tab: BrowserTab, count: Size) -> Text {
   })
 
   letters.join("")
+}
+
+// The steps that the page shows as played, in one part's line.
+fn steps_of(tab: BrowserTab, part: Str) -> List<Int> {
+  List.filled_by(16, k => k + 1).filter(number => tab.is_checked("{part} on step {number}"))
 }
 
 test "a browser with no GPU is told what's missing" {
@@ -116,4 +121,35 @@ test "she knows other tunes, and leaves the flame as it is" {
   expect tab.is_visible("Le Reel de la soupe") and tab.is_visible("Seed 7")
   tab.click("Next tune")
   expect tab.is_visible("La Marguerite") and tab.is_visible("0.50 turns to a bar")
+}
+
+test "a pad or a key teaches her one part, and a box changes one step" {
+  tab = open_tab("/")
+  expect steps_of(tab, "Heel") == [1, 5, 9, 13] and steps_of(tab, "Roll") == [3, 7, 11, 15]
+  tab.click("Tap: Roll")
+  expect steps_of(tab, "Heel") == [1, 5, 9, 13] and steps_of(tab, "Roll") == [1]
+  tab.press("f")
+  tab.click("Heel on step 4")
+  expect steps_of(tab, "Heel") == [1, 4] and tab.is_visible("A tune of your own")
+  tab.press("down")
+  expect tab.value("Flame") == "119"
+}
+
+test "when she's hushed the soup clears, and a pattern tapped on her then grows its own flower" {
+  set_time_limit(5m)
+  tab = open_kitchen()
+  tab.click("Hush")
+  expect tab.is_visible("She’s resting. Tap her a pattern.")
+  skip(tab, 25_714ms)  // This is twelve bars.
+  expect petals(tab, 8) == "........"
+
+  (lap, foot, open_hand) = (vec2(0, 0), vec2(8, 24), vec2(13, -15))
+  for point in [lap, foot, open_hand] {
+    touch_at(tab, layout_of(tab).room, point)
+    skip(tab, 536ms)  // This is a quarter of a bar.
+  }
+
+  expect ["Spoons", "Heel", "Roll"].map(part => steps_of(tab, part)) == [[1], [5], [9]]
+  skip(tab, 26_250ms)
+  expect petals(tab, 8) == "p...h.c." and tab.is_visible("A rosette of 3 petals!")
 }

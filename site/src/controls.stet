@@ -1,6 +1,7 @@
 // The panel under the picture.
 import icons { Icon }
 import ./recipe { highest_flame, lowest_flame, matching_flame }
+import ./score { Score }
 import ./session
 import ./tunes
 
@@ -14,6 +15,7 @@ table Notch  | flame: Int | symbol: Str | label: Str {
 
 pub view Controls() {
   <div class="controls">
+    <Score/>
     <FlameDial/>
     <Choices/>
   </div>
@@ -65,6 +67,9 @@ view Choices() {
         on.click={session.next_seed()}
       >
         <Icon name={icons.sprout}/>"Seed {session.seed}"
+      </button>
+      <button class="small" data-tip="Clear the pattern" on.click={session.hush()}>
+        <Icon name={icons.eraser}/>"Hush"
       </button>
     </div>
   </section>

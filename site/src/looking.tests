@@ -36,6 +36,13 @@ fn pixel_in(box: BoundingBox, place: Place, point: Vec2) -> (F64, F64) {
   (F64(uv.x) * box.width, F64(uv.y) * box.height)
 }
 
+pub fn touch_at(tab: BrowserTab, place: Place, point: Vec2) {
+  (x, y) = pixel_in(tab.bounding_box(css("canvas")), place, point)
+  tab.point_at(css("canvas"), x, y)
+  tab.pointer_down()
+  tab.pointer_up()
+}
+
 pub fn colors_in(tab: BrowserTab, place: Place, points: [Vec2]) -> List<TestColor> {
   box = tab.bounding_box(css("canvas"))
   points.map(point => {

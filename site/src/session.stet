@@ -2,6 +2,7 @@
 import ./bloom
 import ./kitchen { Kitchen }
 import ./recipe { highest_flame, lowest_flame, seed_count }
+import ./rhythm { Part, parts, ticks_per_bar }
 import ./tunes
 
 pub var kitchen = Kitchen(tunes.all[0].recipe)
@@ -11,9 +12,20 @@ var tune_number = 0
 pub live flame = @kitchen.recipe.flame
 pub live seed = @kitchen.recipe.seed
 pub live rhythm = @kitchen.recipe.rhythm
+pub live step_now = @kitchen.pot.tick % ticks_per_bar / @rhythm.ticks_per_step()
 pub live verdict = bloom.judge(@kitchen.pot, @kitchen.recipe)
 
 pub fn pass_time(seconds: F64) { @kitchen.pass_time(seconds) }
+
+pub fn tap(part: Part) { @kitchen.tap(part) }
+
+pub fn set_step(number: Int, part: Part, is_played: Bool) {
+  @kitchen.recipe.rhythm.set(number, part, is_played)
+}
+
+pub fn hush() {
+  for part in parts { @kitchen.recipe.rhythm.clear(part) }
+}
 
 pub fn set_flame(wanted: Int) {
   @kitchen.recipe.flame = wanted.clamp(lowest_flame, highest_flame)

@@ -1,0 +1,47 @@
+// What the keys do, and what a touch on the picture does.
+import shading { Vec2 }
+import widgets/shortcuts { Command, Keys }
+import ./layout { Layout }
+import ./rhythm { Part }
+import ./session
+
+pub type Action = tap(Part) | nudge_flame(Int) | hush | next_tune
+
+pub table key_for(part: Part) -> Keys {
+  :clack => "j"
+  :heel  => "f"
+  else   => "k"
+}
+
+pub const all: List<Command<Action>> = [
+  Command { id: :tap(:clack), label: "Clack the spoons, for peas", keys: key_for(:clack) },
+  Command { id: :tap(:heel), label: "Drop a heel, for carrot", keys: key_for(:heel) },
+  Command { id: :tap(:roll), label: "Roll down her fingers, for herbs", keys: key_for(:roll) },
+  Command { id: :nudge_flame(1), label: "Turn the flame up", keys: "up" },
+  Command { id: :nudge_flame(-1), label: "Turn the flame down", keys: "down" },
+  Command { id: :hush, label: "Hush", keys: "h" },
+  Command { id: :next_tune, label: "Next tune", keys: "n" },
+]
+
+// Only the flame follows a key that's held down.
+pub fn run(chosen: Action, is_held: Bool) {
+  match chosen {
+    :nudge_flame(change) => session.set_flame(session.flame + change)
+    _ if is_held => return
+    :tap(part) => session.tap(part)
+    :hush => session.hush()
+    :next_tune => session.next_tune()
+  }
+}
+
+// Her feet play a heel, her open hand a roll, and the rest of her a clack, as the pot does too.
+// `uv` runs from (0, 0) to (1, 1) across the picture.
+pub fn part_touched(layout: Layout, uv: Vec2) -> Part? {
+  point = layout.view.top_left + uv * layout.view.size
+  if layout.pot.inward(point).length() < 1.1 { return :clack }
+
+  at = layout.room.inward(point)
+  if at.x.abs() > 23 or at.y < -43 or at.y > 31 { return none }
+  if at.y > 13 { return :heel }
+  if at.x > 6 and -21 < at.y < -8 { :roll } else { :clack }
+}

@@ -1,0 +1,41 @@
+.score { flex: 0 1 33rem; min-width: 0; display: grid; gap: 0.25rem; }
+
+.line { display: flex; align-items: center; gap: 2px; }
+.line[data-part="clack"] { --ingredient: var(--pea); --corners: 50%; }
+.line[data-part="heel"] { --ingredient: #ff8434; --corners: 20%; }
+.line[data-part="roll"] { --ingredient: #8fd052; --corners: 80% 10%; }
+
+.pad {
+  flex: none;
+  justify-content: space-between;
+  width: clamp(4rem, 12vw, 6.2rem);
+  height: 1.9rem;
+  min-height: 0;
+  margin-right: 0.3rem;
+  padding: 0 0.45rem;
+  font-weight: 600;
+  color: var(--panel);
+  background: var(--ingredient);
+  touch-action: none;
+}
+.pad:active { filter: brightness(1.3); }
+
+input {
+  appearance: none;
+  flex: 1;
+  width: 0;
+  height: auto;
+  aspect-ratio: 1;
+  margin: 0;
+  border: 1px solid #6d5541;
+  border-radius: var(--corners);
+  background: none;
+  scale: 0.86;
+  cursor: pointer;
+  transition: scale 0.25s, filter 0.25s;
+}
+input::before, input::after { content: none; }
+input.on-beat { background: #4b3627; }
+input:checked { border-color: transparent; background: var(--ingredient); }
+input.now { border-color: var(--cream); transition: none; }
+input.now:checked { scale: 1.12; filter: brightness(1.3); }

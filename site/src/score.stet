@@ -1,0 +1,45 @@
+// Her pattern, written out: a pad to tap each part on, and beside it a box for each step of the
+// bar.
+import widgets/shortcuts { KeyCaps }
+import ./commands { key_for }
+import ./rhythm { Part, parts }
+import ./session
+
+table title(part: Part) -> Str {
+  :clack => "Spoons"
+  :heel  => "Heel"
+  else   => "Roll"
+}
+
+pub view Score() {
+  <section class="score" aria-label="Her pattern">
+    for part in parts { <Line part={part}/> }
+  </section>
+}
+
+view Line(part: Part) {
+  live steps_per_beat = if session.rhythm.steps.size % 3 == 0 { 3 } else { 4 }
+
+  <div class="line" data-part={part.name}>
+    // A tap counts when the finger lands. A click with no count comes from the keyboard.
+    <button
+      class="pad"
+      aria-label="Tap: {title(part)}"
+      on.pointerdown={if event.button == 0 { session.tap(part) }}
+      on.click={if event.click_count == 0 { session.tap(part) }}
+    >
+      {title(part)}
+      <span class="wide-only"><KeyCaps keys={key_for(part)}/></span>
+    </button>
+    for number, step in session.rhythm.steps key number {
+      <input
+        type="checkbox"
+        aria-label="{title(part)} on step {number + 1}"
+        class.on-beat={number % @steps_per_beat == 0}
+        class.now={number == session.step_now}
+        checked={step.has(part)}
+        on.change={session.set_step(number, part, checked)}
+      />
+    }
+  </div>
+}

@@ -15,3 +15,5 @@ main { display: grid; grid-template: minmax(15rem, 1fr) auto / minmax(0, 1fr); h
 .scene { position: relative; overflow: hidden; }
 .scene canvas { position: absolute; inset: 0; width: 100%; height: 100%; touch-action: manipulation; }
 .scene > p { position: absolute; inset: 45% 0 auto; text-align: center; }
+
+.toasts { --toasts-inset: 1rem 1rem auto auto; }

@@ -4,12 +4,14 @@ import gpu
 import graphics
 import shading { vec2 }
 import widgets/shortcuts
+import widgets/toasts
 import widgets/tooltips
 import ./commands
 import ./controls { Controls }
 import ./layout { Layout }
 import ./painter { Painter }
 import ./session
+import ./supper { BowlButtons }
 
 // A hidden tab gets no frames, so the time between two is limited.
 const longest_frame_seconds = 0.25
@@ -38,11 +40,14 @@ task play {
   var painter = Painter(), last_frame = await Window.next_frame()
   loop {
     now = await Window.next_frame()
-    session.pass_time(min((now - last_frame) / 1000.0, longest_frame_seconds))
+    seconds = min((now - last_frame) / 1000.0, longest_frame_seconds)
     last_frame = now
+    session.pass_time(seconds)
+    supper.pass_time(seconds)
+
     graphics.resize_to_display(canvas)
     @aspect = F32(max(canvas.width, 1)) / F32(max(canvas.height, 1))
-    painter.draw(canvas, @layout, session.kitchen)
+    painter.draw(canvas, @layout, session.kitchen, supper.setting)
   }
 }
 
@@ -67,9 +72,11 @@ view Page() {
         on.mount={@screen = element}
         on.pointerdown={touch(event)}
       ></canvas>
+      <BowlButtons layout={@layout}/>
       if @has_gpu == false { <p>"This page needs WebGPU."</p> }
     </div>
     <Controls/>
+    <toasts.ToastList/>
     <tooltips.Tooltips/>
   </main>
 }

@@ -1,5 +1,6 @@
 import shading { vec2 }
 import test_tabs { BrowserTab, css, open_tab, wait }
+import ./layout { Place }
 import ./looking {
   color_in, colors_in, is_blue, is_carrot, is_herb, is_pea, is_red, is_white, layout_of,
   open_kitchen, skip, spoke, touch_at,
@@ -9,11 +10,11 @@ with test_tabs
 
 const flame_tip = vec2(0.052, 1.176)
 
-// Names what lies on each of some spokes that are spaced evenly round the pot, with a letter each.
+// Names what lies on each of some spokes that are spaced evenly round a soup, with a letter each.
 // It looks at their outer part, since farther in the fringes of two petals touch.
-fn petals(tab: BrowserTab, count: Size) -> Text {
+fn petals(tab: BrowserTab, place: Place, count: Size) -> Text {
   letters = List.filled_by(count, k => {
-    colors = spoke(tab, layout_of(tab).pot, F32(k) / F32(count) + 0.004, 0.58, 0.76)
+    colors = spoke(tab, place, F32(k) / F32(count) + 0.004, 0.58, 0.76)
     if colors.count(is_herb) >= 4 { return "h" }
     if colors.count(is_carrot) >= 4 { return "c" }
     if colors.count(is_pea) >= 4 { "p" } else { "." }
@@ -34,10 +35,10 @@ test "a browser with no GPU is told what's missing" {
 test "the page opens on a rosette of her first tune, which turns clockwise once to a bar" {
   set_time_limit(5m)
   tab = open_kitchen()
-  expect petals(tab, 16) == "c.h.c.h.c.h.c.h."
+  expect petals(tab, layout_of(tab).pot, 16) == "c.h.c.h.c.h.c.h."
   expect spoke(tab, layout_of(tab).pot, 0.04, 0.5, 0.7).count(is_pea) >= 5
   skip(tab, 134ms)  // This is a sixteenth of a bar.
-  expect petals(tab, 16) == ".c.h.c.h.c.h.c.h"
+  expect petals(tab, layout_of(tab).pot, 16) == ".c.h.c.h.c.h.c.h"
 }
 
 test "her ornaments leave barley between the petals" {
@@ -59,7 +60,7 @@ test "the flower is still there after the GPU is lost" {
   tab = open_kitchen()
   tab.lose_gpu(missing_for: 1s)
   skip(tab, 3s)
-  seen = petals(tab, 15)
+  seen = petals(tab, layout_of(tab).pot, 15)
   expect seen.has('c') and seen.has('h')
 }
 
@@ -100,7 +101,7 @@ test "at half the flame, the fire shrinks and the petals double" {
 
   skip(tab, 42_857ms)  // This is twenty bars.
   expect tab.is_visible("A rosette of 16 petals!")
-  expect petals(tab, 32) == "c.h.".repeat(8)
+  expect petals(tab, layout_of(tab).pot, 32) == "c.h.".repeat(8)
   expect not is_blue(color_in(tab, layout_of(tab).pot, flame_tip))
 }
 
@@ -141,7 +142,7 @@ test "when she's hushed the soup clears, and a pattern tapped on her then grows 
   tab.click("Hush")
   expect tab.is_visible("She’s resting. Tap her a pattern.")
   skip(tab, 25_714ms)  // This is twelve bars.
-  expect petals(tab, 8) == "........"
+  expect petals(tab, layout_of(tab).pot, 8) == "........"
 
   (lap, foot, open_hand) = (vec2(0, 0), vec2(8, 24), vec2(13, -15))
   for point in [lap, foot, open_hand] {
@@ -151,5 +152,73 @@ test "when she's hushed the soup clears, and a pattern tapped on her then grows 
 
   expect ["Spoons", "Heel", "Roll"].map(part => steps_of(tab, part)) == [[1], [5], [9]]
   skip(tab, 26_250ms)
-  expect petals(tab, 8) == "p...h.c." and tab.is_visible("A rosette of 3 petals!")
+  expect petals(tab, layout_of(tab).pot, 8) == "p...h.c."
+    and tab.is_visible("A rosette of 3 petals!")
+}
+
+test "a bowl is kept after a reload, and has her cook its recipe again" {
+  tab = open_tab("/")
+  tab.click("Next tune")
+  tab.type("Flame", "90")
+  tab.click("Ladle a bowl")
+  tab.reload()
+  expect tab.is_visible("Le Reel de la soupe")
+  tab.click("Cook bowl 1 again")
+  expect tab.is_visible("La Marguerite") and tab.is_visible("0.75 turns to a bar")
+  expect tab.is_visible("Seed 3")
+}
+
+test "a full table takes no more until a bowl is eaten, which can be undone" {
+  tab = open_tab("/")
+  for _ in 0..7 { tab.click("Ladle a bowl") }
+  expect tab.count(css(".bowl")) == 6
+    and tab.is_visible("Every bowl is full. Eat one to make room.")
+  tab.click("Eat bowl 3")
+  expect tab.count(css(".bowl")) == 5 and not tab.is_visible("Cook bowl 3 again")
+  tab.click("Undo")
+  expect tab.is_visible("Cook bowl 3 again")
+}
+
+test "two tabs ladle into the same row without spilling each other's bowls" {
+  (first, second) = (open_tab("/"), open_tab("/"))
+  second.click("Next tune")
+  first.click("Ladle a bowl")
+  second.click("Ladle a bowl")
+  first.click("Cook bowl 2 again")
+  second.click("Cook bowl 1 again")
+  expect first.is_visible("La Marguerite") and second.is_visible("Le Reel de la soupe")
+}
+
+test "the ladle carries the flower to the first bowl, where it stays still until it's eaten" {
+  set_time_limit(5m)
+  tab = open_kitchen()
+  scene = layout_of(tab)
+  expect is_white(color_in(tab, scene.bowl(0), vec2(0.5, 0.5)))
+  tab.click("Ladle a bowl")
+  wait(17ms)  // A serving is drawn only once, so this frame can't be skipped.
+  skip(tab, 280ms)
+  handle = color_in(tab, scene.pot, vec2(0.57, 0.76))
+  expect handle.b > 180 and handle.b > handle.r
+  expect petals(tab, scene.bowl(0), 8) == "........"
+
+  skip(tab, 1500ms)
+  expect petals(tab, scene.bowl(0), 8) == "chchchch"
+  expect petals(tab, scene.bowl(1), 8) == "........"
+  tab.hover("Cook bowl 1 again")
+  skip(tab, 3s)
+  expect petals(tab, scene.held_up(scene.bowl(0)), 8) == "chchchch"
+  tab.click("Eat bowl 1")
+  skip(tab, 1s)
+  expect petals(tab, scene.bowl(0), 8) == "........"
+}
+
+test "after a reload, a bowl shows its own flower and not the pot's" {
+  set_time_limit(5m)
+  tab = open_kitchen()
+  skip(tab, 268ms)  // This is an eighth of a bar.
+  tab.click("Ladle a bowl")
+  tab.reload()
+  wait(17ms)
+  expect petals(tab, layout_of(tab).pot, 8) == "chchchch"
+  expect petals(tab, layout_of(tab).bowl(0), 8) == "hchchchc"
 }

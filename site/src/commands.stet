@@ -4,8 +4,9 @@ import widgets/shortcuts { Command, Keys }
 import ./layout { Layout }
 import ./rhythm { Part }
 import ./session
+import ./supper
 
-pub type Action = tap(Part) | nudge_flame(Int) | hush | next_tune
+pub type Action = tap(Part) | nudge_flame(Int) | ladle | hush | next_tune
 
 pub table key_for(part: Part) -> Keys {
   :clack => "j"
@@ -19,6 +20,7 @@ pub const all: List<Command<Action>> = [
   Command { id: :tap(:roll), label: "Roll down her fingers, for herbs", keys: key_for(:roll) },
   Command { id: :nudge_flame(1), label: "Turn the flame up", keys: "up" },
   Command { id: :nudge_flame(-1), label: "Turn the flame down", keys: "down" },
+  Command { id: :ladle, label: "Ladle a bowl", keys: "b" },
   Command { id: :hush, label: "Hush", keys: "h" },
   Command { id: :next_tune, label: "Next tune", keys: "n" },
 ]
@@ -29,6 +31,7 @@ pub fn run(chosen: Action, is_held: Bool) {
     :nudge_flame(change) => session.set_flame(session.flame + change)
     _ if is_held => return
     :tap(part) => session.tap(part)
+    :ladle => supper.ladle()
     :hush => session.hush()
     :next_tune => session.next_tune()
   }

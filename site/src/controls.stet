@@ -1,8 +1,9 @@
 // The panel under the picture.
 import icons { Icon }
-import ./recipe { highest_flame, lowest_flame, matching_flame }
+import ./recipe { highest_flame, lowest_flame }
 import ./score { Score }
 import ./session
+import ./supper
 import ./tunes
 
 // These flames are marked on the dial.
@@ -22,14 +23,12 @@ pub view Controls() {
 }
 
 view FlameDial() {
-  live speed = "{(F64(session.flame) / F64(matching_flame)).to_fixed(2)} turns to a bar"
-
   <section class="flame" aria-label="The flame">
-    <header><Icon name={icons.flame}/><span class="speed">{@speed}</span></header>
+    <header><Icon name={icons.flame}/><span class="speed">{session.speed}</span></header>
     <input
       type="range"
       aria-label="Flame"
-      aria-valuetext={@speed}
+      aria-valuetext={session.speed}
       min={lowest_flame}
       max={highest_flame}
       value={Int(session.flame)}
@@ -70,6 +69,11 @@ view Choices() {
       </button>
       <button class="small" data-tip="Clear the pattern" on.click={session.hush()}>
         <Icon name={icons.eraser}/>"Hush"
+      </button>
+    </div>
+    <div class="row">
+      <button class="small primary" on.click={supper.ladle()}>
+        <Icon name={icons.soup}/>"Ladle a bowl"
       </button>
     </div>
   </section>

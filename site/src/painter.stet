@@ -4,6 +4,7 @@ import browser
 import gpu
 import graphics { Frame, RenderPass }
 import shading { black }
+import ./bowls { Bowls, Setting }
 import ./granny
 import ./kitchen { Kitchen }
 import ./layout { Layout }
@@ -15,11 +16,18 @@ import ./specks { Speck }
 import ./stove
 import ./surface
 
-pub type Painter { specks: gpu.Buffer<Speck> }
+pub type Painter { specks: gpu.Buffer<Speck>, bowls: Bowls }
 
-pub fn Painter.new() -> Painter { Painter { specks: specks.new() } }
+pub fn Painter.new() -> Painter { Painter { specks: specks.new(), bowls: Bowls() } }
 
-pub fn Painter.draw(edit self, canvas: HTMLCanvasElement, layout: Layout, kitchen: Kitchen) {
+pub fn Painter.draw(
+  edit self,
+  canvas: HTMLCanvasElement,
+  layout: Layout,
+  kitchen: Kitchen,
+  setting: Setting,
+) {
+  @bowls.update(setting, edit @specks)
   specks.arrange(edit @specks, kitchen.soup())
   frame = Frame.new(canvas)
   pixel_size = layout.view.size.y / F32(frame.height)
@@ -28,6 +36,7 @@ pub fn Painter.draw(edit self, canvas: HTMLCanvasElement, layout: Layout, kitche
     room.draw(edit pass, kitchen.time(), kitchen.bar_progress())
     shapes.draw(edit pass, granny.figure(Pose(kitchen)))
     @draw_stove(edit pass, layout, kitchen, pixel_size)
+    @bowls.draw(edit pass, layout, setting)
   })
 }
 

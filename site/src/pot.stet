@@ -1,5 +1,6 @@
 // The marks on the soup, and the current that carries them. Other modules can't write a Pot's
 // fields, so these methods are the only ways to make a mark or to move one.
+import json { Json }
 import ./recipe { Beat, Flame, PhraseTick, Recipe, matching_flame, ticks_per_phrase }
 import ./rhythm { Part, Voice, ticks_per_bar }
 
@@ -13,6 +14,8 @@ pub type Distance = Int where 0 <= it < journey
 // `flame` is the one that was burning when the beat was played, `age` ticks ago.
 pub data Mark { beat: Beat, flame: Flame, age: Size = 0, carried: Distance = 0 }
   where age <= carried
+
+pub Mark is Json
 
 // The marks run from the oldest to the newest.
 pub type Pot { pub readonly tick: PhraseTick = 0, pub readonly marks: List<Mark> = [] }

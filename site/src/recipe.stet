@@ -1,4 +1,5 @@
 // A recipe is all that a flower depends on. It says which beats she plays at each tick.
+import json { Json }
 import ./rhythm { BarTick, Part, Rhythm, Step, Voice, ticks_per_bar }
 
 // At the matching flame the soup turns exactly once to a bar. Its speed is in proportion.
@@ -20,8 +21,14 @@ const grace_swing = 12
 pub type Swing = Int where grace_swing <= it <= longest_swing
 
 pub data Beat { voice: Voice, tick: BarTick, swing: Swing }
+pub Beat is Json
 
 pub data Recipe { rhythm: Rhythm, flame: Flame, seed: Seed }
+pub Recipe is Json
+
+pub fn Recipe.speed(self) -> Text {
+  "{(F64(@flame) / F64(matching_flame)).to_fixed(2)} turns to a bar"
+}
 
 // She plays every stroke that she was taught, on its tick, and puts ornaments only in the rests.
 pub fn Recipe.beats_at(self, tick: PhraseTick) -> List<Beat> {

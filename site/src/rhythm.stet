@@ -1,5 +1,6 @@
 // The pattern that Grand-maman keeps up: one bar of equal steps, and what she plays on each.
 // Time is counted in whole ticks, so a beat never drifts.
+import json { Json }
 
 pub const ticks_per_second = 112
 pub const ticks_per_bar = 240
@@ -8,11 +9,14 @@ pub type BarTick = Int where 0 <= it < ticks_per_bar
 
 // A grace note is an ornament of her own, so it's the one voice that can't be taught as a part.
 pub type Voice = clack | heel | roll | grace
+pub Voice is Json
+
 pub type Part = Voice where it != :grace
 
 pub const parts: [Part; 3] = [:clack, :heel, :roll]
 
 pub data Step { clack: Bool = false, heel: Bool = false, roll: Bool = false }
+pub Step is Json
 
 pub fn Step.has(self, part: Part) -> Bool {
   match part {
@@ -26,6 +30,7 @@ pub fn Step.is_rest(self) -> Bool { self == Step {} }
 
 // A jig has 12 steps to the bar, a crooked tune 15 and a reel 16. All of their bars last as long.
 pub data Rhythm { steps: List<Step> } where steps.size is 12 | 15 | 16
+pub Rhythm is Json
 
 // Reads a line for each part, in which "x" is a stroke, as in "x...x...x...x...".
 pub fn Rhythm.written(clacks: Str, heels: Str, rolls: Str) -> Rhythm {

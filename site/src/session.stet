@@ -1,7 +1,7 @@
 // The page's state, and all that a person can do to it.
 import ./bloom
 import ./kitchen { Kitchen }
-import ./recipe { highest_flame, lowest_flame, seed_count }
+import ./recipe { Recipe, highest_flame, lowest_flame, seed_count }
 import ./rhythm { Part, parts, ticks_per_bar }
 import ./tunes
 
@@ -10,6 +10,7 @@ var tune_number = 0
 
 // The kitchen changes at every frame, so the controls follow these instead.
 pub live flame = @kitchen.recipe.flame
+pub live speed = @kitchen.recipe.speed()
 pub live seed = @kitchen.recipe.seed
 pub live rhythm = @kitchen.recipe.rhythm
 pub live step_now = @kitchen.pot.tick % ticks_per_bar / @rhythm.ticks_per_step()
@@ -30,6 +31,8 @@ pub fn hush() {
 pub fn set_flame(wanted: Int) {
   @kitchen.recipe.flame = wanted.clamp(lowest_flame, highest_flame)
 }
+
+pub fn cook(recipe: Recipe) { @kitchen.recipe = recipe }
 
 pub fn next_seed() { @kitchen.recipe.seed = (@seed + 1) % seed_count }
 

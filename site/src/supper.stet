@@ -1,0 +1,79 @@
+// The bowls on the page: the row that the browser keeps, and the buttons that lie over it.
+import icons { Icon }
+import storage
+import widgets/toasts
+import ./bowls { Ladling, Setting }
+import ./layout { Layout }
+import ./servings { BowlNumber, Row, Serving, bowl_count }
+import ./session
+import ./tunes
+
+const ladling_seconds = 1.6
+
+live row = storage.slot("bowls", Row())
+var ladlings: List<Ladling> = []
+var admired: BowlNumber? = none
+
+pub live setting = Setting { row: @row.value, ladlings: @ladlings, admired: @admired }
+
+pub fn pass_time(seconds: F64) {
+  if @ladlings.is_empty() { return }
+  for edit ladling in @ladlings { ladling.progress += F32(seconds / ladling_seconds) }
+  @ladlings.retain(ladling => ladling.progress < 1)
+}
+
+pub fn ladle() {
+  serve(Serving { recipe: session.kitchen.recipe, marks: session.kitchen.pot.marks })
+}
+
+fn serve(serving: Serving) {
+  bowl = @row.value.first_empty() else {
+    toasts.show("Every bowl is full. Eat one to make room.")
+    return
+  }
+
+  @row.change(it => it.serve(serving))
+  @ladlings.push(Ladling { bowl })
+}
+
+action eat(number: BowlNumber) {
+  overlap if running
+
+  eaten = @row.value.bowls[number] else return
+  @row.change(it => it.eat(number))
+  @ladlings.retain(ladling => ladling.bowl != number)
+  @admired = none
+  if await toasts.show_with_button("Miam! That was bowl {number + 1}.", "Undo") { serve(eaten) }
+}
+
+pub view BowlButtons(layout: Layout) {
+  for number in 0..bowl_count {
+    serving = @row.value.bowls[number] else continue
+    place = layout.bowl(number)
+    percent = (place.origin - layout.view.top_left) / layout.view.size * 100
+
+    <div
+      class="bowl"
+      style.left="{percent.x}%"
+      style.top="{percent.y}%"
+      style.width="{place.scale * 2 * bowls.rim / layout.view.size.x * 100}%"
+    >
+      <button
+        class="plain again"
+        aria-label="Cook bowl {number + 1} again"
+        title="Cook this again: {tunes.name_of(serving.recipe.rhythm)}, {serving.recipe.speed()}, seed {serving.recipe.seed}"
+        on.click={session.cook(serving.recipe)}
+        on.pointerenter={@admired = number}
+        on.pointerleave={@admired = none}
+      ></button>
+      <button
+        class="eat"
+        aria-label="Eat bowl {number + 1}"
+        data-tip="Eat it"
+        on.click={eat(number)}
+      >
+        <Icon name={icons.utensils}/>
+      </button>
+    </div>
+  }
+}

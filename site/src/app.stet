@@ -11,6 +11,7 @@ import ./controls { Controls }
 import ./layout { Layout }
 import ./painter { Painter }
 import ./session
+import ./speaker
 import ./supper { BowlButtons }
 
 // A hidden tab gets no frames, so the time between two is limited.
@@ -61,7 +62,9 @@ view Page() {
 
   <main
     class="dark"
+    on.pointerup={speaker.wake()}
     on.keydown={
+      speaker.wake()
       if @keys.press(event, commands.all) is some(chosen) { commands.run(chosen, event.repeat) }
     }
   >

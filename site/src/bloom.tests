@@ -13,9 +13,9 @@ test "each flame is judged by what it does to her first tune" {
 test "a new flower isn't open until it has replaced the old one" {
   var kitchen = Kitchen(tunes.all[0].recipe)
   if each(true, false) { kitchen.recipe.flame = 60 } else { kitchen.recipe = tunes.all[2].recipe }
-  kitchen.pass_time(15.0)
+  _ = kitchen.pass_time(15.0)
   expect judge(kitchen.pot, kitchen.recipe) == :opening
-  kitchen.pass_time(25.0)
+  _ = kitchen.pass_time(25.0)
   expect judge(kitchen.pot, kitchen.recipe) is :rosette(_)
 }
 

@@ -3,6 +3,7 @@ import icons { Icon }
 import ./recipe { highest_flame, lowest_flame }
 import ./score { Score }
 import ./session
+import ./speaker
 import ./supper
 import ./tunes
 
@@ -47,7 +48,7 @@ view FlameDial() {
         </button>
       }
     </div>
-    <p class="verdict" role="status" class.in-flower={session.verdict is :rosette(_)}>
+    <p class="verdict" role="status" class.in-flower={session.is_in_flower}>
       {session.verdict.describe()}
     </p>
   </section>
@@ -74,6 +75,15 @@ view Choices() {
     <div class="row">
       <button class="small primary" on.click={supper.ladle()}>
         <Icon name={icons.soup}/>"Ladle a bowl"
+      </button>
+      <button
+        class="small icon"
+        aria-label="Sound"
+        data-tip="Sound"
+        aria-pressed={speaker.is_on}
+        on.click={speaker.toggle()}
+      >
+        <Icon name={if speaker.is_on { icons.volume_2 } else { icons.volume_x }}/>
       </button>
     </div>
   </section>

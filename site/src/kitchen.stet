@@ -33,12 +33,16 @@ pub fn Kitchen.new(recipe: Recipe) -> Kitchen {
   kitchen
 }
 
-pub fn Kitchen.pass_time(edit self, seconds: F64) {
+// Returns how many ticks have passed.
+pub fn Kitchen.pass_time(edit self, seconds: F64) -> Int {
+  before = @ticks
   @spare += seconds * F64(ticks_per_second)
   while @spare >= 1.0 {
     @tick()
     @spare -= 1.0
   }
+
+  @ticks - before
 }
 
 pub fn Kitchen.tick(edit self) {
@@ -51,7 +55,8 @@ pub fn Kitchen.tick(edit self) {
 fn Kitchen.change_feet(edit self) { @is_on_left_foot = not @is_on_left_foot }
 
 // Teaches her a stroke on the nearest step. The first tap after a pause begins that part afresh.
-pub fn Kitchen.tap(edit self, part: Part) {
+// Returns whether she struck at once.
+pub fn Kitchen.tap(edit self, part: Part) -> Bool {
   is_going_on = @last_taps.get(part) is some(then) and @ticks - then < lesson_pause
   if not is_going_on { @recipe.rhythm.clear(part) }
   @last_taps[part] = @ticks
@@ -63,9 +68,10 @@ pub fn Kitchen.tap(edit self, part: Part) {
   // If the step has gone by without that stroke, she plays it now, and in time from the next bar.
   ticks_late = @pot.tick - nearest * step_ticks
   was_played = @pot.ticks_since(part) is some(ago) and ago <= ticks_late
-  if ticks_late < 0 or was_played { return }
+  if ticks_late < 0 or was_played { return false }
   @pot.knock(part, @recipe.flame)
   if part == :heel { @change_feet() }
+  true
 }
 
 pub fn Kitchen.soup(self) -> Soup {

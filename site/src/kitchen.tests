@@ -11,7 +11,7 @@ fn playing(clacks: Str, heels: Str) -> Kitchen {
 fn tap_after(edit kitchen: Kitchen, waits: [Int]) {
   for ticks in waits {
     for _ in 0..ticks { kitchen.tick() }
-    kitchen.tap(:clack)
+    _ = kitchen.tap(:clack)
   }
 }
 
@@ -38,7 +38,7 @@ test "a tap is answered by just one stroke, however early or late it is" {
 
 test "the marks don't depend on the frame rate" {
   var smooth = Kitchen.empty(tunes.all[0].recipe), jerky = Kitchen.empty(tunes.all[0].recipe)
-  for _ in 0..128 * 5 { smooth.pass_time(1.0 / 128.0) }
-  for _ in 0..4 * 5 { jerky.pass_time(0.25) }
+  for _ in 0..128 * 5 { _ = smooth.pass_time(1.0 / 128.0) }
+  for _ in 0..4 * 5 { _ = jerky.pass_time(0.25) }
   expect smooth.pot == jerky.pot and smooth.pot.tick == 560
 }

@@ -3,6 +3,8 @@ import ./bloom
 import ./kitchen { Kitchen }
 import ./recipe { Recipe, highest_flame, lowest_flame, seed_count }
 import ./rhythm { Part, parts, ticks_per_bar }
+import ./sounds { Cue }
+import ./speaker
 import ./tunes
 
 pub var kitchen = Kitchen(tunes.all[0].recipe)
@@ -15,10 +17,16 @@ pub live seed = @kitchen.recipe.seed
 pub live rhythm = @kitchen.recipe.rhythm
 pub live step_now = @kitchen.pot.tick % ticks_per_bar / @rhythm.ticks_per_step()
 pub live verdict = bloom.judge(@kitchen.pot, @kitchen.recipe)
+pub live is_in_flower = @verdict is :rosette(_)
 
-pub fn pass_time(seconds: F64) { @kitchen.pass_time(seconds) }
+pub fn pass_time(seconds: F64) {
+  ticks = @kitchen.pass_time(seconds)
+  for cue in sounds.cues(@kitchen.pot, ticks, @is_in_flower) { speaker.play(cue) }
+}
 
-pub fn tap(part: Part) { @kitchen.tap(part) }
+pub fn tap(part: Part) {
+  if @kitchen.tap(part) { speaker.play(Cue { sound: :stroke(part) }) }
+}
 
 pub fn set_step(number: Int, part: Part, is_played: Bool) {
   @kitchen.recipe.rhythm.set(number, part, is_played)

@@ -222,3 +222,16 @@ test "after a reload, a bowl shows its own flower and not the pot's" {
   expect petals(tab, layout_of(tab).pot, 8) == "chchchch"
   expect petals(tab, layout_of(tab).bowl(0), 8) == "hchchchc"
 }
+
+test "she works the flame herself, until a person does" {
+  set_time_limit(5m)
+  tab = open_kitchen(500, 500)
+  skip(tab, 18s)
+  expect tab.is_checked("Let her cook") and tab.value("Flame") == "60"
+  tab.type("Flame", "100")
+  skip(tab, 1s)
+  expect not tab.is_checked("Let her cook") and tab.value("Flame") == "100"
+  tab.click("Let her cook")
+  skip(tab, 100ms)
+  expect tab.value("Flame") == "120"
+}

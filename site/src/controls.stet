@@ -76,6 +76,15 @@ view Choices() {
       <button class="small primary" on.click={supper.ladle()}>
         <Icon name={icons.soup}/>"Ladle a bowl"
       </button>
+      <label class="her-turn" data-tip="She picks the tunes and works the flame, until you do">
+        <input
+          type="checkbox"
+          role="switch"
+          checked={session.is_she_cooking}
+          on.change={session.let_her_cook(checked)}
+        />
+        "Let her cook"
+      </label>
       <button
         class="small icon"
         aria-label="Sound"

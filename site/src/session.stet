@@ -1,5 +1,6 @@
 // The page's state, and all that a person can do to it.
 import ./bloom
+import ./habits
 import ./kitchen { Kitchen }
 import ./recipe { Recipe, highest_flame, lowest_flame, seed_count }
 import ./rhythm { Part, parts, ticks_per_bar }
@@ -7,8 +8,10 @@ import ./sounds { Cue }
 import ./speaker
 import ./tunes
 
-pub var kitchen = Kitchen(tunes.all[0].recipe)
-var tune_number = 0
+pub var kitchen = Kitchen(habits.recipe_after(0))
+
+// How long she has been cooking by herself. It's none once a person has taken over.
+var ticks_alone: Int? = 0
 
 // The kitchen changes at every frame, so the controls follow these instead.
 pub live flame = @kitchen.recipe.flame
@@ -18,34 +21,47 @@ pub live rhythm = @kitchen.recipe.rhythm
 pub live step_now = @kitchen.pot.tick % ticks_per_bar / @rhythm.ticks_per_step()
 pub live verdict = bloom.judge(@kitchen.pot, @kitchen.recipe)
 pub live is_in_flower = @verdict is :rosette(_)
+pub live is_she_cooking = @ticks_alone is not none
 
 pub fn pass_time(seconds: F64) {
   ticks = @kitchen.pass_time(seconds)
   for cue in sounds.cues(@kitchen.pot, ticks, @is_in_flower) { speaker.play(cue) }
+
+  so_far = @ticks_alone else return
+  @ticks_alone = so_far + ticks
+  @kitchen.recipe = habits.recipe_after(so_far + ticks)
+}
+
+pub fn let_her_cook(is_allowed: Bool) {
+  @ticks_alone = if is_allowed { 0 } else { none }
 }
 
 pub fn tap(part: Part) {
+  let_her_cook(false)
   if @kitchen.tap(part) { speaker.play(Cue { sound: :stroke(part) }) }
 }
 
+pub fn cook(recipe: Recipe) {
+  let_her_cook(false)
+  @kitchen.recipe = recipe
+}
+
 pub fn set_step(number: Int, part: Part, is_played: Bool) {
+  let_her_cook(false)
   @kitchen.recipe.rhythm.set(number, part, is_played)
 }
 
 pub fn hush() {
+  let_her_cook(false)
   for part in parts { @kitchen.recipe.rhythm.clear(part) }
 }
 
 pub fn set_flame(wanted: Int) {
-  @kitchen.recipe.flame = wanted.clamp(lowest_flame, highest_flame)
+  cook(Recipe { ..@kitchen.recipe, flame: wanted.clamp(lowest_flame, highest_flame) })
 }
 
-pub fn cook(recipe: Recipe) { @kitchen.recipe = recipe }
-
-pub fn next_seed() { @kitchen.recipe.seed = (@seed + 1) % seed_count }
-
-pub fn next_tune() {
-  @tune_number = (@tune_number + 1) % tunes.all.size
-  tune = tunes.all[@tune_number].recipe
-  (@kitchen.recipe.rhythm, @kitchen.recipe.seed) = (tune.rhythm, tune.seed)
+pub fn next_seed() {
+  cook(Recipe { ..@kitchen.recipe, seed: (@seed + 1) % seed_count })
 }
+
+pub fn next_tune() { cook(Recipe { ..tunes.after(@rhythm), flame: @flame }) }

@@ -48,7 +48,7 @@ task play {
 
     graphics.resize_to_display(canvas)
     @aspect = F32(max(canvas.width, 1)) / F32(max(canvas.height, 1))
-    painter.draw(canvas, @layout, session.kitchen, supper.setting)
+    painter.draw(canvas, @layout, session.kitchen, supper.setting, session.delight)
   }
 }
 

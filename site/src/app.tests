@@ -235,3 +235,13 @@ test "she works the flame herself, until a person does" {
   skip(tab, 100ms)
   expect tab.value("Flame") == "120"
 }
+
+test "she sings and the cat looks up, but only while the pot is in flower" {
+  set_time_limit(5m)
+  tab = open_kitchen()
+  (room, open_mouth, raised_brow) = (layout_of(tab).room, vec2(0, -22.3), vec2(24.6, 16.4))
+  expect color_in(tab, room, open_mouth).g < 80 and color_in(tab, room, raised_brow).r > 210
+  tab.type("Flame", "111")
+  skip(tab, 1071ms)  // This is half a bar, after which she sits as she did before.
+  expect color_in(tab, room, open_mouth).g > 140 and color_in(tab, room, raised_brow).r < 195
+}

@@ -11,7 +11,7 @@ const lips = srgb(0x93303a)
 const dark_brown = srgb(0x38221c)
 const wire = srgb(0x9a6a1c)
 
-pub fn head(time: F32) -> List<Shape> {
+pub fn head(time: F32, delight: F32) -> List<Shape> {
   behind: List<Shape> = [
     rod(vec2(-5.6, -12), vec2(5.2, -9.2), 0.35, wire),
     oval(vec2(0, -9.8), vec2(4.2, 3.4), hair),
@@ -26,11 +26,13 @@ pub fn head(time: F32) -> List<Shape> {
     arc(vec2(0, 0.6), vec2(0, -0.9), 0.9, 0.15, wire),
     oval(vec2(0, 2.2), vec2(1.5, 1.3), blush).soft(0.5),
     arc(vec2(0, 2), vec2(0, 1.1), 1.2, 0.13, crease),
-    arc(vec2(0, 2.4), vec2(0, 3.3), 0.8, 0.22, lips),
+    arc(vec2(0, 2.1), vec2(0, 3.3), 0.65 + 0.2 * delight, 0.22, lips),
+    oval(vec2(0, 5.4 + 0.3 * delight), vec2(0.2, 0.1) + vec2(1.5, 0.9) * delight, lips).flat(),
   ]
 
-  is_blinking = fract(time / 4.3) > 0.965
-  behind + half(-1, is_blinking) + half(1, is_blinking) + middle
+  // She blinks now and then, and shuts her eyes for longer while she sings.
+  is_shut = fract(time / 4.3) > 0.965 - 0.6 * delight
+  behind + half(-1, is_shut) + half(1, is_shut) + middle
 }
 
 // `side` is -1.0 or 1.0.

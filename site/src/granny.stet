@@ -1,6 +1,8 @@
 // Grand-maman in her chair, as a list of shapes in the room's units. Left and right are ours.
 import math { tau }
-import shading { Rgb, Vec2, black, direction, mix, saturate, sin, smoothstep, srgb, vec2, white }
+import shading {
+  Rgb, Vec2, black, direction, fract, mix, saturate, sin, smoothstep, srgb, vec2, white,
+}
 import ./cloth { linen }
 import ./face { skin }
 import ./pose { Pose, Stroke }
@@ -30,6 +32,7 @@ pub fn figure(pose: Pose) -> List<Shape> {
     + spoon_arm(pose)
     + open_arm(pose)
     + all_sparks(pose)
+    + notes(pose)
 }
 
 // ## Where her joints are
@@ -133,7 +136,8 @@ fn upper_body(pose: Pose) -> List<Shape> {
   ]
 
   nod = 0.7 * (1 - pose.heel.lift())
-  head = face.head(pose.time).map(part => part.posed(vec2(0, -29.2 + nod), sway(pose) * 2.2))
+  head = face.head(pose.time, pose.delight)
+    .map(part => part.posed(vec2(0, -29.2 + nod), sway(pose) * 2.2))
   (trunk + head).map(part => part.posed(Vec2.zero(), sway(pose)))
 }
 
@@ -213,5 +217,21 @@ fn sparks(center: Vec2, stroke: Stroke, voice: Voice) -> List<Shape> {
       (center + outward * (3.4 + progress * 4), center + outward * (5.4 + progress * 2.4))
     limb(near, far, 0.25, 0.75 * (1 - progress), look.light.mix(look.dark, 0.3))
       .flat(1 - progress.powi(3))
+  })
+}
+
+// The air that she hums drifts off toward the pot.
+fn notes(pose: Pose) -> List<Shape> {
+  [F32(0), 0.33, 0.67].flat_map(head_start => {
+    progress = fract(pose.bar + head_start)
+    at = vec2(-11.5 - progress * 9, -31 - progress * 10 + sin((progress + head_start) * tau) * 1.2)
+    strokes = [
+      oval(Vec2.zero(), vec2(1.05, 0.75), shawl, tilt: -0.4),
+      rod(vec2(0.85, -0.2), vec2(0.85, -3.6), 0.18, shawl),
+      limb(vec2(0.95, -3.4), vec2(2.2, -2.2), 0.35, 0.15, shawl),
+    ]
+
+    alpha = pose.delight * smoothstep(0, 0.15, progress) * smoothstep(1, 0.7, progress)
+    strokes.map(stroke => stroke.flat(alpha).posed(at, 0.2 - progress * 0.5))
   })
 }

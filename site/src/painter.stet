@@ -5,6 +5,7 @@ import gpu
 import graphics { Frame, RenderPass }
 import shading { black }
 import ./bowls { Bowls, Setting }
+import ./cat
 import ./granny
 import ./kitchen { Kitchen }
 import ./layout { Layout }
@@ -26,15 +27,18 @@ pub fn Painter.draw(
   layout: Layout,
   kitchen: Kitchen,
   setting: Setting,
+  delight: F32,
 ) {
   @bowls.update(setting, edit @specks)
   specks.arrange(edit @specks, kitchen.soup())
+  pose = Pose(kitchen, delight)
+
   frame = Frame.new(canvas)
   pixel_size = layout.view.size.y / F32(frame.height)
   frame.render_to_screen(black, (edit pass) => {
     pass.camera = layout.camera(layout.room)
     room.draw(edit pass, kitchen.time(), kitchen.bar_progress())
-    shapes.draw(edit pass, granny.figure(Pose(kitchen)))
+    shapes.draw(edit pass, granny.figure(pose) + cat.figure(pose))
     @draw_stove(edit pass, layout, kitchen, pixel_size)
     @bowls.draw(edit pass, layout, setting)
   })

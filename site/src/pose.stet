@@ -28,17 +28,20 @@ pub data Pose {
   grace: Stroke,
   // The foot that came down last is -1.0 on our left, and 1.0 on our right.
   planted_foot: F32,
+  // This eases from 0.0 to 1.0 when the pot comes into flower.
+  delight: F32,
   bar: F32,
   time: F32,
 }
 
-pub fn Pose.new(kitchen: Kitchen) -> Pose {
+pub fn Pose.new(kitchen: Kitchen, delight: F32 = 0) -> Pose {
   Pose {
     clack: stroke_of(kitchen, :clack),
     heel: stroke_of(kitchen, :heel),
     roll: stroke_of(kitchen, :roll),
     grace: stroke_of(kitchen, :grace),
     planted_foot: if kitchen.is_on_left_foot { -1 } else { 1 },
+    delight,
     bar: kitchen.bar_progress(),
     time: kitchen.time(),
   }

@@ -1,4 +1,5 @@
 // The page's state, and all that a person can do to it.
+import shading { saturate }
 import ./bloom
 import ./habits
 import ./kitchen { Kitchen }
@@ -9,6 +10,9 @@ import ./speaker
 import ./tunes
 
 pub var kitchen = Kitchen(habits.recipe_after(0))
+
+// Her face follows the flower, from 0.0 to 1.0, over half a second.
+pub var delight: F32 = 1
 
 // How long she has been cooking by herself. It's none once a person has taken over.
 var ticks_alone: Int? = 0
@@ -26,6 +30,7 @@ pub live is_she_cooking = @ticks_alone is not none
 pub fn pass_time(seconds: F64) {
   ticks = @kitchen.pass_time(seconds)
   for cue in sounds.cues(@kitchen.pot, ticks, @is_in_flower) { speaker.play(cue) }
+  @delight = saturate(@delight + F32(seconds) * (if @is_in_flower { 2 } else { -2 }))
 
   so_far = @ticks_alone else return
   @ticks_alone = so_far + ticks

@@ -48,11 +48,7 @@ pub fn Bowls.update(edit self, setting: Setting, edit scratch: gpu.Buffer<Speck>
 }
 
 fn portray(serving: Serving, edit scratch: gpu.Buffer<Speck>) -> Portrait {
-  specks.arrange(edit scratch, Soup {
-    marks: serving.marks,
-    flame: serving.recipe.flame,
-    seed: serving.recipe.seed,
-  })
+  specks.arrange(edit scratch, Soup { marks: serving.marks, flame: serving.recipe.flame })
 
   texture = graphics.create_texture_by_drawing(
     portrait_pixels,

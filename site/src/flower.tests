@@ -25,7 +25,7 @@ test "a pot forgets another tune, another flame and a stray knock" {
   racket = Rhythm { steps: List.filled(16, Step { clack: true, roll: true }) }
   var fresh = Pot(), used = Pot()
   simmer(edit used, Recipe { rhythm: racket, flame: 43, seed: 1 }, 1)
-  used.knock(:heel, 43)
+  used.knock(:heel, wanted)
 
   simmer(edit fresh, wanted, 2)
   simmer(edit used, wanted, 2)

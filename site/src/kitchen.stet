@@ -69,19 +69,13 @@ pub fn Kitchen.tap(edit self, part: Part) -> Bool {
   ticks_late = @pot.tick - nearest * step_ticks
   was_played = @pot.ticks_since(part) is some(ago) and ago <= ticks_late
   if ticks_late < 0 or was_played { return false }
-  @pot.knock(part, @recipe.flame)
+  @pot.knock(part, @recipe)
   if part == :heel { @change_feet() }
   true
 }
 
 pub fn Kitchen.soup(self) -> Soup {
-  Soup {
-    marks: @pot.marks,
-    flame: @recipe.flame,
-    seed: @recipe.seed,
-    flowed: @flowed,
-    spare: F32(@spare),
-  }
+  Soup { marks: @pot.marks, flame: @recipe.flame, flowed: @flowed, spare: F32(@spare) }
 }
 
 // The seconds that move the flames and the steam. They begin again each hour, to fit an F32.

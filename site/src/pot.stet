@@ -1,7 +1,9 @@
 // The marks on the soup, and the current that carries them. Other modules can't write a Pot's
 // fields, so these methods are the only ways to make a mark or to move one.
 import json { Json }
-import ./recipe { Beat, Flame, PhraseTick, Recipe, matching_flame, ticks_per_phrase }
+import ./recipe {
+  Beat, Flame, PhraseTick, Recipe, Seed, longest_swing, matching_flame, ticks_per_phrase,
+}
 import ./rhythm { Part, Voice, ticks_per_bar }
 
 // The current is one spiral groove, and the soup moves along it by the flame's number at each tick.
@@ -11,8 +13,8 @@ pub const journey = 12 * turn
 
 pub type Distance = Int where 0 <= it < journey
 
-// `flame` is the one that was burning when the beat was played, `age` ticks ago.
-pub data Mark { beat: Beat, flame: Flame, age: Size = 0, carried: Distance = 0 }
+// `flame` and `seed` are those of the moment when the beat was played, `age` ticks ago.
+pub data Mark { beat: Beat, flame: Flame, seed: Seed = 0, age: Size = 0, carried: Distance = 0 }
   where age <= carried
 
 pub Mark is Json
@@ -40,13 +42,13 @@ pub fn Pot.advance(edit self, recipe: Recipe) {
 }
 
 // She answers a tap with a stroke of her own, there and then.
-pub fn Pot.knock(edit self, part: Part, flame: Flame) {
+pub fn Pot.knock(edit self, part: Part, recipe: Recipe) {
   claim @tick == old @tick
   claim @marks.size == old @marks.size + 1 and @marks[..old @marks.size] == old @marks
   claim @marks.last() is some(mark) and mark.beat.voice == part and mark.carried == 0
 
-  beat = Beat { voice: part, tick: @tick % ticks_per_bar, swing: recipe.longest_swing }
-  @marks.push(Mark { beat, flame })
+  beat = Beat { voice: part, tick: @tick % ticks_per_bar, swing: longest_swing }
+  @marks.push(Mark { beat, flame: recipe.flame, seed: recipe.seed })
 }
 
 // How many ticks ago she last played this voice.
@@ -59,7 +61,7 @@ pub fn struck(recipe: Recipe, tick: PhraseTick) -> List<Mark> {
   claim result.map(mark => mark.beat) == recipe.beats_at(tick)
   claim every mark in result { mark.carried == 0 and mark.age == 0 }
 
-  recipe.beats_at(tick).map(beat => Mark { beat, flame: recipe.flame })
+  recipe.beats_at(tick).map(beat => Mark { beat, flame: recipe.flame, seed: recipe.seed })
 }
 
 pub fn carry(marks: [Mark], flame: Flame) -> List<Mark> {

@@ -30,6 +30,6 @@ test "a mark sinks after twelve turns" {
 test "a knock makes a mark at once" {
   var pot = cooked(120, 1)
   expect pot.ticks_since(:heel) is none
-  pot.knock(:heel, 120)
+  pot.knock(:heel, Recipe { rhythm: three_clacks, flame: 120, seed: 1 })
   expect pot.ticks_since(:heel) == 0
 }

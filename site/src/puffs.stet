@@ -41,6 +41,7 @@ pub data Puff {
   carried: F32,
   length: F32,
   age: F32,
+  seed: i32,
 }
 
 // The puffs come in the order of their specks, so that a speck can search for its own.
@@ -68,6 +69,7 @@ fn puffs_of(mark: Mark, flowed: Flowed) -> List<Puff> {
     carried: in_turns(mark.carried),
     length: in_turns(length),
     age: F32(mark.age),
+    seed: i32(mark.seed),
   }
 
   if to == from + size { return [puff] }

@@ -5,7 +5,7 @@ import shading { Vec2, abs, direction, exp, mix, modulo, random, sin, smoothstep
 import ./current { in_turns, journey_turns }
 import ./pot { Mark }
 import ./puffs { Flowed, Ingredient, Puff }
-import ./recipe { Flame, Seed }
+import ./recipe { Flame }
 
 // `height` runs from 0.0, out of sight in the broth, to 1.0 on top of it. `luck` is a random number
 // from 0.0 to 1.0 that makes one pea unlike the next. `edge` is 0.0 in the heart of a puff and
@@ -21,7 +21,7 @@ pub data Speck {
 }
 
 // The soup at one instant, which is `spare` of a tick after its marks last moved.
-pub data Soup { marks: [Mark], flame: Flame, seed: Seed, flowed: Flowed = 0, spare: F32 = 0 }
+pub data Soup { marks: [Mark], flame: Flame, flowed: Flowed = 0, spare: F32 = 0 }
 
 // How far the broth has gone round.
 pub fn Soup.turns(self) -> F32 { in_turns(@flowed) + in_turns(@flame) * @spare }
@@ -34,9 +34,6 @@ pub fn arrange(edit specks: gpu.Buffer<Speck>, soup: Soup) {
     flowed: in_turns(soup.flowed),
     spare_ticks: soup.spare,
     spare_turns: in_turns(soup.flame) * soup.spare,
-    curl: mix(0.8, 1.8, random(soup.seed)) * (if soup.seed % 5 == 0 { -1 } else { 1 }),
-    fullness: mix(0.8, 1.1, random(soup.seed + 1000)),
-    seed: soup.seed,
   }
 
   specks.each((number, edit speck) => {
@@ -47,9 +44,8 @@ pub fn arrange(edit specks: gpu.Buffer<Speck>, soup: Soup) {
   })
 }
 
-// The seed decides how the boil opens a puff: `curl` bends its ends inward or outward, and
-// `fullness` is how wide it gets.
-data Boil { flowed: F32, spare_ticks: F32, spare_turns: F32, curl: F32, fullness: F32, seed: Seed }
+// The part of a Soup that the GPU needs.
+data Boil { flowed: F32, spare_ticks: F32, spare_turns: F32 }
 
 fn puff_holding(number: i32, lifted: [Puff]) -> Puff? {
   after = lifted.partition_point(puff => puff.from <= number)
@@ -80,7 +76,7 @@ fn Boil.sunken_speck(self, number: Size) -> Speck {
 fn Boil.lifted_speck(self, number: Size, puff: Puff) -> Speck {
   ingredient = ingredient_of(number)
   rank = Int(i32.wrap(number) -% puff.from +% puff.skipped)
-  (luck, stray) = (random(rank * 3 + @seed), random(rank * 3 + @seed + 1))
+  (luck, stray) = (random(rank * 3 + puff.seed), random(rank * 3 + puff.seed + 1))
   (turns, age) = (puff.carried + @spare_turns, puff.age + @spare_ticks)
 
   // It bursts from the spot as a round puff, which the current then fans out along the groove.
@@ -88,11 +84,12 @@ fn Boil.lifted_speck(self, number: Size, puff: Puff) -> Speck {
   burst = 1 + 0.6 * freshness - 1.3 * exp(-age / 4)
   offset = in_disc(rank, puff.size) * (burst * (1 + scatter(ingredient) * stray.powi(3)))
   suppleness = smoothstep(0, 1.5, turns) * smoothstep(0.04, 0.1, puff.length)
-  bend = @curl * suppleness * (mix(abs(offset.x), offset.x * offset.x, 0.5) - 0.4)
+  bend = curl(puff.seed) * suppleness * (mix(abs(offset.x), offset.x * offset.x, 0.5) - 0.4)
   inward = offset.y * thickness(ingredient) * (1 + freshness) + bend
   progress = (turns + inward) / journey_turns
-  half_width =
-    0.005 + 0.002 * freshness + puff.length * (0.02 + 0.5 * @fullness * fan(ingredient, progress))
+  half_width = 0.005
+    + 0.002 * freshness
+    + puff.length * (0.02 + 0.5 * fullness(puff.seed) * fan(ingredient, progress))
 
   Speck {
     ingredient,
@@ -104,6 +101,13 @@ fn Boil.lifted_speck(self, number: Size, puff: Puff) -> Speck {
     freshness,
   }
 }
+
+// How far the ends of a puff bend. They usually bend inward, which makes a pointed petal.
+fn curl(seed: Int) -> F32 {
+  mix(0.8, 1.8, random(seed)) * (if i32.wrap(seed) % 5 == 0 { -1 } else { 1 })
+}
+
+fn fullness(seed: Int) -> F32 { mix(0.8, 1.1, random(seed +% 1000)) }
 
 // Turning by the golden angle packs points evenly, as a sunflower does its seeds.
 fn in_disc(rank: Int, size: i32) -> Vec2 {

@@ -14,6 +14,12 @@ main { display: grid; grid-template: minmax(15rem, 1fr) auto / minmax(0, 1fr); h
 
 .scene { position: relative; overflow: hidden; }
 .scene canvas { position: absolute; inset: 0; width: 100%; height: 100%; touch-action: manipulation; }
-.scene > p { position: absolute; inset: 45% 0 auto; text-align: center; }
+.scene > p {
+  position: absolute;
+  inset: 0.5rem auto auto 0.7rem;
+  margin: 0;
+  font: italic clamp(0.7rem, 2.1vmin, 1.3rem)/1.25 var(--font-heading);
+  pointer-events: none;
+}
 
 .toasts { --toasts-inset: 1rem 1rem auto auto; }

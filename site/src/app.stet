@@ -76,7 +76,11 @@ view Page() {
         on.pointerdown={touch(event)}
       ></canvas>
       <BowlButtons layout={@layout}/>
-      if @has_gpu == false { <p>"This page needs WebGPU."</p> }
+      if @has_gpu == false {
+        <p>"This page needs WebGPU."</p>
+      } else if session.is_she_cooking {
+        <p>"Tap her a pattern," <br/> "then work the flame."</p>
+      }
     </div>
     <Controls/>
     <toasts.ToastList/>

@@ -245,3 +245,21 @@ test "she sings and the cat looks up, but only while the pot is in flower" {
   skip(tab, 1071ms)  // This is half a bar, after which she sits as she did before.
   expect color_in(tab, room, open_mouth).g > 140 and color_in(tab, room, raised_brow).r < 195
 }
+
+test "the page says how to play" {
+  tab = open_tab("/")
+  tab.click("How to play")
+  expect tab.is_visible("Work the flame") and tab.is_visible("Drop a heel, for carrot")
+  tab.click("Back to the soup")
+  expect not tab.is_visible("Work the flame")
+}
+
+test "on a phone, the pot is above her and the controls fit" {
+  set_time_limit(5m)
+  tab = open_kitchen(390, 780)
+  scene = layout_of(tab)
+  expect scene.pot.origin.y < scene.room.origin.y and petals(tab, scene.pot, 8) == "chchchch"
+  expect is_red(color_in(tab, scene.room, vec2(-10, -19)))
+  expect tab.has_text(css(".scene p"), "Tap her a pattern,")
+  expect not tab.overflows_horizontally(css("html"))
+}

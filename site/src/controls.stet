@@ -1,5 +1,6 @@
 // The panel under the picture.
 import icons { Icon }
+import ./help { HelpButton }
 import ./recipe { highest_flame, lowest_flame }
 import ./score { Score }
 import ./session
@@ -94,6 +95,7 @@ view Choices() {
       >
         <Icon name={if speaker.is_on { icons.volume_2 } else { icons.volume_x }}/>
       </button>
+      <HelpButton/>
     </div>
   </section>
 }

@@ -27,13 +27,8 @@ pub fn Layout.new(aspect: F32) -> Layout {
     Layout { view, pot, stove_corner: vec2(102, 9999), room, row_width }
   } else {
     room = Place { origin: vec2(50, 135), scale: 0.72 }
-    Layout {
-      view: fit(vec2(100, 174), aspect),
-      pot,
-      stove_corner: vec2(9999, 101),
-      room,
-      row_width: 96,
-    }
+    view = fit(vec2(100, 174), aspect)
+    Layout { view, pot, stove_corner: vec2(9999, 101), room, row_width: min(view.size.x - 4, 120) }
   }
 }
 
@@ -51,7 +46,7 @@ pub fn Layout.camera(self, place: Place) -> Camera2d {
 pub fn Layout.bowl(self, number: BowlNumber) -> Place {
   spacing = @row_width / bowl_count
   offset = vec2((F32(number) + 0.5) * spacing - @row_width / 2, 45 * @room.scale)
-  Place { origin: @room.origin + offset, scale: min(spacing * 0.395, 7.2 * @room.scale) }
+  Place { origin: @room.origin + offset, scale: min(spacing * 0.385, 6.7 * @room.scale) }
 }
 
 // Where a bowl is held for a closer look.

@@ -1,6 +1,6 @@
-.score { flex: 0 1 33rem; min-width: 0; display: grid; gap: 0.25rem; }
+.score { flex: 2 1 17rem; min-width: 0; max-width: 33rem; display: grid; gap: 0.25rem; }
 
-.line { display: flex; align-items: center; gap: 2px; }
+.line { display: flex; align-items: center; justify-content: space-between; gap: 2px; }
 .line[data-part="clack"] { --ingredient: var(--pea); --corners: 50%; }
 .line[data-part="heel"] { --ingredient: #ff8434; --corners: 20%; }
 .line[data-part="roll"] { --ingredient: #8fd052; --corners: 80% 10%; }
@@ -8,7 +8,7 @@
 .pad {
   flex: none;
   justify-content: space-between;
-  width: clamp(4rem, 12vw, 6.2rem);
+  width: clamp(4.3rem, 12vw, 6.2rem);
   height: 1.9rem;
   min-height: 0;
   margin-right: 0.3rem;
@@ -18,12 +18,14 @@
   background: var(--ingredient);
   touch-action: none;
 }
+.pad :global(kbd) { color: inherit; background: none; }
 .pad:active { filter: brightness(1.3); }
 
 input {
   appearance: none;
   flex: 1;
   width: 0;
+  max-width: 1.9rem;
   height: auto;
   aspect-ratio: 1;
   margin: 0;

@@ -17,3 +17,8 @@
 @media (hover: hover) {
   .bowl:not(:hover, :focus-within) .eat { opacity: 0; }
 }
+
+/* A phone's bowls are too small to share with a button. */
+@media (max-width: 40rem), (max-height: 30rem) {
+  .eat { right: calc(50% - 0.75rem); bottom: 92%; }
+}

@@ -1,0 +1,44 @@
+// How to play.
+import icons { Icon }
+import widgets/dialog
+import widgets/shortcuts
+import ./commands
+
+pub view HelpButton() {
+  var is_open = false
+
+  <button
+    class="small icon"
+    aria-label="How to play"
+    data-tip="How to play"
+    on.click={@is_open = true}
+  >
+    <Icon name={icons.info}/>
+  </button>
+  if @is_open {
+    <dialog.Dialog aria-label="Pea Soup Reel" on.close={@is_open = false}>
+      <div class="stack">
+        <h2 tabindex="-1" autofocus>"Pea Soup Reel"</h2>
+        <p>
+          "Each clack of Grand-maman’s spoons brings up peas, each heel carrot, and each roll herbs. "
+          "The barley comes from grace notes of her own. The current does the rest."
+        </p>
+        <p>
+          <strong>"Tap her a pattern"</strong>
+          " on the pads or the keys, or on her spoons, feet and open hand. She keeps it up. "
+          "After a pause, your next tap begins that part afresh."
+        </p>
+        <p>
+          <strong>"Work the flame"</strong>
+          " until the soup turns once to a bar, and wait. Then try half that speed."
+        </p>
+        <p>
+          <strong>"Ladle out your favourites."</strong>
+          " Choose a bowl, and she’ll cook it again."
+        </p>
+        <shortcuts.Sheet commands={commands.all}/>
+        <button class="primary" on.click={@is_open = false}>"Back to the soup"</button>
+      </div>
+    </dialog.Dialog>
+  }
+}

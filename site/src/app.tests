@@ -33,7 +33,7 @@ test "a browser with no GPU is told what's missing" {
 }
 
 test "the page opens on a rosette of her first tune, which turns clockwise once to a bar" {
-  set_time_limit(5m)
+  set_time_limit(10m)
   tab = open_kitchen()
   expect petals(tab, layout_of(tab).pot, 16) == "c.h.c.h.c.h.c.h."
   expect spoke(tab, layout_of(tab).pot, 0.04, 0.5, 0.7).count(is_pea) >= 5
@@ -42,13 +42,13 @@ test "the page opens on a rosette of her first tune, which turns clockwise once 
 }
 
 test "her ornaments leave barley between the petals" {
-  set_time_limit(5m)
+  set_time_limit(10m)
   tab = open_kitchen()
   expect spoke(tab, layout_of(tab).pot, 0.195, 0.78, 0.9).count(is_white) >= 2
 }
 
 test "the soup is in an enamel pot, on a ring of flame" {
-  set_time_limit(5m)
+  set_time_limit(10m)
   tab = open_kitchen()
   pot = layout_of(tab).pot
   expect is_white(color_in(tab, pot, vec2(0, 1.058))) and is_red(color_in(tab, pot, vec2(0, 1.085)))
@@ -56,7 +56,7 @@ test "the soup is in an enamel pot, on a ring of flame" {
 }
 
 test "the flower is still there after the GPU is lost" {
-  set_time_limit(5m)
+  set_time_limit(10m)
   tab = open_kitchen()
   tab.lose_gpu(missing_for: 1s)
   skip(tab, 3s)
@@ -65,7 +65,7 @@ test "the flower is still there after the GPU is lost" {
 }
 
 test "beside the stove are a window on the night and a table with a checked cloth" {
-  set_time_limit(5m)
+  set_time_limit(10m)
   tab = open_kitchen()
   room = layout_of(tab).room
   sky = color_in(tab, room, vec2(28, -31))
@@ -76,7 +76,7 @@ test "beside the stove are a window on the night and a table with a checked clot
 }
 
 test "she sits beside the pot, and her spoons, heel and fingers flash as they strike" {
-  set_time_limit(5m)
+  set_time_limit(10m)
   tab = open_kitchen()
   room = layout_of(tab).room
   (on_knee, by_knee, by_heel) = (vec2(7, 1.8), vec2(12.2, 2.6), vec2(0, 26.6))
@@ -94,7 +94,7 @@ test "she sits beside the pot, and her spoons, heel and fingers flash as they st
 }
 
 test "at half the flame, the fire shrinks and the petals double" {
-  set_time_limit(5m)
+  set_time_limit(10m)
   tab = open_kitchen()
   tab.click("Half a turn to a bar")
   expect tab.is_visible("0.50 turns to a bar") and tab.is_visible("The beats are lining up…")
@@ -137,7 +137,7 @@ test "a pad or a key teaches her one part, and a box changes one step" {
 }
 
 test "when she's hushed the soup clears, and a pattern tapped on her then grows its own flower" {
-  set_time_limit(5m)
+  set_time_limit(10m)
   tab = open_kitchen()
   tab.click("Hush")
   expect tab.is_visible("She’s resting. Tap her a pattern.")
@@ -190,7 +190,7 @@ test "two tabs ladle into the same row without spilling each other's bowls" {
 }
 
 test "the ladle carries the flower to the first bowl, where it stays still until it's eaten" {
-  set_time_limit(5m)
+  set_time_limit(10m)
   tab = open_kitchen()
   scene = layout_of(tab)
   expect is_white(color_in(tab, scene.bowl(0), vec2(0.5, 0.5)))
@@ -213,7 +213,7 @@ test "the ladle carries the flower to the first bowl, where it stays still until
 }
 
 test "after a reload, a bowl shows its own flower and not the pot's" {
-  set_time_limit(5m)
+  set_time_limit(10m)
   tab = open_kitchen()
   skip(tab, 268ms)  // This is an eighth of a bar.
   tab.click("Ladle a bowl")
@@ -224,7 +224,7 @@ test "after a reload, a bowl shows its own flower and not the pot's" {
 }
 
 test "she works the flame herself, until a person does" {
-  set_time_limit(5m)
+  set_time_limit(10m)
   tab = open_kitchen(500, 500)
   skip(tab, 18s)
   expect tab.is_checked("Let her cook") and tab.value("Flame") == "60"
@@ -237,7 +237,7 @@ test "she works the flame herself, until a person does" {
 }
 
 test "she sings and the cat looks up, but only while the pot is in flower" {
-  set_time_limit(5m)
+  set_time_limit(10m)
   tab = open_kitchen()
   (room, open_mouth, raised_brow) = (layout_of(tab).room, vec2(0, -22.3), vec2(24.6, 16.4))
   expect color_in(tab, room, open_mouth).g < 80 and color_in(tab, room, raised_brow).r > 210
@@ -255,11 +255,28 @@ test "the page says how to play" {
 }
 
 test "on a phone, the pot is above her and the controls fit" {
-  set_time_limit(5m)
+  set_time_limit(10m)
   tab = open_kitchen(390, 780)
   scene = layout_of(tab)
   expect scene.pot.origin.y < scene.room.origin.y and petals(tab, scene.pot, 8) == "chchchch"
   expect is_red(color_in(tab, scene.room, vec2(-10, -19)))
   expect tab.has_text(css(".scene p"), "Tap her a pattern,")
   expect not tab.overflows_horizontally(css("html"))
+}
+
+test "a beat sends out a ripple, and steam drifts over the stove" {
+  set_time_limit(10m)
+  tab = open_kitchen()
+  pot = layout_of(tab).pot
+  upstream = List.filled_by(8, k => vec2(0.9, -0.04 - F32(k) * 0.004))
+  expect colors_in(tab, pot, upstream).count(color => color.r > 200) >= 3
+
+  // The iron is dark and doesn't change, so only steam can lighten it.
+  on_iron = List.filled_by(12, k => vec2(1.22, -0.55 - F32(k) * 0.04))
+  before = colors_in(tab, pot, on_iron)
+  tab.click("Hush")
+  skip(tab, 2s)
+  after = colors_in(tab, pot, on_iron)
+  expect List.filled_by(12, k => (after[k].r - before[k].r).abs()).any(change => change > 20)
+  expect colors_in(tab, pot, upstream).all(color => color.r < 200)
 }

@@ -16,7 +16,7 @@ const froth = srgb(0xe3c46e)
 pub data Look { dark: Rgb, light: Rgb, size: Vec2 }
 
 const pea = Look { dark: srgb(0xf0a30c), light: srgb(0xfff07a), size: vec2(0.0075, 0.0075) }
-const carrot = Look { dark: srgb(0xd9300a), light: srgb(0xff8324), size: vec2(0.0072, 0.0062) }
+const carrot = Look { dark: srgb(0xe8480c), light: srgb(0xff8324), size: vec2(0.0072, 0.0062) }
 const herb = Look { dark: srgb(0x1c7c34), light: srgb(0xa6e05a), size: vec2(0.011, 0.004) }
 const barley = Look { dark: srgb(0xf0dfc0), light: srgb(0xfffdf4), size: vec2(0.0095, 0.007) }
 

@@ -64,7 +64,11 @@ pub fn struck(recipe: Recipe, tick: PhraseTick) -> List<Mark> {
   recipe.beats_at(tick).map(beat => Mark { beat, flame: recipe.flame, seed: recipe.seed })
 }
 
+// The current invents no mark, and loses none before the middle.
 pub fn carry(marks: [Mark], flame: Flame) -> List<Mark> {
+  claim every later in result { marks.any(mark => mark.drifted(flame) == later) }
+  claim result.size == marks.count(mark => mark.carried + flame < journey)
+
   marks.filter_map(mark => mark.drifted(flame))
 }
 

@@ -52,7 +52,6 @@ proof fn new_marks_agree(a: [Pot], i: Int, b: [Pot], j: Int, recipe: Recipe, tic
   claim nearer_than(a[i].marks, reach) == nearer_than(b[j].marks, reach)
 
   if ticks > 0 {
-    prove follows(a[i - 1], a[i], recipe) and follows(b[j - 1], b[j], recipe)
     new_marks_agree(a, i - 1, b, j - 1, recipe, ticks - 1)
     nothing_overtakes(a[i - 1].marks, recipe.flame, reach - recipe.flame)
     nothing_overtakes(b[j - 1].marks, recipe.flame, reach - recipe.flame)

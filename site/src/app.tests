@@ -32,12 +32,14 @@ test "a browser with no GPU is told what's missing" {
   expect open_tab("/").is_visible("This page needs WebGPU.")
 }
 
-test "the page opens on a rosette of her first tune, which turns clockwise once to a bar" {
+test "the page opens on a rosette of her first tune, which turns once to a bar" {
   set_time_limit(10m)
   tab = open_kitchen()
   expect petals(tab, layout_of(tab).pot, 16) == "c.h.c.h.c.h.c.h."
   expect spoke(tab, layout_of(tab).pot, 0.04, 0.5, 0.7).count(is_pea) >= 5
+  expect tab.attribute(css("[data-part=heel] .now"), "aria-label") == "Heel on step 1"
   skip(tab, 134ms)  // This is a sixteenth of a bar.
+  expect tab.attribute(css("[data-part=heel] .now"), "aria-label") == "Heel on step 2"
   expect petals(tab, layout_of(tab).pot, 16) == ".c.h.c.h.c.h.c.h"
 }
 
@@ -143,6 +145,10 @@ test "when she's hushed the soup clears, and a pattern tapped on her then grows 
   expect tab.is_visible("She’s resting. Tap her a pattern.")
   skip(tab, 25_714ms)  // This is twelve bars.
   expect petals(tab, layout_of(tab).pot, 8) == "........"
+
+  // The broth itself is smooth, so any grain in it is the sunken specks.
+  broth = spoke(tab, layout_of(tab).pot, 0.3, 0.86, 0.93)
+  expect List.filled_by(9, k => (broth[k + 1].r - broth[k].r).abs()).sum() > 60
 
   (lap, foot, open_hand) = (vec2(0, 0), vec2(8, 24), vec2(13, -15))
   for point in [lap, foot, open_hand] {

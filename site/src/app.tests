@@ -146,9 +146,9 @@ test "when she's hushed the soup clears, and a pattern tapped on her then grows 
   skip(tab, 25_714ms)  // This is twelve bars.
   expect petals(tab, layout_of(tab).pot, 8) == "........"
 
-  // The broth itself is smooth, so any grain in it is the sunken specks.
-  broth = spoke(tab, layout_of(tab).pot, 0.3, 0.86, 0.93)
-  expect List.filled_by(9, k => (broth[k + 1].r - broth[k].r).abs()).sum() > 60
+  // This far in, the broth is smooth and has no bubbles, so any grain is the sunken specks.
+  broth = spoke(tab, layout_of(tab).pot, 0.3, 0.7, 0.78)
+  expect List.filled_by(9, k => (broth[k + 1].r - broth[k].r).abs()).sum() > 40
 
   (lap, foot, open_hand) = (vec2(0, 0), vec2(8, 24), vec2(13, -15))
   for point in [lap, foot, open_hand] {

@@ -9,6 +9,8 @@ import ./looking {
 with test_tabs
 
 const flame_tip = vec2(0.052, 1.176)
+const open_mouth = vec2(0, -22.3)
+const raised_brow = vec2(24.6, 16.4)
 
 // Names what lies on each of some spokes that are spaced evenly round a soup, with a letter each.
 // It looks at their outer part, since farther in the fringes of two petals touch.
@@ -245,11 +247,48 @@ test "she works the flame herself, until a person does" {
 test "she sings and the cat looks up, but only while the pot is in flower" {
   set_time_limit(10m)
   tab = open_kitchen()
-  (room, open_mouth, raised_brow) = (layout_of(tab).room, vec2(0, -22.3), vec2(24.6, 16.4))
+  room = layout_of(tab).room
   expect color_in(tab, room, open_mouth).g < 80 and color_in(tab, room, raised_brow).r > 210
   tab.type("Flame", "111")
   skip(tab, 1071ms)  // This is half a bar, after which she sits as she did before.
   expect color_in(tab, room, open_mouth).g > 140 and color_in(tab, room, raised_brow).r < 195
+}
+
+test "the announcement, her singing and the cat all wait for new petals to grow" {
+  set_time_limit(10m)
+  tab = open_kitchen()
+  room = layout_of(tab).room
+  for number in [2, 4, 6, 8] { tab.click("Heel on step {number}") }
+  expect tab.is_visible("The beats are lining up…")
+  skip(tab, 17s)
+  expect tab.is_visible("The beats are lining up…")
+  expect color_in(tab, room, open_mouth).g > 140 and color_in(tab, room, raised_brow).r < 195
+  skip(tab, 3s)
+  expect tab.is_visible("A rosette of 12 petals!")
+  expect color_in(tab, room, open_mouth).g < 80 and color_in(tab, room, raised_brow).r > 210
+}
+
+test "a tune that begins on nearly bare broth isn't announced until it has filled the pot" {
+  set_time_limit(10m)
+  tab = open_kitchen(500, 500)
+  tab.click("Hush")
+  skip(tab, 22s)
+  tab.click("Next tune")
+  expect tab.is_visible("The beats are lining up…")
+  skip(tab, 17s)
+  expect tab.is_visible("The beats are lining up…")
+  skip(tab, 3s)
+  expect tab.is_visible("A rosette of 8 petals!")
+}
+
+test "the rosette comes back when a step is unticked in time, and outlasts a new seed" {
+  tab = open_tab("/")
+  tab.click("Heel on step 10")
+  expect tab.is_visible("The beats are lining up…")
+  tab.click("Heel on step 10")
+  expect tab.is_visible("A rosette of 8 petals!")
+  tab.click("Seed 6")
+  expect tab.is_visible("A rosette of 8 petals!")
 }
 
 test "the page says how to play" {

@@ -1,4 +1,5 @@
 import ./kitchen { Kitchen }
+import ./rhythm { Rhythm, ticks_per_second }
 import ./tunes
 
 test "each flame is judged by what it does to her first tune" {
@@ -20,3 +21,71 @@ test "a new flower isn't open until it has replaced the old one" {
 }
 
 test "an empty pot has no flower yet" { expect judge(Pot(), tunes.all[0].recipe) == :opening }
+
+fn first_tune() -> Kitchen { Kitchen(tunes.all[0].recipe) }
+
+// Lets time pass, and returns the verdict at the start and each one that it changes to.
+fn verdicts_over(edit kitchen: Kitchen, seconds: Int) -> List<Bloom> {
+  var verdicts: List<Bloom> = [judge(kitchen.pot, kitchen.recipe)]
+  for _ in 0..seconds * ticks_per_second {
+    kitchen.tick()
+    verdict = judge(kitchen.pot, kitchen.recipe)
+    if verdicts.last() != verdict { verdicts.push(verdict) }
+  }
+
+  verdicts
+}
+
+test "new petals aren't announced until they've grown" {
+  var kitchen = first_tune()
+  for number in [1, 3, 5, 7] { kitchen.recipe.rhythm.set(number, :heel, true) }
+  expect verdicts_over(edit kitchen, 17) == [:opening]
+  expect verdicts_over(edit kitchen, 3) == [:opening, :rosette(12)]
+}
+
+test "after a hush, the flower isn't open until the bare broth has gone by" {
+  var kitchen = first_tune()
+  for part in rhythm.parts { kitchen.recipe.rhythm.clear(part) }
+  expect verdicts_over(edit kitchen, each(22, 5)) == [:silent]
+  kitchen.recipe = tunes.after(kitchen.recipe.rhythm)
+  expect verdicts_over(edit kitchen, 17) == [:opening]
+  expect verdicts_over(edit kitchen, 3) == [:opening, :rosette(8)]
+  expect verdicts_over(edit kitchen, 30) == [:rosette(8)]
+}
+
+test "a petal that's there already has to get its new herbs" {
+  var kitchen = first_tune()
+  kitchen.recipe.rhythm.set(0, :roll, true)
+  expect verdicts_over(edit kitchen, 17) == [:opening]
+  expect verdicts_over(edit kitchen, 3) == [:opening, :rosette(8)]
+}
+
+test "at half the flame, new petals take twice as long" {
+  var kitchen = first_tune()
+  kitchen.recipe.flame = 60
+  expect verdicts_over(edit kitchen, 45) == [:opening, :rosette(16)]
+  kitchen.recipe.rhythm.set(1, :heel, true)
+  expect verdicts_over(edit kitchen, 36) == [:opening]
+  expect verdicts_over(edit kitchen, 3) == [:opening, :rosette(18)]
+}
+
+test "a new seed leaves the flower open" {
+  var kitchen = first_tune()
+  kitchen.recipe.seed += 1
+  expect verdicts_over(edit kitchen, 30) == [:rosette(8)]
+}
+
+test "a step that's taken back before she reaches it spoils nothing" {
+  var kitchen = first_tune()
+  kitchen.recipe.rhythm.set(9, :heel, true)
+  expect verdicts_over(edit kitchen, 1) == [:opening]
+  kitchen.recipe.rhythm.set(9, :heel, false)
+  expect verdicts_over(edit kitchen, 3) == [:rosette(8)]
+}
+
+// At this flame a spoke meets the next step at each turn, so nine rests leave one bare for nine.
+test "a petal isn't counted before it has a mark, even when the first nine turns are right" {
+  rhythm = Rhythm.written(".xxxxxxx........", "................", "................")
+  var kitchen = Kitchen.empty(Recipe { rhythm, flame: 128, seed: 0 })
+  expect verdicts_over(edit kitchen, 60) == [:opening, :rosette(14), :rosette(15)]
+}

@@ -1,14 +1,45 @@
 // Judges whether the pot is in flower. This only looks: nothing here affects a mark.
 import ./pot { Mark, Pot, journey, turn }
-import ./recipe { Recipe, matching_flame }
+import ./recipe { Recipe, matching_flame, ticks_per_phrase }
 import ./rhythm { Part }
 
 // A spoke needs this many marks on it to look like a petal.
 const marks_per_petal = 5
 
+// Only the first nine turns are judged. The last three are too near the middle to spoil anything.
+pub const judged_length = 9 * turn
+
 pub type Bloom = silent | too_slow | too_fast | opening | rosette(petals: Size)
 
+// The judged turns have a mark of a part just where this recipe would have left one.
+pub spec fn holds_flower(soup: Pot, recipe: Recipe) -> Bool {
+  every part: Part {
+    every distance in 0..judged_length {
+      has_mark(soup, part, distance) == would_have_mark(soup, recipe, part, distance)
+    }
+  }
+}
+
+spec fn has_mark(soup: Pot, part: Part, distance: Int) -> Bool {
+  soup.marks.any(mark => mark.beat.voice == part and mark.carried == distance)
+}
+
+spec fn would_have_mark(soup: Pot, recipe: Recipe, part: Part, distance: Int) -> Bool {
+  played_at = (soup.tick - distance / recipe.flame).floor_mod(ticks_per_phrase)
+  distance % recipe.flame == 0 and recipe.beats_at(played_at).any(beat => beat.voice == part)
+}
+
 pub fn judge(soup: Pot, recipe: Recipe) -> Bloom {
+  spec lines_up = not recipe.rhythm.is_silent() and petal_count(recipe) is not none
+  spec taught = soup.marks.filter(mark => mark.beat.voice != :grace)
+
+  claim (result is :rosette(_)) == (lines_up and holds_flower(soup, recipe))
+
+  // It never counts more petals than the pot has spokes with a stroke on them.
+  claim if result is :rosette(petals) {
+    petals <= Set.of(taught.map(mark => mark.carried % turn)).size
+  }
+
   if recipe.rhythm.is_silent() { return :silent }
   petals = petal_count(recipe) else {
     return if recipe.flame < matching_flame { :too_slow } else { :too_fast }

@@ -1,5 +1,6 @@
 import ./kitchen { Kitchen }
-import ./rhythm { Rhythm, ticks_per_second }
+import ./recipe { Flame, Seed }
+import ./rhythm { Rhythm, Voice, ticks_per_second }
 import ./tunes
 
 test "each flame is judged by what it does to her first tune" {
@@ -88,4 +89,75 @@ test "a petal isn't counted before it has a mark, even when the first nine turns
   rhythm = Rhythm.written(".xxxxxxx........", "................", "................")
   var kitchen = Kitchen.empty(Recipe { rhythm, flame: 128, seed: 0 })
   expect verdicts_over(edit kitchen, 60) == [:opening, :rosette(14), :rosette(15)]
+}
+
+type Small = Int where 0 <= it < 16
+
+type Meddling =
+  | toggle(step: Small, part: Part)
+  | tap(Part)
+  | hush
+  | next_tune
+  | flame(Small)
+  | seed(Seed)
+  | wait_ticks(u8)
+  | wait_turns(Small)
+
+type Meddlings = List<Meddling> where it.size <= 6
+
+// Few flames line anything up, so they're drawn from these.
+const flames: List<Flame> = [120, 60, 128, 96, 80, 150, 144, 119]
+
+fn meddle(edit kitchen: Kitchen, meddling: Meddling) {
+  match meddling {
+    :toggle(number, part) => {
+      is_played = kitchen.recipe.rhythm.step(number).has(part)
+      kitchen.recipe.rhythm.set(number, part, not is_played)
+    }
+    :tap(part) => _ = kitchen.tap(part)
+    :hush => for part in rhythm.parts { kitchen.recipe.rhythm.clear(part) }
+    :next_tune => kitchen.recipe.rhythm = tunes.after(kitchen.recipe.rhythm).rhythm
+    :flame(choice) => kitchen.recipe.flame = flames[choice % flames.size]
+    :seed(seed) => kitchen.recipe.seed = seed
+    :wait_ticks(ticks) => for _ in 0..ticks { kitchen.tick() }
+    :wait_turns(turns) => for _ in 0..turns * turn / kitchen.recipe.flame { kitchen.tick() }
+  }
+}
+
+// The spoon, heel and roll marks in so many turns from the spot.
+fn strokes(soup: Pot, turns: Int) -> List<(Int, Int)> {
+  soup.marks
+    .filter(mark => mark.beat.voice != :grace and mark.carried < turns * turn)
+    .map(mark => (Int(mark.carried), Int(mark.beat.voice)))
+    .sorted()
+}
+
+test "whatever was done, there's a rosette just when the pot matches an undisturbed one" (
+  meddlings: Meddlings,
+) {
+  set_time_limit(120s)
+  var kitchen = first_tune()
+  for meddling in meddlings { meddle(edit kitchen, meddling) }
+  var undisturbed = Kitchen(Recipe { ..kitchen.recipe, seed: 1 })
+  while undisturbed.pot.tick != kitchen.pot.tick { undisturbed.tick() }
+  finished = judge(undisturbed.pot, kitchen.recipe)
+  expect finished != :opening
+
+  for ticks in 0..journey / kitchen.recipe.flame {
+    if ticks % 37 == 0 {
+      verdict = judge(kitchen.pot, kitchen.recipe)
+      if finished is not :rosette(_) {
+        expect verdict == finished
+      } else if strokes(kitchen.pot, 9) == strokes(undisturbed.pot, 9) {
+        present = Set.of(strokes(kitchen.pot, 12))
+        shared = strokes(undisturbed.pot, 12).filter(stroke => present.has(stroke))
+        expect verdict == :rosette(Set.of(shared.map(stroke => stroke.0 % turn)).size)
+      } else {
+        expect verdict == :opening
+      }
+    }
+
+    kitchen.tick()
+    undisturbed.tick()
+  }
 }

@@ -1,7 +1,7 @@
 // Judges whether the pot is in flower. This only looks: nothing here affects a mark.
 import ./pot { Mark, Pot, journey, turn }
 import ./recipe { Recipe, matching_flame, ticks_per_phrase }
-import ./rhythm { Part }
+import ./rhythm { Part, parts, ticks_per_bar }
 
 // A spoke needs this many marks on it to look like a petal.
 const marks_per_petal = 5
@@ -30,42 +30,111 @@ spec fn would_have_mark(soup: Pot, recipe: Recipe, part: Part, distance: Int) ->
 }
 
 pub fn judge(soup: Pot, recipe: Recipe) -> Bloom {
-  spec lines_up = not recipe.rhythm.is_silent() and petal_count(recipe) is not none
-  spec taught = soup.marks.filter(mark => mark.beat.voice != :grace)
+  spec can_flower = not recipe.rhythm.is_silent() and lines_up(recipe)
 
-  claim (result is :rosette(_)) == (lines_up and holds_flower(soup, recipe))
-
-  // It never counts more petals than the pot has spokes with a stroke on them.
-  claim if result is :rosette(petals) {
-    petals <= Set.of(taught.map(mark => mark.carried % turn)).size
-  }
+  claim (result is :rosette(_)) == (can_flower and holds_flower(soup, recipe))
+  claim if result is :rosette(petals) { petals == petal_spokes(soup, recipe).size }
 
   if recipe.rhythm.is_silent() { return :silent }
-  petals = petal_count(recipe) else {
+  if not lines_up(recipe) {
     return if recipe.flame < matching_flame { :too_slow } else { :too_fast }
   }
 
-  // The last marks to leave are too near the middle to spoil anything.
-  is_open = soup.marks.any(mark => is_near_middle(mark))
-    and soup.marks.all(mark => is_near_middle(mark) or belongs(mark, recipe))
-  if is_open { :rosette(petals) } else { :opening }
+  if has_stray(soup, recipe) or parts.any(part => has_gap(soup, recipe, part)) { return :opening }
+  :rosette(petal_spokes(soup, recipe).size)
 }
 
-fn is_near_middle(mark: Mark) -> Bool { mark.carried > journey * 3 / 4 }
+// A petal counts only if it's in the pot, as a spoke with one of this recipe's strokes on it. All
+// of its marks may be in the last three turns.
+fn petal_spokes(soup: Pot, recipe: Recipe) -> Set<Int> {
+  claim every spoke: Int {
+    result.has(spoke) == any mark in soup.marks {
+      mark.carried % turn == spoke
+        and mark.beat.voice != :grace
+        and would_have_mark(soup, recipe, mark.beat.voice, mark.carried)
+    }
+  }
 
-// How many petals a recipe will come to have, or none if its beats don't line up.
-fn petal_count(recipe: Recipe) -> Size? {
+  in_place = soup.marks.filter(mark => belongs(mark, soup, recipe))
+  Set.of(in_place.map(mark => mark.carried % turn))
+}
+
+// Whether a potful of this recipe's beats falls on few enough spokes to make petals.
+fn lines_up(recipe: Recipe) -> Bool {
   stride = recipe.rhythm.ticks_per_step() * recipe.flame
   played = List.filled_by(journey / stride, k => k).filter(k => not recipe.rhythm.step(k).is_rest())
-  spokes = Set.of(played.map(k => k * stride % turn)).size
-  if spokes * marks_per_petal <= played.size { spokes } else { none }
+  Set.of(played.map(k => k * stride % turn)).size * marks_per_petal <= played.size
 }
 
-// Whether a mark is where this recipe would have put one.
-fn belongs(mark: Mark, recipe: Recipe) -> Bool {
-  part = Part.of(mark.beat.voice) else return true
-  step = recipe.rhythm.step_starting(mark.beat.tick) else return false
-  recipe.rhythm.step(step).has(part) and mark.carried == mark.age * recipe.flame
+fn is_judged(mark: Mark) -> Bool { mark.beat.voice != :grace and mark.carried < judged_length }
+
+fn has_stray(soup: Pot, recipe: Recipe) -> Bool {
+  claim result == any part: Part {
+    any distance in 0..judged_length {
+      has_mark(soup, part, distance) and not would_have_mark(soup, recipe, part, distance)
+    }
+  }
+
+  soup.marks.any(mark => is_judged(mark) and not belongs(mark, soup, recipe))
+}
+
+fn has_gap(soup: Pot, recipe: Recipe, part: Part) -> Bool {
+  claim result == any distance in 0..judged_length {
+    would_have_mark(soup, recipe, part, distance) and not has_mark(soup, part, distance)
+  }
+
+  own = soup.marks.filter(mark => mark.beat.voice == part)
+  found = Set.of(own.map(mark => Int(mark.carried)))
+  prove every distance in 0..judged_length { found.has(distance) == has_mark(soup, part, distance) }
+  step_ticks = recipe.rhythm.ticks_per_step()
+  prove step_ticks is 15 | 16 | 20
+  for age in soup.tick % step_ticks..judged_length.ceil_div(recipe.flame) by step_ticks {
+    invariant (soup.tick - age).floor_mod(step_ticks) == 0
+    invariant every earlier in 0..age {
+      not plays(recipe, part, soup.tick - earlier) or found.has(earlier * recipe.flame)
+    }
+
+    prove every between in age + 1..age + step_ticks {
+      not plays(recipe, part, soup.tick - between)
+    } by {
+      cases step_ticks
+    }
+
+    if plays(recipe, part, soup.tick - age) and not found.has(age * recipe.flame) {
+      prove would_have_mark(soup, recipe, part, age * recipe.flame)
+      return true
+    }
+  }
+
+  prove every distance in 0..judged_length {
+    distance / recipe.flame < judged_length.ceil_div(recipe.flame)
+  }
+
+  prove every distance in 0..judged_length {
+    if would_have_mark(soup, recipe, part, distance) { found.has(distance) }
+  } by {
+    prove plays(recipe, part, soup.tick - distance / recipe.flame)
+      or not would_have_mark(soup, recipe, part, distance)
+    prove distance / recipe.flame * recipe.flame == distance or distance % recipe.flame != 0
+  }
+
+  false
+}
+
+// Whether a mark lies where this recipe would have left a stroke of its kind, however it got there.
+fn belongs(mark: Mark, soup: Pot, recipe: Recipe) -> Bool {
+  claim result
+    == (mark.beat.voice != :grace and would_have_mark(soup, recipe, mark.beat.voice, mark.carried))
+
+  part = Part.of(mark.beat.voice) else return false
+  mark.carried % recipe.flame == 0 and plays(recipe, part, soup.tick - mark.carried / recipe.flame)
+}
+
+fn plays(recipe: Recipe, part: Part, tick: Int) -> Bool {
+  claim result == recipe.beats_at(tick.floor_mod(ticks_per_phrase)).any(beat => beat.voice == part)
+
+  number = recipe.rhythm.step_starting(tick.floor_mod(ticks_per_bar)) else return false
+  recipe.rhythm.step(number).has(part)
 }
 
 pub fn Bloom.describe(self) -> Text {

@@ -14,17 +14,19 @@ pub type Bloom = silent | too_slow | too_fast | opening | rosette(petals: Size)
 // The judged turns have a mark of a part just where this recipe would have left one.
 pub spec fn holds_flower(soup: Pot, recipe: Recipe) -> Bool {
   every part: Part {
-    every distance in 0..judged_length {
-      has_mark(soup, part, distance) == would_have_mark(soup, recipe, part, distance)
-    }
+    every distance in 0..judged_length { is_right_at(soup, recipe, part, distance) }
   }
 }
 
-spec fn has_mark(soup: Pot, part: Part, distance: Int) -> Bool {
+pub spec fn is_right_at(soup: Pot, recipe: Recipe, part: Part, distance: Int) -> Bool {
+  has_mark(soup, part, distance) == would_have_mark(soup, recipe, part, distance)
+}
+
+pub spec fn has_mark(soup: Pot, part: Part, distance: Int) -> Bool {
   soup.marks.any(mark => mark.beat.voice == part and mark.carried == distance)
 }
 
-spec fn would_have_mark(soup: Pot, recipe: Recipe, part: Part, distance: Int) -> Bool {
+pub spec fn would_have_mark(soup: Pot, recipe: Recipe, part: Part, distance: Int) -> Bool {
   played_at = (soup.tick - distance / recipe.flame).floor_mod(ticks_per_phrase)
   distance % recipe.flame == 0 and recipe.beats_at(played_at).any(beat => beat.voice == part)
 }

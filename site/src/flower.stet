@@ -1,8 +1,9 @@
 // Why there are flowers. No code arranges one: these are proofs about what the pot comes to hold
 // when it's left to simmer under one recipe. A `history` is a pot as it was at each tick in turn.
+import ./bloom { has_mark, holds_flower, is_right_at, judge, judged_length, would_have_mark }
 import ./pot { Mark, Pot, carry, follows, journey, turn }
 import ./recipe { Flame, Recipe, matching_flame }
-import ./rhythm { ticks_per_bar }
+import ./rhythm { Part, ticks_per_bar }
 
 // Nobody has tapped, or changed the recipe. The pot may have held anything at the start.
 spec fn is_left_alone(history: [Pot], recipe: Recipe) -> Bool {
@@ -41,6 +42,77 @@ pub proof fn petals_double(history: [Pot], recipe: Recipe, a: Mark, b: Mark, bar
   claim (a.carried - b.carried) % turn == (if bars_apart % 2 == 0 { 0 } else { turn / 2 })
 
   new_marks_keep_pace(history, recipe, history.size - 1)
+}
+
+// Nine turns are enough to open a flower, whatever was in the pot before.
+pub proof fn flower_opens(history: [Pot], recipe: Recipe) {
+  require is_left_alone(history, recipe) and (history.size - 1) * recipe.flame >= 9 * turn
+  claim holds_flower(history[history.size - 1], recipe)
+
+  spec last = history.size - 1
+  prove every part: Part {
+    every distance in 0..judged_length { is_right_at(history[last], recipe, part, distance) }
+  } by {
+    new_marks_are_right(history, recipe, last, part, distance)
+  }
+}
+
+// A rosette is still announced a tick later, whatever the seed has become.
+pub proof fn rosette_stays_announced(before: Pot, after: Pot, recipe: Recipe, next: Recipe) {
+  require next.rhythm == recipe.rhythm and next.flame == recipe.flame
+  require judge(before, recipe) is :rosette(_) and follows(before, after, next)
+  claim judge(after, next) is :rosette(_)
+
+  prove every part: Part {
+    every distance in 0..judged_length { is_right_at(after, next, part, distance) }
+  } by {
+    right_marks_move_on(before, after, next, part, distance)
+    if distance >= next.flame {
+      prove is_right_at(before, recipe, part, distance - next.flame)
+      prove is_right_at(before, next, part, distance - next.flame)
+    }
+  }
+}
+
+proof fn new_marks_are_right(
+  history: [Pot],
+  recipe: Recipe,
+  ticks: Int,
+  part: Part,
+  distance: Int,
+) {
+  require is_left_alone(history, recipe) and 0 <= ticks < history.size
+  require 0 <= distance < judged_length and distance < ticks * recipe.flame
+  claim is_right_at(history[ticks], recipe, part, distance)
+
+  if distance >= recipe.flame {
+    new_marks_are_right(history, recipe, ticks - 1, part, distance - recipe.flame)
+  }
+
+  right_marks_move_on(history[ticks - 1], history[ticks], recipe, part, distance)
+}
+
+// A place is right after a tick if its soup is fresh from the spot, or was right before.
+proof fn right_marks_move_on(before: Pot, after: Pot, recipe: Recipe, part: Part, distance: Int) {
+  spec upstream = distance - recipe.flame
+
+  require follows(before, after, recipe) and 0 <= distance < journey
+
+  claim if upstream < 0 or is_right_at(before, recipe, part, upstream) {
+    is_right_at(after, recipe, part, distance)
+  }
+
+  if upstream >= 0 {
+    prove distance / recipe.flame == upstream / recipe.flame + 1
+    prove distance % recipe.flame == upstream % recipe.flame
+    prove would_have_mark(after, recipe, part, distance)
+      == would_have_mark(before, recipe, part, upstream)
+    prove has_mark(after, part, distance) == has_mark(before, part, upstream)
+  } else {
+    prove distance / recipe.flame == 0 and distance % recipe.flame == distance
+    prove would_have_mark(after, recipe, part, distance)
+      == (distance == 0 and recipe.beats_at(after.tick).any(beat => beat.voice == part))
+  }
 }
 
 // The marks that were made in the last `ticks` before a[i] are those made before b[j].

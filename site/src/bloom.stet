@@ -26,7 +26,7 @@ pub spec fn has_mark(soup: Pot, part: Part, distance: Int) -> Bool {
   soup.marks.any(mark => mark.beat.voice == part and mark.carried == distance)
 }
 
-pub spec fn would_have_mark(soup: Pot, recipe: Recipe, part: Part, distance: Int) -> Bool {
+spec fn would_have_mark(soup: Pot, recipe: Recipe, part: Part, distance: Int) -> Bool {
   played_at = (soup.tick - distance / recipe.flame).floor_mod(ticks_per_phrase)
   distance % recipe.flame == 0 and recipe.beats_at(played_at).any(beat => beat.voice == part)
 }
@@ -80,6 +80,7 @@ fn has_stray(soup: Pot, recipe: Recipe) -> Bool {
   soup.marks.any(mark => is_judged(mark) and not belongs(mark, soup, recipe))
 }
 
+// Whether one of a part's marks is missing from the judged turns.
 fn has_gap(soup: Pot, recipe: Recipe, part: Part) -> Bool {
   claim result == any distance in 0..judged_length {
     would_have_mark(soup, recipe, part, distance) and not has_mark(soup, part, distance)
@@ -88,6 +89,8 @@ fn has_gap(soup: Pot, recipe: Recipe, part: Part) -> Bool {
   own = soup.marks.filter(mark => mark.beat.voice == part)
   found = Set.of(own.map(mark => Int(mark.carried)))
   prove every distance in 0..judged_length { found.has(distance) == has_mark(soup, part, distance) }
+
+  // She plays only as a step begins, so the ticks in between can be skipped.
   step_ticks = recipe.rhythm.ticks_per_step()
   prove step_ticks is 15 | 16 | 20
   for age in soup.tick % step_ticks..judged_length.ceil_div(recipe.flame) by step_ticks {
@@ -98,18 +101,9 @@ fn has_gap(soup: Pot, recipe: Recipe, part: Part) -> Bool {
 
     prove every between in age + 1..age + step_ticks {
       not plays(recipe, part, soup.tick - between)
-    } by {
-      cases step_ticks
     }
 
-    if plays(recipe, part, soup.tick - age) and not found.has(age * recipe.flame) {
-      prove would_have_mark(soup, recipe, part, age * recipe.flame)
-      return true
-    }
-  }
-
-  prove every distance in 0..judged_length {
-    distance / recipe.flame < judged_length.ceil_div(recipe.flame)
+    if plays(recipe, part, soup.tick - age) and not found.has(age * recipe.flame) { return true }
   }
 
   prove every distance in 0..judged_length {
@@ -117,7 +111,6 @@ fn has_gap(soup: Pot, recipe: Recipe, part: Part) -> Bool {
   } by {
     prove plays(recipe, part, soup.tick - distance / recipe.flame)
       or not would_have_mark(soup, recipe, part, distance)
-    prove distance / recipe.flame * recipe.flame == distance or distance % recipe.flame != 0
   }
 
   false

@@ -1,6 +1,6 @@
 import ./kitchen { Kitchen }
 import ./recipe { Flame, Seed }
-import ./rhythm { Rhythm, Voice, ticks_per_second }
+import ./rhythm { Rhythm, ticks_per_second }
 import ./tunes
 
 test "each flame is judged by what it does to her first tune" {

@@ -1,6 +1,6 @@
 // Why there are flowers. No code arranges one: these are proofs about what the pot comes to hold
 // when it's left to simmer under one recipe. A `history` is a pot as it was at each tick in turn.
-import ./bloom { has_mark, holds_flower, is_right_at, judge, judged_length, would_have_mark }
+import ./bloom { has_mark, holds_flower, is_right_at, judge, judged_length }
 import ./pot { Mark, Pot, carry, follows, journey, turn }
 import ./recipe { Flame, Recipe, matching_flame }
 import ./rhythm { Part, ticks_per_bar }
@@ -103,15 +103,7 @@ proof fn right_marks_move_on(before: Pot, after: Pot, recipe: Recipe, part: Part
   }
 
   if upstream >= 0 {
-    prove distance / recipe.flame == upstream / recipe.flame + 1
-    prove distance % recipe.flame == upstream % recipe.flame
-    prove would_have_mark(after, recipe, part, distance)
-      == would_have_mark(before, recipe, part, upstream)
     prove has_mark(after, part, distance) == has_mark(before, part, upstream)
-  } else {
-    prove distance / recipe.flame == 0 and distance % recipe.flame == distance
-    prove would_have_mark(after, recipe, part, distance)
-      == (distance == 0 and recipe.beats_at(after.tick).any(beat => beat.voice == part))
   }
 }
 

@@ -2,7 +2,8 @@
 // fields, so these methods are the only ways to make a mark or to move one.
 import json { Json }
 import ./recipe {
-  Beat, Flame, PhraseTick, Recipe, Seed, longest_swing, matching_flame, ticks_per_phrase,
+  Beat, Flame, PhraseTick, Recipe, Seed, longest_swing, lowest_flame, matching_flame,
+  ticks_per_phrase,
 }
 import ./rhythm { Part, Voice, ticks_per_bar }
 
@@ -25,6 +26,20 @@ pub type Pot { pub readonly tick: PhraseTick = 0, pub readonly marks: List<Mark>
   claim every mark in @marks {
     (mark.beat.tick + mark.age) % ticks_per_bar == @tick % ticks_per_bar
   }
+  claim every mark in @marks { mark.carried >= mark.age * lowest_flame }
+  claim are_in_order(@marks)
+
+// No voice has two marks from one tick, and an older mark has always been carried farther.
+pub spec fn are_in_order(marks: [Mark]) -> Bool {
+  every newer in 0..marks.size {
+    every older in 0..newer { is_ahead(marks[older], marks[newer]) }
+  }
+}
+
+pub spec fn is_ahead(older: Mark, newer: Mark) -> Bool {
+  older.age - newer.age >= (if older.beat.voice == newer.beat.voice { 1 } else { 0 })
+    and older.carried - newer.carried >= (older.age - newer.age) * lowest_flame
+}
 
 pub fn Pot.new() -> Pot { Pot {} }
 
@@ -43,9 +58,11 @@ pub fn Pot.advance(edit self, recipe: Recipe) {
 
 // She answers a tap with a stroke of her own, there and then.
 pub fn Pot.knock(edit self, part: Part, recipe: Recipe) {
+  proved require @ticks_since(part) != 0
   claim @tick == old @tick
   claim @marks.size == old @marks.size + 1 and @marks[..old @marks.size] == old @marks
   claim @marks.last() is some(mark) and mark.beat.voice == part and mark.carried == 0
+  claim @marks.last() is some(mark) and mark.flame == recipe.flame and mark.seed == recipe.seed
 
   beat = Beat { voice: part, tick: @tick % ticks_per_bar, swing: longest_swing }
   @marks.push(Mark { beat, flame: recipe.flame, seed: recipe.seed })
@@ -53,6 +70,14 @@ pub fn Pot.knock(edit self, part: Part, recipe: Recipe) {
 
 // How many ticks ago she last played this voice.
 pub fn Pot.ticks_since(self, voice: Voice) -> Size? {
+  claim if result is some(age) {
+    @marks.any(mark => mark.beat.voice == voice and mark.age == age)
+  }
+
+  claim every mark in @marks {
+    if mark.beat.voice == voice { result is some(age) and age <= mark.age }
+  }
+
   @marks.last_where(mark => mark.beat.voice == voice)?.age
 }
 
@@ -60,6 +85,7 @@ pub fn Pot.ticks_since(self, voice: Voice) -> Size? {
 pub fn struck(recipe: Recipe, tick: PhraseTick) -> List<Mark> {
   claim result.map(mark => mark.beat) == recipe.beats_at(tick)
   claim every mark in result { mark.carried == 0 and mark.age == 0 }
+  claim every mark in result { mark.flame == recipe.flame and mark.seed == recipe.seed }
 
   recipe.beats_at(tick).map(beat => Mark { beat, flame: recipe.flame, seed: recipe.seed })
 }
@@ -76,6 +102,9 @@ pub fn carry(marks: [Mark], flame: Flame) -> List<Mark> {
 pub fn Mark.drifted(self, flame: Flame) -> Mark? {
   claim (result is none) == (@carried + flame >= journey)
   claim if result is some(mark) { mark.beat == @beat and mark.carried == @carried + flame }
+  claim if result is some(mark) {
+    mark.flame == @flame and mark.seed == @seed and mark.age == @age + 1
+  }
 
   carried = try Distance.of(@carried + flame)
   Mark { ..self, age: @age + 1, carried }

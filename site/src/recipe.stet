@@ -30,7 +30,8 @@ pub fn Recipe.speed(self) -> Text {
   "{(F64(@flame) / F64(matching_flame)).to_fixed(2)} turns to a bar"
 }
 
-// She plays every stroke that she was taught, on its tick, and puts ornaments only in the rests.
+// She plays every stroke that she was taught, once and on its tick, and puts ornaments only in the
+// rests.
 pub fn Recipe.beats_at(self, tick: PhraseTick) -> List<Beat> {
   spec step = @rhythm.step_starting(tick % ticks_per_bar).map(number => @rhythm.step(number))
 
@@ -39,6 +40,7 @@ pub fn Recipe.beats_at(self, tick: PhraseTick) -> List<Beat> {
     result.any(beat => beat.voice == part) == (step?.has(part) == true)
   }
 
+  claim result.all_distinct(beat => beat.voice)
   claim if result.any(beat => beat.voice == :grace) { step == Step {} }
 
   in_bar = tick % ticks_per_bar

@@ -59,6 +59,10 @@ pub fn Rhythm.step(self, number: Int) -> Step { @steps[number.floor_mod(@steps.s
 
 // The number of the step that begins at exactly this tick, if one does.
 pub fn Rhythm.step_starting(self, tick: BarTick) -> Size? {
+  claim every number: Size {
+    (result == number) == (number * ticks_per_bar == tick * @steps.size)
+  }
+
   if tick % @ticks_per_step() == 0 { tick / @ticks_per_step() } else { none }
 }
 
@@ -81,5 +85,12 @@ pub fn Rhythm.set(edit self, number: Int, part: Part, is_played: Bool) {
 }
 
 pub fn Rhythm.clear(edit self, part: Part) {
+  claim @steps.size == old @steps.size
+  claim every k in 0..@steps.size {
+    every other: Part {
+      @steps[k].has(other) == (other != part and (old @steps)[k].has(other))
+    }
+  }
+
   for number in 0..@steps.size { @set(number, part, false) }
 }

@@ -1,5 +1,6 @@
 // The recipe that she's playing and the pot that she's playing it to, as time passes.
-import ./pot { Pot }
+import ./habits
+import ./pot { Pot, follows }
 import ./puffs { Flowed }
 import ./recipe { Recipe, ticks_per_phrase }
 import ./rhythm { Part, ticks_per_bar, ticks_per_second }
@@ -12,13 +13,15 @@ const lesson_pause = ticks_per_bar * 3 / 2
 const tap_lag = 2
 
 // `spare` is the part of a tick that has passed since the last whole one. It only smooths the
-// picture, so the marks don't depend on the frame rate.
+// picture, so the marks don't depend on the frame rate. `ticks_alone` is how long she has been
+// cooking by herself, and is none once a person has taken over.
 pub type Kitchen {
   pub recipe: Recipe,
   pub readonly pot: Pot = Pot(),
   flowed: Flowed = 0,
   pub readonly spare: F64 = 0.0,
   ticks: Int = 0,
+  pub readonly ticks_alone: Int? = none,
   pub readonly is_on_left_foot: Bool = false,
   last_taps: Map<Part, Int> = Map(),
 }
@@ -33,11 +36,43 @@ pub fn Kitchen.new(recipe: Recipe) -> Kitchen {
   kitchen
 }
 
+pub fn Kitchen.left_to_her() -> Kitchen {
+  Kitchen { ..Kitchen(habits.recipe_after(0)), ticks_alone: 0 }
+}
+
+pub fn Kitchen.let_her_cook(edit self, is_allowed: Bool) {
+  @ticks_alone = if is_allowed { 0 } else { none }
+}
+
+// In one tick the pot moves on, and she turns to her next recipe if she's cooking by herself.
+pub spec fn Kitchen.ticks_to(self, next: Kitchen) -> Bool {
+  follows(@pot, next.pot, @recipe) and match next.ticks_alone {
+    none => @ticks_alone is none and next.recipe == @recipe
+    some(alone) => @ticks_alone is some(so_far)
+      and alone == so_far + 1
+      and if habits.recipe_after(alone) returns hers { next.recipe == hers }
+  }
+}
+
+// So many ticks pass, and nothing else happens.
+pub spec fn Kitchen.comes_to(self, later: Kitchen, ticks: Int) -> Bool {
+  if ticks <= 0 { return ticks == 0 and @is_like(later) }
+  any previous: Kitchen { @comes_to(previous, ticks - 1) and previous.ticks_to(later) }
+}
+
+pub spec fn Kitchen.is_like(self, other: Kitchen) -> Bool {
+  @pot == other.pot and @recipe == other.recipe and @ticks_alone == other.ticks_alone
+}
+
 // Returns how many ticks have passed.
 pub fn Kitchen.pass_time(edit self, seconds: F64) -> Int {
+  claim (old self).comes_to(self, result)
+
   before = @ticks
   @spare += seconds * F64(ticks_per_second)
   while @spare >= 1.0 {
+    invariant (old self).comes_to(self, @ticks - before)
+
     @tick()
     @spare -= 1.0
   }
@@ -46,10 +81,20 @@ pub fn Kitchen.pass_time(edit self, seconds: F64) -> Int {
 }
 
 pub fn Kitchen.tick(edit self) {
+  claim (old self).ticks_to(self)
+  claim @ticks == old @ticks + 1 and identical(@last_taps, old @last_taps)
+
+  // The broth goes as far as the marks do.
+  claim @flowed == (old @flowed + old @recipe.flame) % puffs.loop_length
+
   @ticks += 1
   @pot.advance(@recipe)
   @flowed = (@flowed + @recipe.flame) % puffs.loop_length
   if @pot.ticks_since(:heel) == 0 { @change_feet() }
+
+  so_far = @ticks_alone else return
+  @ticks_alone = so_far + 1
+  @recipe = habits.recipe_after(so_far + 1)
 }
 
 fn Kitchen.change_feet(edit self) { @is_on_left_foot = not @is_on_left_foot }
@@ -57,16 +102,43 @@ fn Kitchen.change_feet(edit self) { @is_on_left_foot = not @is_on_left_foot }
 // Teaches her a stroke on the nearest step. The first tap after a pause begins that part afresh.
 // Returns whether she struck at once.
 pub fn Kitchen.tap(edit self, part: Part) -> Bool {
+  spec step = old @step_tapped()
+  spec lateness = old @pot.tick - step * old @recipe.rhythm.ticks_per_step()
+  spec pattern = old @recipe.rhythm.steps
+  spec marks = old @pot.marks
+  spec is_afresh = (old @last_taps).get(part) is not some(then) or old @ticks - then >= lesson_pause
+
+  claim @recipe == Recipe { ..old @recipe, rhythm: @recipe.rhythm }
+  claim @recipe.rhythm.steps.size == pattern.size
+  claim every k in 0..pattern.size {
+    every other: Part {
+      @recipe.rhythm.steps[k].has(other)
+        == if other != part {
+          pattern[k].has(other)
+        } else {
+          k == step % pattern.size or (pattern[k].has(part) and not is_afresh)
+        }
+    }
+  }
+
+  // She strikes just if the step has begun, and she hasn't played that part since it did.
+  claim result
+    == (lateness >= 0 and not marks.any(mark => mark.beat.voice == part and mark.age <= lateness))
+  claim if result { pot.is_knocked(old @pot, @pot, part, @recipe) } else { @pot == old @pot }
+  claim @ticks_alone == old @ticks_alone and @flowed == old @flowed and @ticks == old @ticks
+  claim every other: Part {
+    @last_taps.get(other) == if other == part { some(@ticks) } else { (old @last_taps).get(other) }
+  }
+
   is_going_on = @last_taps.get(part) is some(then) and @ticks - then < lesson_pause
   if not is_going_on { @recipe.rhythm.clear(part) }
   @last_taps[part] = @ticks
 
-  step_ticks = @recipe.rhythm.ticks_per_step()
-  nearest = (@pot.tick - tap_lag + step_ticks / 2) / step_ticks
+  nearest = @step_tapped()
   @recipe.rhythm.set(nearest, part, true)
 
   // If the step has gone by without that stroke, she plays it now, and in time from the next bar.
-  ticks_late = @pot.tick - nearest * step_ticks
+  ticks_late = @pot.tick - nearest * @recipe.rhythm.ticks_per_step()
   was_played = @pot.ticks_since(part) is some(ago) and ago <= ticks_late
   if ticks_late < 0 or was_played { return false }
   @pot.knock(part, @recipe)
@@ -74,7 +146,18 @@ pub fn Kitchen.tap(edit self, part: Part) -> Bool {
   true
 }
 
+// The step that's nearest to when a person meant to tap, counted from the start of the phrase.
+fn Kitchen.step_tapped(self) -> Size {
+  spec length = @recipe.rhythm.ticks_per_step()
+  claim -length <= 2 * (@pot.tick - tap_lag - result * length) < length
+
+  step_ticks = @recipe.rhythm.ticks_per_step()
+  (@pot.tick - tap_lag + step_ticks / 2) / step_ticks
+}
+
 pub fn Kitchen.soup(self) -> Soup {
+  claim result.marks == @pot.marks
+
   Soup { marks: @pot.marks, flame: @recipe.flame, flowed: @flowed, spare: F32(@spare) }
 }
 

@@ -1,4 +1,4 @@
-import ./rhythm { Rhythm }
+import ./rhythm { Rhythm, Step, parts }
 import ./tunes
 
 const rest = "................"
@@ -36,9 +36,57 @@ test "a tap is answered by just one stroke, however early or late it is" {
   expect kitchen.pot.marks.size == 1
 }
 
+test "so it is for each part, in every meter, and across the end of her phrase" {
+  (part, size, is_known) = (parts[each(0..3)], each(12, 15, 16), each(true, false))
+  var rhythm = Rhythm { steps: List.filled(size, Step {}) }
+  rhythm.set(0, part, is_known)
+  var waiting = Kitchen.empty(Recipe { rhythm, flame: 120, seed: 1 })
+  for _ in 0..ticks_per_phrase - 5 { waiting.tick() }
+
+  for _ in 0..15 {
+    var kitchen = copy waiting
+    _ = kitchen.tap(part)
+    expect not kitchen.tap(part)  // A finger that bounces gets no second stroke.
+    for _ in 0..20 { kitchen.tick() }
+    expect kitchen.pot.marks.count(mark => mark.beat.voice == part and mark.age < 100) == 1
+    waiting.tick()
+  }
+}
+
+test "a pause ends a pattern after exactly a bar and a half" {
+  (pause, clacks) = each((359, "..x.......x....."), (360, "..........x....."))
+  var kitchen = playing(rest, rest)
+  tap_after(edit kitchen, [30, pause])
+  expect kitchen.recipe.rhythm == Rhythm.written(clacks, rest, rest)
+}
+
+test "uneven frames neither gain time nor lose it" (frames: List<u8>) {
+  var kitchen = playing(rest, rest), elapsed = 0, ticks = 0
+  for frame in frames {
+    ticks += kitchen.pass_time(F64(frame) / 1024.0)
+    elapsed += frame
+    expect ticks == elapsed * 112 / 1024 and 0.0 <= kitchen.spare < 1.0
+  }
+}
+
 test "the marks don't depend on the frame rate" {
   var smooth = Kitchen.empty(tunes.all[0].recipe), jerky = Kitchen.empty(tunes.all[0].recipe)
   for _ in 0..128 * 5 { _ = smooth.pass_time(1.0 / 128.0) }
   for _ in 0..4 * 5 { _ = jerky.pass_time(0.25) }
   expect smooth.pot == jerky.pot and smooth.pot.tick == 560
+}
+
+test "nor do they when she works the flame herself" {
+  frames_per_second = each(4, 32, 128)
+  var kitchen = Kitchen.left_to_her()
+  for _ in 0..20 * frames_per_second { _ = kitchen.pass_time(1.0 / F64(frames_per_second)) }
+
+  // She halves the flame after eight bars, which is partway through a frame at the lower rates.
+  var by_hand = Kitchen(tunes.all[0].recipe)
+  for ticks in 0..20 * ticks_per_second {
+    if ticks == 8 * ticks_per_bar { by_hand.recipe.flame = 60 }
+    by_hand.tick()
+  }
+
+  expect kitchen.pot == by_hand.pot
 }

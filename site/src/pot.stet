@@ -56,13 +56,19 @@ pub fn Pot.advance(edit self, recipe: Recipe) {
   @marks = carry(@marks, recipe.flame) + struck(recipe, @tick)
 }
 
+// A knock adds one mark, at the spot, and nothing else happens.
+pub spec fn is_knocked(before: Pot, after: Pot, part: Part, recipe: Recipe) -> Bool {
+  after.tick == before.tick
+    and after.marks.last() is some(mark)
+    and after.marks == before.marks + [mark]
+    and (mark.beat.voice == part and mark.carried == 0)
+    and (mark.flame == recipe.flame and mark.seed == recipe.seed)
+}
+
 // She answers a tap with a stroke of her own, there and then.
 pub fn Pot.knock(edit self, part: Part, recipe: Recipe) {
   proved require @ticks_since(part) != 0
-  claim @tick == old @tick
-  claim @marks.size == old @marks.size + 1 and @marks[..old @marks.size] == old @marks
-  claim @marks.last() is some(mark) and mark.beat.voice == part and mark.carried == 0
-  claim @marks.last() is some(mark) and mark.flame == recipe.flame and mark.seed == recipe.seed
+  claim is_knocked(old self, self, part, recipe)
 
   beat = Beat { voice: part, tick: @tick % ticks_per_bar, swing: longest_swing }
   @marks.push(Mark { beat, flame: recipe.flame, seed: recipe.seed })

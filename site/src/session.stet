@@ -1,7 +1,6 @@
 // The page's state, and all that a person can do to it.
 import shading { saturate }
 import ./bloom
-import ./habits
 import ./kitchen { Kitchen }
 import ./recipe { Recipe, highest_flame, lowest_flame, seed_count }
 import ./rhythm { Part, parts, ticks_per_bar }
@@ -9,13 +8,10 @@ import ./sounds { Cue }
 import ./speaker
 import ./tunes
 
-pub var kitchen = Kitchen(habits.recipe_after(0))
+pub var kitchen = Kitchen.left_to_her()
 
 // Her face follows the flower, from 0.0 to 1.0, over half a second.
 pub var delight: F32 = 1
-
-// How long she has been cooking by herself. It's none once a person has taken over.
-var ticks_alone: Int? = 0
 
 // The kitchen changes at every frame, so the controls follow these instead.
 pub live flame = @kitchen.recipe.flame
@@ -25,21 +21,15 @@ pub live rhythm = @kitchen.recipe.rhythm
 pub live step_now = @kitchen.pot.tick % ticks_per_bar / @rhythm.ticks_per_step()
 pub live verdict = bloom.judge(@kitchen.pot, @kitchen.recipe)
 pub live is_in_flower = @verdict is :rosette(_)
-pub live is_she_cooking = @ticks_alone is not none
+pub live is_she_cooking = @kitchen.ticks_alone is not none
 
 pub fn pass_time(seconds: F64) {
   ticks = @kitchen.pass_time(seconds)
   for cue in sounds.cues(@kitchen.pot, ticks, @is_in_flower) { speaker.play(cue) }
   @delight = saturate(@delight + F32(seconds) * (if @is_in_flower { 2 } else { -2 }))
-
-  so_far = @ticks_alone else return
-  @ticks_alone = so_far + ticks
-  @kitchen.recipe = habits.recipe_after(so_far + ticks)
 }
 
-pub fn let_her_cook(is_allowed: Bool) {
-  @ticks_alone = if is_allowed { 0 } else { none }
-}
+pub fn let_her_cook(is_allowed: Bool) { @kitchen.let_her_cook(is_allowed) }
 
 pub fn tap(part: Part) {
   let_her_cook(false)

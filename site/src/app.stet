@@ -8,11 +8,23 @@ import widgets/toasts
 import widgets/tooltips
 import ./commands
 import ./controls { Controls }
+import ./kitchen { Kitchen }
 import ./layout { Layout }
 import ./painter { Painter }
+import ./pot { Pot }
 import ./session
-import ./speaker
+import ./speaker { Loudspeaker, WebAudio }
 import ./supper { BowlButtons }
+
+// Once she has filled the pot that the page opens on, only a tap or passing time makes a mark.
+claim never uses Pot.new except [Kitchen.left_to_her]
+claim never uses Pot.knock except [session.tap]
+claim never uses Pot.advance except [session.pass_time, Kitchen.left_to_her]
+
+// No sound gets round the sound switch.
+claim never uses Loudspeaker except [speaker.play]
+
+with Loudspeaker = WebAudio {}
 
 // A hidden tab gets no frames, so the time between two is limited.
 const longest_frame_seconds = 0.25
@@ -43,7 +55,7 @@ task play {
     now = await Window.next_frame()
     seconds = min((now - last_frame) / 1000.0, longest_frame_seconds)
     last_frame = now
-    session.pass_time(seconds)
+    for cue in session.pass_time(seconds) { speaker.play(cue) }
     supper.pass_time(seconds)
 
     graphics.resize_to_display(canvas)
@@ -54,10 +66,13 @@ task play {
 
 fn touch(event: PointerEvent) {
   uv = vec2(F32(event.x / event.width), F32(event.y / event.height))
-  if event.button == 0 and commands.part_touched(@layout, uv) is some(part) { session.tap(part) }
+  if event.button == 0 and commands.part_touched(@layout, uv) is some(part) { commands.tap(part) }
 }
 
 view Page() {
+  // No control hurries the pot.
+  claim never uses Kitchen.pass_time
+
   var keys = shortcuts.Listener()
 
   <main

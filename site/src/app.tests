@@ -1,10 +1,11 @@
 import shading { vec2 }
-import test_tabs { BrowserTab, css, open_tab, wait }
+import test_tabs { BrowserTab, css, open_tab, role, wait }
 import ./layout { Place }
 import ./looking {
   color_in, colors_in, is_blue, is_carrot, is_herb, is_pea, is_red, is_white, layout_of,
   open_kitchen, skip, spoke, touch_at,
 }
+import ./sounds { Cue, Sound }
 
 with test_tabs
 
@@ -324,4 +325,35 @@ test "a beat sends out a ripple, and steam drifts over the stove" {
   after = colors_in(tab, pot, on_iron)
   expect List.filled_by(12, k => (after[k].r - before[k].r).abs()).any(change => change > 20)
   expect colors_in(tab, pot, upstream).all(color => color.r < 200)
+}
+
+type Listener {}
+
+Listener is Loudspeaker {
+  fn emit(self, _cue: Cue) {}
+}
+
+test "the sound switch silences her strokes, her humming and the answer to a tap"
+    with Loudspeaker = Listener {} {
+  set_time_limit(10m)
+  tab = open_kitchen(500, 500)
+  tab.set_gpu_drawing(false)
+  switch = role(:button, "Sound")
+  expect tab.attribute(switch, "aria-pressed") == "true"
+  wait(300ms)
+  var heard: List<Sound> = [:stroke(:clack), :hum(4), :stroke(:roll)]
+  expect Loudspeaker.emit.calls.map(call => call.args.cue.sound) == heard
+
+  tab.click(switch)
+  expect tab.attribute(switch, "aria-pressed") == "false"
+  tab.press("f")
+  wait(536ms)  // This is a quarter of a bar.
+  expect Loudspeaker.emit.calls.size == heard.size
+
+  // Nothing was saved up. The stray heel has spoiled the flower, so she no longer hums.
+  tab.click(switch)
+  tab.click("Tap: Heel")
+  wait(268ms)
+  heard += [:stroke(:heel), :stroke(:clack)]
+  expect Loudspeaker.emit.calls.map(call => call.args.cue.sound) == heard
 }

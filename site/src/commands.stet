@@ -4,6 +4,8 @@ import widgets/shortcuts { Command, Keys }
 import ./layout { Layout }
 import ./rhythm { Part }
 import ./session
+import ./sounds { Cue }
+import ./speaker
 import ./supper
 
 pub type Action = tap(Part) | nudge_flame(Int) | ladle | hush | next_tune
@@ -30,11 +32,15 @@ pub fn run(chosen: Action, is_held: Bool) {
   match chosen {
     :nudge_flame(change) => session.set_flame(session.flame + change)
     _ if is_held => return
-    :tap(part) => session.tap(part)
+    :tap(part) => tap(part)
     :ladle => supper.ladle()
     :hush => session.hush()
     :next_tune => session.next_tune()
   }
+}
+
+pub fn tap(part: Part) {
+  if session.tap(part) { speaker.play(Cue { sound: :stroke(part) }) }
 }
 
 // Her feet play a heel, her open hand a roll, and the rest of her a clack, as the pot does too.

@@ -1,6 +1,7 @@
 // Why there are flowers. No code arranges one: these are proofs about what the pot comes to hold
 // when it's left to simmer under one recipe. A `history` is a pot as it was at each tick in turn.
 import ./bloom { has_mark, holds_flower, is_right_at, judge, judged_length }
+import ./kitchen { Kitchen }
 import ./pot { Mark, Pot, carry, follows, journey, turn }
 import ./recipe { Flame, Recipe, matching_flame }
 import ./rhythm { Part, ticks_per_bar }
@@ -13,6 +14,55 @@ spec fn is_left_alone(history: [Pot], recipe: Recipe) -> Bool {
 // It has been left alone for long enough to carry a mark from the spot to the middle.
 spec fn has_settled(history: [Pot], recipe: Recipe) -> Bool {
   is_left_alone(history, recipe) and (history.size - 1) * recipe.flame >= journey
+}
+
+// Unlike a plain list, this may be of any length.
+spec data History { pots: [Pot] }
+
+spec fn leads_between(history: History, start: Kitchen, end: Kitchen, ticks: Int) -> Bool {
+  is_left_alone(history.pots, start.recipe)
+    and history.pots.size == ticks + 1
+    and (history.pots[0] == start.pot and history.pots[ticks] == end.pot)
+}
+
+// Once a person has taken over, the time that passes on the page gives the pot just such a history.
+pub proof fn time_leaves_the_pot_alone(start: Kitchen, end: Kitchen, ticks: Int) {
+  require start.ticks_alone is none and start.comes_to(end, ticks)
+  claim end.ticks_alone is none and end.recipe == start.recipe
+  claim any history: History { leads_between(history, start, end, ticks) }
+
+  if ticks > 0 {
+    prove every previous: Kitchen {
+      if start.comes_to(previous, ticks - 1) and previous.ticks_to(end) {
+        end.ticks_alone is none
+          and end.recipe == start.recipe
+          and any history: History { leads_between(history, start, end, ticks) }
+      }
+    } by {
+      time_leaves_the_pot_alone(start, previous, ticks - 1)
+      prove every earlier: History {
+        if leads_between(earlier, start, previous, ticks - 1) {
+          leads_between(History { pots: earlier.pots + [end.pot] }, start, end, ticks)
+        }
+      }
+    }
+  } else {
+    prove leads_between(History { pots: [start.pot] }, start, end, ticks)
+  }
+}
+
+// Two frames do what a single frame of all their ticks would, whoever is cooking.
+pub proof fn frames_add_up(a: Kitchen, b: Kitchen, c: Kitchen, first: Int, second: Int) {
+  require a.comes_to(b, first) and b.comes_to(c, second)
+  claim a.comes_to(c, first + second)
+
+  if second > 0 {
+    prove every previous: Kitchen {
+      if b.comes_to(previous, second - 1) { a.comes_to(previous, first + second - 1) }
+    } by {
+      frames_add_up(a, b, previous, first, second - 1)
+    }
+  }
 }
 
 // The same rhythm, flame and seed give the same flower, whatever was in the pot before. The flower

@@ -17,7 +17,7 @@ const tap_lag = 2
 // cooking by herself, and is none once a person has taken over.
 pub type Kitchen {
   pub recipe: Recipe,
-  pub readonly pot: Pot = Pot(),
+  pub readonly pot: Pot,
   flowed: Flowed = 0,
   pub readonly spare: F64 = 0.0,
   ticks: Int = 0,
@@ -26,7 +26,7 @@ pub type Kitchen {
   last_taps: Map<Part, Int> = Map(),
 }
 
-pub fn Kitchen.empty(recipe: Recipe) -> Kitchen { Kitchen { recipe } }
+pub fn Kitchen.empty(recipe: Recipe) -> Kitchen { Kitchen { recipe, pot: Pot() } }
 
 // She has been playing for a while when we come in, so the pot is full from the start.
 pub fn Kitchen.new(recipe: Recipe) -> Kitchen {
@@ -62,6 +62,11 @@ pub spec fn Kitchen.comes_to(self, later: Kitchen, ticks: Int) -> Bool {
 
 pub spec fn Kitchen.is_like(self, other: Kitchen) -> Bool {
   @pot == other.pot and @recipe == other.recipe and @ticks_alone == other.ticks_alone
+}
+
+// A person gives her this recipe, which touches nothing that's in the pot.
+pub spec fn Kitchen.turns_to(self, next: Kitchen, recipe: Recipe) -> Bool {
+  next.pot == @pot and next.recipe == recipe and next.ticks_alone is none
 }
 
 // Returns how many ticks have passed.

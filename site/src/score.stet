@@ -25,8 +25,8 @@ view Line(part: Part) {
     <button
       class="pad"
       aria-label="Tap: {title(part)}"
-      on.pointerdown={if event.button == 0 { session.tap(part) }}
-      on.click={if event.click_count == 0 { session.tap(part) }}
+      on.pointerdown={if event.button == 0 { commands.tap(part) }}
+      on.click={if event.click_count == 0 { commands.tap(part) }}
     >
       {title(part)}
       <span class="wide-only"><KeyCaps keys={key_for(part)}/></span>

@@ -1,11 +1,12 @@
-// The page's state, and all that a person can do to it.
+// The page's state, and all that a person can do to it. Sounds are left to the callers, since a
+// proof knows nothing of a var after a call to the browser.
 import shading { saturate }
 import ./bloom
 import ./kitchen { Kitchen }
+import ./pot { is_knocked }
 import ./recipe { Recipe, highest_flame, lowest_flame, seed_count }
 import ./rhythm { Part, parts, ticks_per_bar }
 import ./sounds { Cue }
-import ./speaker
 import ./tunes
 
 pub var kitchen = Kitchen.left_to_her()
@@ -23,40 +24,76 @@ pub live verdict = bloom.judge(@kitchen.pot, @kitchen.recipe)
 pub live is_in_flower = @verdict is :rosette(_)
 pub live is_she_cooking = @kitchen.ticks_alone is not none
 
-pub fn pass_time(seconds: F64) {
+// Returns the sounds that she has made meanwhile.
+pub fn pass_time(seconds: F64) -> List<Cue> {
+  claim any ticks: Int { (old @kitchen).comes_to(@kitchen, ticks) }
+
   ticks = @kitchen.pass_time(seconds)
-  for cue in sounds.cues(@kitchen.pot, ticks, @is_in_flower) { speaker.play(cue) }
   @delight = saturate(@delight + F32(seconds) * (if @is_in_flower { 2 } else { -2 }))
+  sounds.cues(@kitchen.pot, ticks, @is_in_flower)
 }
 
-pub fn let_her_cook(is_allowed: Bool) { @kitchen.let_her_cook(is_allowed) }
+pub fn let_her_cook(is_allowed: Bool) {
+  claim @kitchen.pot == old @kitchen.pot and @kitchen.recipe == old @kitchen.recipe
+  claim (@kitchen.ticks_alone is not none) == is_allowed
 
-pub fn tap(part: Part) {
+  @kitchen.let_her_cook(is_allowed)
+}
+
+// Returns whether she struck at once.
+pub fn tap(part: Part) -> Bool {
+  claim if result {
+    is_knocked(old @kitchen.pot, @kitchen.pot, part, @kitchen.recipe)
+  } else {
+    @kitchen.pot == old @kitchen.pot
+  }
+
+  claim @kitchen.recipe == Recipe { ..old @kitchen.recipe, rhythm: @kitchen.recipe.rhythm }
+  claim @kitchen.recipe.rhythm.steps.any(step => step.has(part)) and @kitchen.ticks_alone is none
+
   let_her_cook(false)
-  if @kitchen.tap(part) { speaker.play(Cue { sound: :stroke(part) }) }
+  @kitchen.tap(part)
 }
 
 pub fn cook(recipe: Recipe) {
+  claim (old @kitchen).turns_to(@kitchen, recipe)
+
   let_her_cook(false)
   @kitchen.recipe = recipe
 }
 
 pub fn set_step(number: Int, part: Part, is_played: Bool) {
+  claim (old @kitchen).turns_to(@kitchen, Recipe { ..old @kitchen.recipe, rhythm: @kitchen.recipe.rhythm })
+  claim @kitchen.recipe.rhythm.step(number).has(part) == is_played
+
   let_her_cook(false)
   @kitchen.recipe.rhythm.set(number, part, is_played)
 }
 
 pub fn hush() {
+  claim (old @kitchen).turns_to(@kitchen, Recipe { ..old @kitchen.recipe, rhythm: @kitchen.recipe.rhythm })
+  claim @kitchen.recipe.rhythm.is_silent()
+
   let_her_cook(false)
   for part in parts { @kitchen.recipe.rhythm.clear(part) }
 }
 
 pub fn set_flame(wanted: Int) {
+  claim (old @kitchen).turns_to(@kitchen, Recipe { ..old @kitchen.recipe, flame: @kitchen.recipe.flame })
+  claim if lowest_flame <= wanted <= highest_flame { @kitchen.recipe.flame == wanted }
+
   cook(Recipe { ..@kitchen.recipe, flame: wanted.clamp(lowest_flame, highest_flame) })
 }
 
 pub fn next_seed() {
+  claim (old @kitchen).turns_to(@kitchen, Recipe { ..old @kitchen.recipe, seed: @kitchen.recipe.seed })
+  claim @kitchen.recipe.seed != old @kitchen.recipe.seed
+
   cook(Recipe { ..@kitchen.recipe, seed: (@seed + 1) % seed_count })
 }
 
-pub fn next_tune() { cook(Recipe { ..tunes.after(@rhythm), flame: @flame }) }
+pub fn next_tune() {
+  claim (old @kitchen).turns_to(@kitchen, Recipe { ..@kitchen.recipe, flame: old @kitchen.recipe.flame })
+
+  cook(Recipe { ..tunes.after(@rhythm), flame: @flame })
+}

@@ -2,6 +2,11 @@
 import browser
 import ./sounds { Cue, Sound }
 
+// A test listens here.
+pub port Loudspeaker {
+  emit(cue: Cue)
+}
+
 pub var is_on = true
 var audio: AudioContext? = none
 var buffers = Map<Sound, AudioBuffer>()
@@ -22,8 +27,20 @@ pub action wake() {
 pub fn toggle() { @is_on = not @is_on }
 
 pub fn play(cue: Cue) {
+  claim Loudspeaker.emit.calls.size == (if old @is_on { 1 } else { 0 })
+
+  if @is_on { Loudspeaker.emit(cue) }
+}
+
+pub data WebAudio {}
+
+pub WebAudio is Loudspeaker {
+  fn emit(self, cue: Cue) { start(cue) }
+}
+
+fn start(cue: Cue) {
   context = @audio else return
-  if not @is_on or context.state != :running { return }
+  if context.state != :running { return }
 
   source = AudioBufferSourceNode(context, buffer: buffer_of(cue.sound))
   volume = GainNode(context, gain: cue.loudness)

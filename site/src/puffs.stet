@@ -44,23 +44,60 @@ pub data Puff {
   seed: i32,
 }
 
+// A mark lifts `size` specks, from this `length` of the groove. `start` counts along its
+// ingredient's specks, and goes on counting where their numbers begin again.
+data Share { mark: Mark, length: Flowed, start: Int, size: Int } where 0 < size < 1000
+
 // The puffs come in the order of their specks, so that a speck can search for its own.
 pub fn lifted(marks: [Mark], flowed: Flowed) -> List<Puff> {
-  marks.flat_map(mark => puffs_of(mark, flowed)).sorted_by(puff => puff.from)
+  shares(marks, flowed).flat_map(puffs_of).sorted_by(puff => puff.from)
 }
 
-fn puffs_of(mark: Mark, flowed: Flowed) -> List<Puff> {
-  spec own = lifted_by(mark.beat.voice)
+pub fn puff_holding(number: i32, puffs: [Puff]) -> Puff? {
+  after = puffs.partition_point(puff => puff.from <= number)
+  if after > 0 and number < puffs[after - 1].to { puffs[after - 1] } else { none }
+}
+
+fn shares(marks: [Mark], flowed: Flowed) -> List<Share> {
+  var all = List<Share>()
+  for mark in marks {
+    var share = full_share(mark, flowed)
+    if all.find_last_where(other => other.mark.beat.voice == mark.beat.voice) is some(previous) {
+      share = share.behind(all[previous])
+    }
+
+    all.push(share)
+  }
+
+  all
+}
+
+fn full_share(mark: Mark, flowed: Flowed) -> Share {
+  ingredient = lifted_by(mark.beat.voice)
+  length = mark.beat.swing * mark.flame
+  start = specks_in(loop_length + lead_in + mark.carried - flowed, ingredient)
+  Share { mark, length, start, size: specks_in(length, ingredient) }
+}
+
+// After a late tap, a new rhythm or a raised flame, less soup may have passed than a full swing
+// would lift. If not one speck has, the mark takes the next that's coming.
+fn Share.behind(self, previous: Share) -> Share {
+  length = (previous.mark.carried - @mark.carried).clamp(0, @length)
+  start = min(@start, previous.start - 1)
+  size = specks_in(length, lifted_by(@mark.beat.voice)).clamp(1, previous.start - start)
+  Share { mark: @mark, length, start, size }
+}
+
+fn puffs_of(share: Share) -> List<Puff> {
+  spec own = lifted_by(share.mark.beat.voice)
 
   // A beat always lifts something, and never another voice's ingredient.
   claim result.size > 0
   claim every puff in result { own.first <= puff.from < puff.to <= own.first + own.count }
 
+  Share { mark, length, start, size } = share
   ingredient = lifted_by(mark.beat.voice)
-  length = mark.beat.swing * mark.flame
-  size = specks_in(length, ingredient)
-  from = ingredient.first
-    + specks_in((lead_in + mark.carried - flowed).floor_mod(loop_length), ingredient)
+  from = ingredient.first + start.floor_mod(ingredient.count)
   to = min(from + size, ingredient.first + ingredient.count)
   puff = Puff {
     from: i32(from),
@@ -78,6 +115,6 @@ fn puffs_of(mark: Mark, flowed: Flowed) -> List<Puff> {
   [puff, Puff { ..puff, from: first, to: first + puff.size - skipped, skipped }]
 }
 
-fn specks_in(distance: Flowed, ingredient: Ingredient) -> Int {
+fn specks_in(distance: Size, ingredient: Ingredient) -> Int {
   distance * ingredient.count / loop_length
 }

@@ -4,7 +4,7 @@ import math { tau }
 import shading { Vec2, abs, direction, exp, mix, modulo, random, sin, smoothstep, sqrt, vec2 }
 import ./current { in_turns, journey_turns }
 import ./pot { Mark }
-import ./puffs { Flowed, Ingredient, Puff }
+import ./puffs { Flowed, Ingredient, Puff, puff_holding }
 import ./recipe { Flame }
 
 // `height` runs from 0.0, out of sight in the broth, to 1.0 on top of it. `luck` is a random number
@@ -46,11 +46,6 @@ pub fn arrange(edit specks: gpu.Buffer<Speck>, soup: Soup) {
 
 // The part of a Soup that the GPU needs.
 data Boil { flowed: F32, spare_ticks: F32, spare_turns: F32 }
-
-fn puff_holding(number: i32, lifted: [Puff]) -> Puff? {
-  after = lifted.partition_point(puff => puff.from <= number)
-  if after > 0 and number < lifted[after - 1].to { lifted[after - 1] } else { none }
-}
 
 fn ingredient_of(number: Size) -> Ingredient {
   if number < Ingredient.carrot.first { return :pea }

@@ -1,3 +1,4 @@
+import ./fidgets { Fidget, Whim }
 import ./kitchen { Kitchen }
 import ./recipe { Beat }
 import ./rhythm { Voice }
@@ -47,4 +48,37 @@ test "a new recipe doesn't rearrange what's already in the pot" {
   kitchen.recipe = tunes.all[3].recipe
   kitchen.recipe.flame = 45
   expect lifted_places(kitchen.soup()) == before
+}
+
+// How many specks a voice's marks should lift, if fourteen turns of the soup hold `count`.
+fn specks_due(marks: [Mark], voice: Voice, count: Int) -> Int {
+  var due = 0, ahead = 2 * pot.journey
+  for mark in marks.filter(mark => mark.beat.voice == voice) {
+    passed = min(mark.beat.swing * mark.flame, ahead - mark.carried)
+    due += passed * count / (14 * pot.turn)
+    ahead = mark.carried
+  }
+
+  due
+}
+
+type Fidgeting = List<(Fidget, u8)> where it.size <= 20
+
+test "whatever was done, every stroke's specks are at the surface" (
+  whim: Whim,
+  fidgeting: Fidgeting,
+) {
+  set_time_limit(120s)
+  var kitchen = Kitchen.empty(whim.recipe())
+  for (fidget, ticks) in fidgeting {
+    fidget.apply(edit kitchen)
+    for _ in 0..ticks { kitchen.tick() }
+  }
+
+  on_top = arranged(kitchen.soup()).filter(speck => speck.is_lifted and speck.height > 0)
+  for part in rhythm.parts {
+    own = puffs.lifted_by(part)
+    expect on_top.count(speck => speck.ingredient == own)
+      == specks_due(kitchen.pot.marks, part, own.count)
+  }
 }

@@ -3,7 +3,11 @@ import ./kitchen { Kitchen }
 import ./recipe { Flame, Recipe, Seed }
 import ./rhythm { Part, Rhythm, Step }
 
-pub table Meter | size: Int { jig | 12; crooked | 15; reel | 16 }
+pub table Meter | size: Int {
+  jig           | 12
+  crooked       | 15
+  reel          | 16
+}
 
 // A recipe in a form that's easy to generate.
 pub data Whim { meter: Meter, steps: [Step; 16], flame: Flame, seed: Seed }

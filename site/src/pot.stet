@@ -28,6 +28,10 @@ pub type Pot { pub readonly tick: PhraseTick = 0, pub readonly marks: List<Mark>
   }
   claim every mark in @marks { mark.carried >= mark.age * lowest_flame }
   claim are_in_order(@marks)
+  // She plays a grace note only as a step begins, in one meter or another.
+  claim every mark in @marks {
+    if mark.beat.voice == :grace { mark.beat.tick % 5 == 0 or mark.beat.tick % 16 == 0 }
+  }
 
 // No voice has two marks from one tick, and an older mark has always been carried farther.
 pub spec fn are_in_order(marks: [Mark]) -> Bool {

@@ -2,8 +2,11 @@
 // round under the spot, down in the middle and back along the bottom. A beat lifts those of its
 // own ingredient that passed the spot while she was winding up, so none is ever made or lost.
 import ./current { in_turns }
-import ./pot { Mark, journey, turn }
+import ./pot { Mark, Pot, journey, turn }
+import ./recipe { highest_flame, longest_swing, lowest_flame }
 import ./rhythm { Voice }
+
+part proofs/puffs
 
 // The soup wells up at the rim this far before it reaches the spot. The loop is a whole number of
 // turns, so the broth doesn't jump when it begins again.
@@ -46,21 +49,94 @@ pub data Puff {
 
 // A mark lifts `size` specks, from this `length` of the groove. `start` counts along its
 // ingredient's specks, and goes on counting where their numbers begin again.
-data Share { mark: Mark, length: Flowed, start: Int, size: Int } where 0 < size < 1000
+data Share { mark: Mark, length: Size, start: Int, size: Int }
+  where length <= longest_swing * highest_flame and 0 < size <= lifted_by(mark.beat.voice).count
+
+// A mark is due the specks that passed during her swing, or since its voice's last mark if that's
+// later. A grace note may lend one of them to the next, which is how each gets at least one.
+spec fn is_due(share: Share, marks: [Mark], at: Int) -> Bool {
+  mark = marks.get(at) else return false
+  due = specks_along(share.length, mark)
+  share.mark == mark
+    and share.length <= mark.beat.swing * mark.flame
+    and every older in 0..at {
+      if are_alike(marks[older], mark) { mark.carried + share.length <= marks[older].carried }
+    }
+    and (share.length == mark.beat.swing * mark.flame or any older in 0..at {
+      are_alike(marks[older], mark) and mark.carried + share.length == marks[older].carried
+    })
+    and if mark.beat.voice == :grace {
+      due - 1 <= share.size <= max(due, 1)
+    } else {
+      share.size == due
+    }
+}
+
+spec fn speck_number(share: Share, rank: Int) -> Int {
+  own = lifted_by(share.mark.beat.voice)
+  own.first + (share.start + rank).floor_mod(own.count)
+}
+
+// The puff is this share's own, and holds its `rank`th speck.
+spec fn shows(puff: Puff, share: Share, rank: Int) -> Bool {
+  number = speck_number(share, rank)
+  puff.from <= number < puff.to
+    and number - puff.from + puff.skipped == rank
+    and (puff.size == share.size and puff.seed == share.mark.seed)
+    and identical(puff.age, F32(share.mark.age))
+}
+
+spec fn are_in_line(puffs: [Puff]) -> Bool {
+  every j in 0..puffs.size {
+    puffs[j].from < puffs[j].to and every i in 0..j { puffs[i].to <= puffs[j].from }
+  }
+}
+
+// In any pot, each speck that a mark is due is in that mark's puff, and in no other.
+pub proof fn every_mark_shows(soup: Pot, flowed: Flowed, at: Size, rank: Size) {
+  require at < soup.marks.size
+  require shares(soup.marks, flowed) returns _ and lifted(soup.marks, flowed) returns _
+
+  spec all = shares(soup.marks, flowed)
+  spec puffs = lifted(soup.marks, flowed)
+  claim is_due(all[at], soup.marks, at) and all[at].size > 0
+  claim if rank < all[at].size { puffs.any(puff => shows(puff, all[at], rank)) }
+  claim are_in_line(puffs)
+
+  marks_are_spaced(soup, flowed)
+  fair_shares_are_clear(all, soup.marks, flowed)
+  clear_shares_line_up(all, puffs)
+  if rank < all[at].size { share_is_shown(all, puffs, at, rank) }
+}
 
 // The puffs come in the order of their specks, so that a speck can search for its own.
 pub fn lifted(marks: [Mark], flowed: Flowed) -> List<Puff> {
+  claim are_sorted_from(result, shares(marks, flowed))
+
   shares(marks, flowed).flat_map(puffs_of).sorted_by(puff => puff.from)
 }
 
 pub fn puff_holding(number: i32, puffs: [Puff]) -> Puff? {
+  claim if result is some(found) { found.from <= number < found.to }
+  claim if are_in_line(puffs) {
+    every puff in puffs {
+      if puff.from <= number < puff.to { identical(result, some(puff)) }
+    }
+  }
+
   after = puffs.partition_point(puff => puff.from <= number)
   if after > 0 and number < puffs[after - 1].to { puffs[after - 1] } else { none }
 }
 
 fn shares(marks: [Mark], flowed: Flowed) -> List<Share> {
+  claim result.size == marks.size
+  claim if are_spaced(marks, flowed) { are_fair(result, marks, flowed) }
+
   var all = List<Share>()
-  for mark in marks {
+  for at, mark in marks {
+    invariant all.size == at
+    invariant if are_spaced(marks, flowed) { are_fair(all, marks, flowed) }
+
     var share = full_share(mark, flowed)
     if all.find_last_where(other => other.mark.beat.voice == mark.beat.voice) is some(previous) {
       share = share.behind(all[previous])

@@ -63,7 +63,11 @@ pub fn cook(recipe: Recipe) {
 }
 
 pub fn set_step(number: Int, part: Part, is_played: Bool) {
-  claim (old @kitchen).turns_to(@kitchen, Recipe { ..old @kitchen.recipe, rhythm: @kitchen.recipe.rhythm })
+  claim (old @kitchen).turns_to(@kitchen, Recipe {
+    ..old @kitchen.recipe,
+    rhythm: @kitchen.recipe.rhythm,
+  })
+
   claim @kitchen.recipe.rhythm.step(number).has(part) == is_played
 
   let_her_cook(false)
@@ -71,7 +75,11 @@ pub fn set_step(number: Int, part: Part, is_played: Bool) {
 }
 
 pub fn hush() {
-  claim (old @kitchen).turns_to(@kitchen, Recipe { ..old @kitchen.recipe, rhythm: @kitchen.recipe.rhythm })
+  claim (old @kitchen).turns_to(@kitchen, Recipe {
+    ..old @kitchen.recipe,
+    rhythm: @kitchen.recipe.rhythm,
+  })
+
   claim @kitchen.recipe.rhythm.is_silent()
 
   let_her_cook(false)
@@ -79,21 +87,32 @@ pub fn hush() {
 }
 
 pub fn set_flame(wanted: Int) {
-  claim (old @kitchen).turns_to(@kitchen, Recipe { ..old @kitchen.recipe, flame: @kitchen.recipe.flame })
+  claim (old @kitchen).turns_to(@kitchen, Recipe {
+    ..old @kitchen.recipe,
+    flame: @kitchen.recipe.flame,
+  })
+
   claim if lowest_flame <= wanted <= highest_flame { @kitchen.recipe.flame == wanted }
 
   cook(Recipe { ..@kitchen.recipe, flame: wanted.clamp(lowest_flame, highest_flame) })
 }
 
 pub fn next_seed() {
-  claim (old @kitchen).turns_to(@kitchen, Recipe { ..old @kitchen.recipe, seed: @kitchen.recipe.seed })
+  claim (old @kitchen).turns_to(@kitchen, Recipe {
+    ..old @kitchen.recipe,
+    seed: @kitchen.recipe.seed,
+  })
+
   claim @kitchen.recipe.seed != old @kitchen.recipe.seed
 
   cook(Recipe { ..@kitchen.recipe, seed: (@seed + 1) % seed_count })
 }
 
 pub fn next_tune() {
-  claim (old @kitchen).turns_to(@kitchen, Recipe { ..@kitchen.recipe, flame: old @kitchen.recipe.flame })
+  claim (old @kitchen).turns_to(@kitchen, Recipe {
+    ..@kitchen.recipe,
+    flame: old @kitchen.recipe.flame,
+  })
 
   cook(Recipe { ..tunes.after(@rhythm), flame: @flame })
 }

@@ -1,7 +1,9 @@
 // Judges whether the pot is in flower. This only looks: nothing here affects a mark.
 import ./pot { Mark, Pot, journey, turn }
 import ./recipe { Recipe, matching_flame, ticks_per_phrase }
-import ./rhythm { Part, parts, ticks_per_bar }
+import ./rhythm { Part, Rhythm, Step, parts, ticks_per_bar }
+
+part proofs/bloom
 
 // A spoke needs this many marks on it to look like a petal.
 const marks_per_petal = 5
@@ -36,6 +38,10 @@ pub fn judge(soup: Pot, recipe: Recipe) -> Bloom {
 
   claim (result is :rosette(_)) == (can_flower and holds_flower(soup, recipe))
   claim if result is :rosette(petals) { petals == petal_spokes(soup, recipe).size }
+  claim (result == :opening) == (can_flower and not holds_flower(soup, recipe))
+  claim (result == :silent) == recipe.rhythm.is_silent()
+  claim if result == :too_slow { recipe.flame < matching_flame }
+  claim if result == :too_fast { recipe.flame > matching_flame }
 
   if recipe.rhythm.is_silent() { return :silent }
   if not lines_up(recipe) {
@@ -63,9 +69,42 @@ fn petal_spokes(soup: Pot, recipe: Recipe) -> Set<Int> {
 
 // Whether a potful of this recipe's beats falls on few enough spokes to make petals.
 fn lines_up(recipe: Recipe) -> Bool {
+  claim if recipe.flame is 30 | 40 | 48 | 60 | 80 | 120 { result }
+  claim if result and not recipe.rhythm.is_silent() { may_line_up(recipe) }
+
   stride = recipe.rhythm.ticks_per_step() * recipe.flame
-  played = List.filled_by(journey / stride, k => k).filter(k => not recipe.rhythm.step(k).is_rest())
-  Set.of(played.map(k => k * stride % turn)).size * marks_per_petal <= played.size
+  played = played_steps(recipe.rhythm, journey / stride)
+  spokes = Set.of(played.map(k => k * stride % turn))
+  prove every k in played { k * stride % turn == spoke_of(k, stride) }
+  prove every spoke in spokes.keys() {
+    any k in played { spoke_of(k, stride) == spoke }
+  }
+
+  proof flame_decides(spokes.keys(), recipe, journey / stride, stride)
+
+  spokes.size * marks_per_petal <= played.size
+}
+
+fn played_steps(rhythm: Rhythm, count: Size) -> List<Int> {
+  claim result == played_between(rhythm, 0, count)
+
+  var played = List<Int>()
+  for k in 0..count {
+    invariant played == played_between(rhythm, 0, k)
+
+    if not rhythm.step(k).is_rest() { played.push(k) }
+  }
+
+  played
+}
+
+// These are the flames at which a whole number of steps fills two turns.
+spec fn may_line_up(recipe: Recipe) -> Bool {
+  recipe.flame is 30 | 40 | 48 | 60 | 80 | 120 or match recipe.rhythm.steps.size {
+    12 => recipe.flame is 32 | 36 | 45 | 64 | 72 | 90 | 96 | 144
+    15 => recipe.flame is 36 | 45 | 50 | 72 | 75 | 90 | 100 | 144 | 150
+    else => recipe.flame is 32 | 64 | 96 | 128
+  }
 }
 
 fn is_judged(mark: Mark) -> Bool { mark.beat.voice != :grace and mark.carried < judged_length }

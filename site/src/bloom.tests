@@ -1,3 +1,4 @@
+import ./fidgets { Whim }
 import ./kitchen { Kitchen }
 import ./recipe { Flame, Seed }
 import ./rhythm { Rhythm, ticks_per_second }
@@ -160,4 +161,37 @@ test "whatever was done, there's a rosette just when the pot matches an undistur
     kitchen.tick()
     undisturbed.tick()
   }
+}
+
+fn flames_lining_up(clacks: Str) -> List<Int> {
+  rhythm = Rhythm.written(clacks, ".".repeat(clacks.size), ".".repeat(clacks.size))
+  List.filled_by(121, k => 30 + k).filter(flame => lines_up(Recipe { rhythm, flame, seed: 0 }))
+}
+
+// A lone stroke has only the six flames that suit any pattern, and a full bar has all that there
+// are.
+test flames_lining_up {
+  "x..........."     => [30, 40, 48, 60, 80, 120]
+  "x..x........"     => [30, 32, 40, 48, 60, 80, 96, 120]
+  "xxxxxxxxxxxx"     => [30, 32, 36, 40, 45, 48, 60, 64, 72, 80, 90, 96, 120, 144]
+  "xxxxxxxxxxxxxxx"  => [30, 36, 40, 45, 48, 50, 60, 72, 75, 80, 90, 100, 120, 144, 150]
+  "xxxxxx.........." => [30, 40, 48, 60, 80, 120]
+  "xxxxxxxxxxxxxxxx" => [30, 32, 40, 48, 60, 64, 80, 96, 120, 128]
+}
+
+test "at those six flames, any pattern opens, with so many petals to each step" (whim: Whim) {
+  set_time_limit(120s)
+  (flame, petals_per_step) = each((120, 1), (80, 3), (60, 2), (48, 5), (40, 3), (30, 4))
+  kitchen = Kitchen(Recipe { ..whim.recipe(), flame })
+  is_played = kitchen.recipe.rhythm.steps.map(step => step.clack or step.heel or step.roll)
+  var played = is_played.count(step => step)
+
+  // When two turns take three bars or five, steps that are half a bar apart share their petals.
+  if flame is 80 | 48 and is_played.size % 2 == 0 {
+    half = is_played.size / 2
+    played -= List.filled_by(half, k => k).count(k => is_played[k] and is_played[k + half])
+  }
+
+  expected: Bloom = if played == 0 { :silent } else { :rosette(played * petals_per_step) }
+  expect judge(kitchen.pot, kitchen.recipe) == expected
 }

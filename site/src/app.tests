@@ -6,6 +6,7 @@ import ./looking {
   open_kitchen, skip, spoke, touch_at,
 }
 import ./sounds { Cue, Sound }
+import ./current
 
 with test_tabs
 
@@ -96,6 +97,41 @@ test "she sits beside the pot, and her spoons, heel and fingers flash as they st
   expect not is_pea(color_in(tab, room, by_knee)) and not is_carrot(color_in(tab, room, by_heel))
   skip(tab, 100ms)
   expect colors_in(tab, room, by_fingers).any(is_herb)
+}
+
+test "in a crooked tune or a jig, the next frame has a late tap's stroke and its mark" {
+  set_time_limit(30m)
+  (tunes_on, frames_per_second) = each((2, 60), (4, 5))
+  tab = open_kitchen()
+  scene = layout_of(tab)
+  for _ in 0..tunes_on { tab.click("Next tune") }
+  tab.click("Hush")
+
+  // Either way, the spot clears, and the last frame comes a few ticks after a step.
+  if frames_per_second == 60 {
+    skip(tab, 4330ms)
+  } else {
+    tab.set_gpu_drawing(false)
+    tab.set_frame_rate(frames_per_second)
+    wait(3383ms)  // A wait that ended between two frames would draw an extra one.
+    tab.set_gpu_drawing(true)
+    wait(200ms)
+  }
+
+  // At this flame the soup turns 7/15 of the way round in a second. The heart of a fresh puff is
+  // paler than carrot, so this looks beside it.
+  mark_at = current.place(F32(7) / 15 / F32(frames_per_second), inward: 0.3)
+  (on_knee, by_knee, by_heel) = (vec2(7, 1.8), vec2(12.2, 2.6), vec2(0, 26.6))
+  before = colors_in(tab, scene.room, [on_knee, by_knee, by_heel])
+  expect not is_white(before[0]) and not is_pea(before[1]) and not is_carrot(before[2])
+  expect not is_carrot(color_in(tab, scene.pot, mark_at))
+
+  tab.press("j")
+  tab.press("f")
+  wait(1s / frames_per_second)
+  after = colors_in(tab, scene.room, [on_knee, by_knee, by_heel])
+  expect is_white(after[0]) and is_pea(after[1]) and is_carrot(after[2])
+  expect is_carrot(color_in(tab, scene.pot, mark_at))
 }
 
 test "at half the flame, the fire shrinks and the petals double" {

@@ -179,9 +179,12 @@ test flames_lining_up {
   "xxxxxxxxxxxxxxxx" => [30, 32, 40, 48, 60, 64, 80, 96, 120, 128]
 }
 
-test "at those six flames, any pattern opens, with so many petals to each step" (whim: Whim) {
+test "at those six flames, any pattern opens, with so many petals to each step" (
+  whim: Whim,
+  choice: u8,
+) {
   set_time_limit(120s)
-  (flame, petals_per_step) = each((120, 1), (80, 3), (60, 2), (48, 5), (40, 3), (30, 4))
+  (flame, petals_per_step) = [(120, 1), (80, 3), (60, 2), (48, 5), (40, 3), (30, 4)][choice % 6]
   kitchen = Kitchen(Recipe { ..whim.recipe(), flame })
   is_played = kitchen.recipe.rhythm.steps.map(step => step.clack or step.heel or step.roll)
   var played = is_played.count(step => step)

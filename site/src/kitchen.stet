@@ -3,7 +3,7 @@ import ./habits
 import ./pot { Pot, follows }
 import ./puffs { Flowed }
 import ./recipe { Recipe, ticks_per_phrase }
-import ./rhythm { Part, ticks_per_bar, ticks_per_second }
+import ./rhythm { Part, Voice, ticks_per_bar, ticks_per_second }
 import ./specks { Soup }
 
 // A pause of a bar and a half ends a tapped pattern.
@@ -21,6 +21,8 @@ pub type Kitchen {
   flowed: Flowed = 0,
   pub readonly spare: F64 = 0.0,
   ticks: Int = 0,
+  // How many ticks passed in the latest frame that had any.
+  frame_ticks: Size = 0,
   pub readonly ticks_alone: Int? = none,
   pub readonly is_on_left_foot: Bool = false,
   last_taps: Map<Part, Int> = Map(),
@@ -71,7 +73,7 @@ pub spec fn Kitchen.turns_to(self, next: Kitchen, recipe: Recipe) -> Bool {
 
 // Returns how many ticks have passed.
 pub fn Kitchen.pass_time(edit self, seconds: F64) -> Int {
-  claim (old self).comes_to(self, result)
+  claim (old self).comes_to(self, result) and @frame_ticks >= result
 
   before = @ticks
   @spare += seconds * F64(ticks_per_second)
@@ -82,7 +84,15 @@ pub fn Kitchen.pass_time(edit self, seconds: F64) -> Int {
     @spare -= 1.0
   }
 
+  if @ticks > before { @frame_ticks = @ticks - before }
   @ticks - before
+}
+
+// Whether she has played this voice since the frame before, even in answer to a tap.
+pub fn Kitchen.has_just_played(self, voice: Voice) -> Bool {
+  claim result == @pot.marks.any(mark => mark.beat.voice == voice and mark.age <= @frame_ticks)
+
+  @pot.ticks_since(voice) is some(ago) and ago <= @frame_ticks
 }
 
 pub fn Kitchen.tick(edit self) {

@@ -1,5 +1,5 @@
 // How she's holding herself. It's worked out from the pot's newest marks and her next beats, so a
-// stroke lands at the very tick when its mark appears.
+// stroke lands in the very frame where its mark appears.
 import shading { exp, saturate, smoothstep, sqrt }
 import ./kitchen { Kitchen }
 import ./recipe { ticks_per_phrase }
@@ -8,12 +8,16 @@ import ./rhythm { Voice }
 // A stroke that's farther off than this many ticks doesn't affect her pose.
 const horizon = 64
 
+// She lingers at each blow for this many ticks.
+const linger = 2
+
 // The ticks since a voice's last stroke, and until its next.
 pub data Stroke { since: F32, until: F32 }
 
-// How far she has drawn back, from 0.0 at the blow to 1.0. She lingers there for long enough that a
-// frame will show it.
-pub fn Stroke.lift(self) -> F32 { min(smoothstep(2, 13, @since), sqrt(saturate(@until / 10))) }
+// How far she has drawn back, from 0.0 at the blow to 1.0.
+pub fn Stroke.lift(self) -> F32 {
+  min(smoothstep(linger, 13, @since), sqrt(saturate(@until / 10)))
+}
 
 // The same for a limb that stays down until it's about to be needed.
 pub fn Stroke.wind_up(self) -> F32 { @lift() * smoothstep(52, 26, @until) }
@@ -48,9 +52,12 @@ pub fn Pose.new(kitchen: Kitchen, delight: F32 = 0) -> Pose {
 }
 
 fn stroke_of(kitchen: Kitchen, voice: Voice) -> Stroke {
-  since = min(kitchen.pot.ticks_since(voice) else horizon, horizon)
   spare = F32(kitchen.spare)
-  Stroke { since: F32(since) + spare, until: F32(ticks_until(kitchen, voice)) - spare }
+  var since = F32(min(kitchen.pot.ticks_since(voice) else horizon, horizon)) + spare
+
+  // A slow frame would miss the blow, so she holds it for the first one that shows its mark.
+  if kitchen.has_just_played(voice) { since = min(since, linger) }
+  Stroke { since, until: F32(ticks_until(kitchen, voice)) - spare }
 }
 
 fn ticks_until(kitchen: Kitchen, voice: Voice) -> Int {

@@ -65,6 +65,24 @@ pub proof fn frames_add_up(a: Kitchen, b: Kitchen, c: Kitchen, first: Int, secon
   }
 }
 
+// And so many ticks have only one outcome, so the marks don't depend on the frame rate.
+pub proof fn ticks_decide(start: Kitchen, a: Kitchen, b: Kitchen, ticks: Int) {
+  require start.comes_to(a, ticks) and start.comes_to(b, ticks)
+  claim a.is_like(b)
+
+  if ticks > 0 {
+    prove every before_a: Kitchen {
+      every before_b: Kitchen {
+        if start.comes_to(before_a, ticks - 1) and start.comes_to(before_b, ticks - 1) {
+          before_a.is_like(before_b)
+        }
+      }
+    } by {
+      ticks_decide(start, before_a, before_b, ticks - 1)
+    }
+  }
+}
+
 // The same rhythm, flame and seed give the same flower, whatever was in the pot before. The flower
 // turns, so the two pots are compared at the same moment of her phrase.
 pub proof fn same_recipe_gives_same_flower(a: [Pot], b: [Pot], recipe: Recipe) {

@@ -25,8 +25,12 @@ const courses = [
 ]
 
 pub fn recipe_after(ticks: Int) -> Recipe {
+  claim never panics
+
   var bars = ticks / ticks_per_bar % courses.sum(course => course.bars)
-  for course in courses {
+  for at, course in courses {
+    invariant bars < courses[at..].sum(later => later.bars)
+
     if bars < course.bars {
       return Recipe { ..tunes.all[course.tune].recipe, flame: course.flame }
     }

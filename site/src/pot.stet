@@ -45,7 +45,11 @@ pub spec fn is_ahead(older: Mark, newer: Mark) -> Bool {
     and older.carried - newer.carried >= (older.age - newer.age) * lowest_flame
 }
 
-pub fn Pot.new() -> Pot { Pot {} }
+pub fn Pot.new() -> Pot {
+  claim result.marks.is_empty()
+
+  Pot {}
+}
 
 // In one tick the current carries every mark, she plays whatever is due, and nothing else happens.
 pub spec fn follows(before: Pot, after: Pot, recipe: Recipe) -> Bool {

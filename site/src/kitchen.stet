@@ -78,6 +78,7 @@ pub fn Kitchen.pass_time(edit self, seconds: F64) -> Int {
   before = @ticks
   @spare += seconds * F64(ticks_per_second)
   while @spare >= 1.0 {
+    // Only the ticks so far have changed the pot or the recipe.
     invariant (old self).comes_to(self, @ticks - before)
 
     @tick()

@@ -104,7 +104,6 @@ pub proof fn every_mark_shows(soup: Pot, flowed: Flowed, at: Size, rank: Size) {
   claim are_in_line(puffs)
 
   marks_are_spaced(soup, flowed)
-  fair_shares_are_clear(all, soup.marks, flowed)
   clear_shares_line_up(all, puffs)
   if rank < all[at].size { share_is_shown(all, puffs, at, rank) }
 }

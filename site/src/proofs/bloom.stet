@@ -26,9 +26,7 @@ proof fn counts_repeat(rhythm: Rhythm, period: Int, more: Int) {
 
   if more > 0 {
     counts_repeat(rhythm, period, more - 1)
-    prove is_played(rhythm, period + more - 1) == is_played(rhythm, more - 1) by {
-      cases rhythm.steps.size
-    }
+    prove is_played(rhythm, period + more - 1) == is_played(rhythm, more - 1)
   }
 }
 
@@ -70,11 +68,7 @@ proof fn spoke_is_early(rhythm: Rhythm, period: Int, stride: Int, k: Int) {
     is_played(rhythm, early) and spoke_of(early, stride) == spoke_of(k, stride)
   }
 
-  if k >= period {
-    prove is_played(rhythm, k - period) by { cases rhythm.steps.size }
-    prove spoke_of(k - period, stride) == spoke_of(k, stride)
-    spoke_is_early(rhythm, period, stride, k - period)
-  }
+  if k >= period { spoke_is_early(rhythm, period, stride, k - period) }
 }
 
 // Unless whole steps fill two turns, a spoke gets at most one stroke in any three turns.
@@ -137,6 +131,7 @@ proof fn flame_decides(spokes: [Int], recipe: Recipe, steps: Int, stride: Int) {
 
   spec size = recipe.rhythm.steps.size
   if recipe.flame is 30 | 40 | 48 | 60 | 80 | 120 {
+    // At these flames, whole bars fill two turns.
     prove steps % 6 == 0 and steps / 6 % size == 0 and steps / 6 * stride == 2 * turn by {
       cases size
     }
@@ -146,8 +141,9 @@ proof fn flame_decides(spokes: [Int], recipe: Recipe, steps: Int, stride: Int) {
 
   flames_are_listed(recipe)
   if not may_line_up(recipe) { spokes_are_sparse(spokes, recipe.rhythm, steps, stride) }
-  prove steps >= 16
-  prove every k in 0..size {
+
+  // The pot holds at least a bar, so each step that's played has a spoke.
+  prove steps >= 16 and every k in 0..size {
     recipe.rhythm.steps[k].is_rest()
       or (is_played(recipe.rhythm, k) and spokes.has(spoke_of(k, stride)))
   }

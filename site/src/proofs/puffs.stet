@@ -41,8 +41,6 @@ proof fn marks_are_spaced(soup: Pot, flowed: Flowed) {
           >= (if marks[i].beat.voice == :grace { 0 } else { 1 })
       }
     }
-  } by {
-    cases marks[i].beat.voice
   }
 
   prove every j in 0..marks.size {
@@ -53,11 +51,11 @@ proof fn marks_are_spaced(soup: Pot, flowed: Flowed) {
         }
       }
     }
-  } by {
-    cases marks[i].beat.voice
   }
 }
 
+// Each share so far is what its mark is due, and ends before the older ones of its voice begin. One
+// that starts a speck early still leaves room for the marks to come.
 spec fn are_fair(all: [Share], marks: [Mark], flowed: Flowed) -> Bool {
   all.size <= marks.size and every j in 0..all.size {
     0 <= speck_under(marks[j], flowed) - all[j].start <= 1
@@ -92,17 +90,6 @@ spec fn is_clear_of(newer: Share, older: Share) -> Bool {
 spec fn are_all_clear(all: [Share]) -> Bool {
   every j in 0..all.size {
     every i in 0..j { is_clear_of(all[j], all[i]) }
-  }
-}
-
-proof fn fair_shares_are_clear(all: [Share], marks: [Mark], flowed: Flowed) {
-  require are_fair(all, marks, flowed)
-  claim are_all_clear(all)
-
-  prove every j in 0..all.size {
-    every i in 0..j { is_clear_of(all[j], all[i]) }
-  } by {
-    cases marks[j].beat.voice
   }
 }
 
@@ -143,7 +130,6 @@ proof fn clear_shares_line_up(all: [Share], puffs: [Puff]) {
   claim are_in_line(puffs)
 
   clear_shares_are_apart(all)
-  prove are_all_apart(puffs)
 }
 
 proof fn share_is_shown(all: [Share], puffs: [Puff], at: Size, rank: Size) {

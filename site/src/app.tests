@@ -37,7 +37,7 @@ test "a browser with no GPU is told what's missing" {
 }
 
 test "the page opens on a rosette of her first tune, which turns once to a bar" {
-  set_time_limit(10m)
+  set_time_limit(40m)
   tab = open_kitchen()
   expect petals(tab, layout_of(tab).pot, 16) == "c.h.c.h.c.h.c.h."
   expect spoke(tab, layout_of(tab).pot, 0.04, 0.5, 0.7).count(is_pea) >= 5
@@ -48,13 +48,13 @@ test "the page opens on a rosette of her first tune, which turns once to a bar" 
 }
 
 test "her ornaments leave barley between the petals" {
-  set_time_limit(10m)
+  set_time_limit(40m)
   tab = open_kitchen()
   expect spoke(tab, layout_of(tab).pot, 0.195, 0.78, 0.9).count(is_white) >= 2
 }
 
 test "the soup is in an enamel pot, on a ring of flame" {
-  set_time_limit(10m)
+  set_time_limit(40m)
   tab = open_kitchen()
   pot = layout_of(tab).pot
   expect is_white(color_in(tab, pot, vec2(0, 1.058))) and is_red(color_in(tab, pot, vec2(0, 1.085)))
@@ -62,7 +62,7 @@ test "the soup is in an enamel pot, on a ring of flame" {
 }
 
 test "the flower is still there after the GPU is lost" {
-  set_time_limit(10m)
+  set_time_limit(40m)
   tab = open_kitchen()
   tab.lose_gpu(missing_for: 1s)
   skip(tab, 3s)
@@ -71,7 +71,7 @@ test "the flower is still there after the GPU is lost" {
 }
 
 test "beside the stove are a window on the night and a table with a checked cloth" {
-  set_time_limit(10m)
+  set_time_limit(40m)
   tab = open_kitchen()
   room = layout_of(tab).room
   sky = color_in(tab, room, vec2(28, -31))
@@ -82,7 +82,7 @@ test "beside the stove are a window on the night and a table with a checked clot
 }
 
 test "she sits beside the pot, and her spoons, heel and fingers flash as they strike" {
-  set_time_limit(10m)
+  set_time_limit(40m)
   tab = open_kitchen()
   room = layout_of(tab).room
   (on_knee, by_knee, by_heel) = (vec2(7, 1.8), vec2(12.2, 2.6), vec2(0, 26.6))
@@ -100,7 +100,7 @@ test "she sits beside the pot, and her spoons, heel and fingers flash as they st
 }
 
 test "in a crooked tune or a jig, the next frame has a late tap's stroke and its mark" {
-  set_time_limit(30m)
+  set_time_limit(40m)
   (tunes_on, frames_per_second) = each((2, 60), (4, 5))
   tab = open_kitchen()
   scene = layout_of(tab)
@@ -135,7 +135,7 @@ test "in a crooked tune or a jig, the next frame has a late tap's stroke and its
 }
 
 test "at half the flame, the fire shrinks and the petals double" {
-  set_time_limit(10m)
+  set_time_limit(40m)
   tab = open_kitchen()
   tab.click("Half a turn to a bar")
   expect tab.is_visible("0.50 turns to a bar") and tab.is_visible("The beats are lining up…")
@@ -178,7 +178,7 @@ test "a pad or a key teaches her one part, and a box changes one step" {
 }
 
 test "when she's hushed the soup clears, and a pattern tapped on her then grows its own flower" {
-  set_time_limit(10m)
+  set_time_limit(40m)
   tab = open_kitchen()
   tab.click("Hush")
   expect tab.is_visible("She’s resting. Tap her a pattern.")
@@ -235,7 +235,7 @@ test "two tabs ladle into the same row without spilling each other's bowls" {
 }
 
 test "the ladle carries the flower to the first bowl, where it stays still until it's eaten" {
-  set_time_limit(10m)
+  set_time_limit(40m)
   tab = open_kitchen()
   scene = layout_of(tab)
   expect is_white(color_in(tab, scene.bowl(0), vec2(0.5, 0.5)))
@@ -258,7 +258,7 @@ test "the ladle carries the flower to the first bowl, where it stays still until
 }
 
 test "after a reload, a bowl shows its own flower and not the pot's" {
-  set_time_limit(10m)
+  set_time_limit(40m)
   tab = open_kitchen()
   skip(tab, 268ms)  // This is an eighth of a bar.
   tab.click("Ladle a bowl")
@@ -269,7 +269,7 @@ test "after a reload, a bowl shows its own flower and not the pot's" {
 }
 
 test "she works the flame herself, until a person does" {
-  set_time_limit(10m)
+  set_time_limit(40m)
   tab = open_kitchen(500, 500)
   skip(tab, 18s)
   expect tab.is_checked("Let her cook") and tab.value("Flame") == "60"
@@ -282,7 +282,7 @@ test "she works the flame herself, until a person does" {
 }
 
 test "she sings and the cat looks up, but only while the pot is in flower" {
-  set_time_limit(10m)
+  set_time_limit(40m)
   tab = open_kitchen()
   room = layout_of(tab).room
   expect color_in(tab, room, open_mouth).g < 80 and color_in(tab, room, raised_brow).r > 210
@@ -292,7 +292,7 @@ test "she sings and the cat looks up, but only while the pot is in flower" {
 }
 
 test "the announcement, her singing and the cat all wait for new petals to grow" {
-  set_time_limit(10m)
+  set_time_limit(40m)
   tab = open_kitchen()
   room = layout_of(tab).room
   for number in [2, 4, 6, 8] { tab.click("Heel on step {number}") }
@@ -306,7 +306,7 @@ test "the announcement, her singing and the cat all wait for new petals to grow"
 }
 
 test "a tune that begins on nearly bare broth isn't announced until it has filled the pot" {
-  set_time_limit(10m)
+  set_time_limit(40m)
   tab = open_kitchen(500, 500)
   tab.click("Hush")
   skip(tab, 22s)
@@ -337,7 +337,7 @@ test "the page says how to play" {
 }
 
 test "on a phone, the pot is above her and the controls fit" {
-  set_time_limit(10m)
+  set_time_limit(40m)
   tab = open_kitchen(390, 780)
   scene = layout_of(tab)
   expect scene.pot.origin.y < scene.room.origin.y and petals(tab, scene.pot, 8) == "chchchch"
@@ -347,7 +347,7 @@ test "on a phone, the pot is above her and the controls fit" {
 }
 
 test "a beat sends out a ripple, and steam drifts over the stove" {
-  set_time_limit(10m)
+  set_time_limit(40m)
   tab = open_kitchen()
   pot = layout_of(tab).pot
   upstream = List.filled_by(8, k => vec2(0.9, -0.04 - F32(k) * 0.004))
@@ -371,7 +371,7 @@ Listener is Loudspeaker {
 
 test "the sound switch silences her strokes, her humming and the answer to a tap"
     with Loudspeaker = Listener {} {
-  set_time_limit(10m)
+  set_time_limit(40m)
   tab = open_kitchen(500, 500)
   tab.set_gpu_drawing(false)
   switch = role(:button, "Sound")

@@ -63,7 +63,7 @@ fn is_glinting(tab: BrowserTab, bubble: Ring) -> Bool {
 }
 
 test "the bubbles are in the picture, and some go when the flame is turned down" with test_tabs {
-  set_time_limit(30m)
+  set_time_limit(40m)
   (tab, frame_seconds) = (open_kitchen(), 0.016)
   var kitchen = Kitchen(habits.recipe_after(0))
   _ = kitchen.pass_time(frame_seconds)

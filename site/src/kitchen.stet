@@ -74,6 +74,7 @@ pub spec fn Kitchen.turns_to(self, next: Kitchen, recipe: Recipe) -> Bool {
 // Returns how many ticks have passed.
 pub fn Kitchen.pass_time(edit self, seconds: F64) -> Int {
   claim (old self).comes_to(self, result) and @frame_ticks >= result
+  claim @ticks == old @ticks + result and identical(@last_taps, old @last_taps)
 
   before = @ticks
   @spare += seconds * F64(ticks_per_second)

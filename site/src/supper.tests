@@ -44,3 +44,26 @@ test "if the table has filled meanwhile, Undo waits for as long as it takes to m
   tab.click("Put bowl 3 back")
   expect saved_seeds(tab) == [6, 7, 12, 9, 8, 11]
 }
+
+test "whatever another tab has ladled meanwhile, Undo loses no serving and moves no other" {
+  set_time_limit(5m)
+  (eaten, ladled) = (each(0, 3, 5), each(0..=3))
+  (tab, other) = (open_full_table(), open_tab("/"))
+  tab.click("Eat bowl 3")
+  tab.click("Dismiss")
+  tab.click("Eat bowl {eaten + 1}")
+  for _ in 0..ladled { other.click("Ladle a bowl") }
+
+  var expected = saved_seeds(tab)
+  tab.click("Undo")
+  if not expected.has(none) {
+    tab.click("Put bowl {eaten + 1} back")  // There's still no room, so the offer has to stand.
+    tab.click("Eat bowl 2")
+    tab.click("Put bowl {eaten + 1} back")
+    expected[1] = none
+  }
+
+  place = if expected[eaten] is none { eaten } else { expected.find(none) else panic("no room") }
+  expected[place] = first_seed + eaten
+  expect saved_seeds(tab) == expected
+}

@@ -14,27 +14,30 @@ pub Row is Json
 
 pub fn Row.new() -> Row { Row { bowls: List.filled(bowl_count, none) } }
 
-pub fn Row.first_empty(self) -> BowlNumber? {
+fn Row.first_empty(self) -> BowlNumber? {
   claim (result is none) == @bowls.all(bowl => bowl is not none)
 
   try @bowls.find_where(bowl => bowl is none)
 }
 
-// Fills the first empty bowl, if there is one.
-pub fn Row.serve(edit self, serving: Serving) {
+// Fills the wanted bowl if it's empty, or else the first that is. Returns the one that it filled.
+pub fn Row.serve(edit self, serving: Serving, wanted: BowlNumber) -> BowlNumber? {
+  claim result == (if (old @bowls)[wanted] is none { some(wanted) } else { old @first_empty() })
   claim every k in 0..bowl_count {
-    @bowls[k] == (if old @first_empty() == k { some(serving) } else { (old @bowls)[k] })
+    @bowls[k] == (if result == k { some(serving) } else { (old @bowls)[k] })
   }
 
   // A favourite is never poured over.
   claim every k in 0..bowl_count { (old @bowls)[k] is none or @bowls[k] == (old @bowls)[k] }
 
-  if @first_empty() is some(empty) { @bowls[empty] = serving }
+  empty = if @bowls[wanted] is none { wanted } else { try @first_empty() }
+  @bowls[empty] = serving
+  empty
 }
 
-pub fn Row.eat(edit self, number: BowlNumber) {
-  claim @bowls[number] is none
+pub fn Row.eat(edit self, number: BowlNumber) -> Serving? {
+  claim result == (old @bowls)[number] and @bowls[number] is none
   claim every other in 0..bowl_count { other == number or @bowls[other] == (old @bowls)[other] }
 
-  @bowls[number] = none
+  @bowls[number].take()
 }

@@ -9,6 +9,7 @@ import ./session
 import ./tunes
 
 const ladling_seconds = 1.6
+const no_room = "Every bowl is full. Eat one to make room."
 
 live row = storage.slot("bowls", Row())
 var ladlings: List<Ladling> = []
@@ -23,27 +24,31 @@ pub fn pass_time(seconds: F64) {
 }
 
 pub fn ladle() {
-  serve(Serving { recipe: session.kitchen.recipe, marks: session.kitchen.pot.marks })
+  serving = Serving { recipe: session.kitchen.recipe, marks: session.kitchen.pot.marks }
+  if not serve(serving) { toasts.show(no_room) }
 }
 
-fn serve(serving: Serving) {
-  bowl = @row.value.first_empty() else {
-    toasts.show("Every bowl is full. Eat one to make room.")
-    return
-  }
-
-  @row.change(it => it.serve(serving))
+// Returns false if every bowl is full.
+fn serve(serving: Serving, wanted: BowlNumber = 0) -> Bool {
+  bowl = @row.change(it => it.serve(serving, wanted)) else return false
   @ladlings.push(Ladling { bowl })
+  true
 }
 
 action eat(number: BowlNumber) {
   overlap if running
 
-  eaten = @row.value.bowls[number] else return
-  @row.change(it => it.eat(number))
+  eaten = @row.change(it => it.eat(number)) else return
   @ladlings.retain(ladling => ladling.bowl != number)
   @admired = none
-  if await toasts.show_with_button("Miam! That was bowl {number + 1}.", "Undo") { serve(eaten) }
+  if not await toasts.show_with_button("Miam! That was bowl {number + 1}.", "Undo") { return }
+
+  // The table may have filled meanwhile. Then the offer stands until it's taken or dismissed.
+  while not serve(eaten, wanted: number) {
+    if not await toasts.show_with_button(no_room, "Put bowl {number + 1} back", duration: 0s) {
+      return
+    }
+  }
 }
 
 pub view BowlButtons(layout: Layout) {

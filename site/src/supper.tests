@@ -1,5 +1,7 @@
 import json
-import test_tabs { BrowserTab, open_tab, wait }
+import shading { vec2 }
+import test_tabs { BrowserTab, open_tab, role, wait }
+import ./looking { colors_in, is_white, layout_of, open_kitchen }
 
 with test_tabs
 
@@ -66,4 +68,44 @@ test "whatever another tab has ladled meanwhile, Undo loses no serving and moves
   place = if expected[eaten] is none { eaten } else { expected.find(none) else panic("no room") }
   expected[place] = first_seed + eaten
   expect saved_seeds(tab) == expected
+}
+
+fn open_with_two_bowls() -> BrowserTab {
+  tab = open_kitchen()
+  tab.set_gpu_drawing(false)
+  for number in 0..2 { ladle_seed(tab, first_seed + number) }
+  wait(2s)
+  tab
+}
+
+// Lets the bowls settle, and looks for the lip of each of the first two where it would be held up.
+fn held_up(tab: BrowserTab) -> List<Bool> {
+  wait(600ms)
+  tab.set_gpu_drawing(true)
+  wait(17ms)
+  scene = layout_of(tab)
+  lip = [vec2(-0.8, -0.8), vec2(0, -1.13), vec2(0.8, -0.8)]
+  seen = List.filled_by(2, k => colors_in(tab, scene.held_up(scene.bowl(k)), lip).all(is_white))
+  tab.set_gpu_drawing(false)
+  seen
+}
+
+test "the keyboard holds up a bowl and shows its recipe, as the pointer does" {
+  set_time_limit(40m)
+  tab = open_with_two_bowls()
+  tab.press_in("Eat bowl 1", "tab")
+  expect held_up(tab) == [false, true]
+  expect tab.has_text(role(:tooltip), "turns to a bar, seed 7")
+  tab.press("tab")
+  expect held_up(tab) == [false, false]
+}
+
+test "a bowl that another tab eats is put down" {
+  set_time_limit(40m)
+  tab = open_with_two_bowls()
+  tab.hover("Cook bowl 1 again")
+  expect held_up(tab) == [true, false]
+  tab.store(:local, "bowls", json.encode(Row()))
+  tab.hover("Hush")
+  expect held_up(tab) == [false, false]
 }

@@ -15,6 +15,9 @@ live row = storage.slot("bowls", Row())
 var ladlings: List<Ladling> = []
 var admired: BowlNumber? = none
 
+// An empty bowl has no button, so nothing would put it down.
+tested claim if @admired is some(number) { @row.value.bowls[number] is not none }
+
 pub live setting = Setting { row: @row.value, ladlings: @ladlings, admired: @admired }
 
 pub fn pass_time(seconds: F64) {

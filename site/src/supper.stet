@@ -1,4 +1,5 @@
 // The bowls on the page: the row that the browser keeps, and the buttons that lie over it.
+import browser
 import icons { Icon }
 import storage
 import widgets/toasts
@@ -11,7 +12,7 @@ import ./tunes
 const ladling_seconds = 1.6
 const no_room = "Every bowl is full. Eat one to make room."
 
-live row = storage.slot("bowls", Row())
+live row = storage.slot("bowls", Row(), on.outside_change: put_down_if_empty())
 var ladlings: List<Ladling> = []
 var admired: BowlNumber? = none
 
@@ -43,7 +44,7 @@ action eat(number: BowlNumber) {
 
   eaten = @row.change(it => it.eat(number)) else return
   @ladlings.retain(ladling => ladling.bowl != number)
-  @admired = none
+  put_down_if_empty()
   if not await toasts.show_with_button("Miam! That was bowl {number + 1}.", "Undo") { return }
 
   // The table may have filled meanwhile. Then the offer stands until it's taken or dismissed.
@@ -53,6 +54,17 @@ action eat(number: BowlNumber) {
     }
   }
 }
+
+fn put_down(number: BowlNumber) {
+  if @admired == number { @admired = none }
+}
+
+fn put_down_if_empty() {
+  if @admired is some(number) and @row.value.bowls[number] is none { @admired = none }
+}
+
+// A finger leaves the focus on a button too, but only the keyboard's is visible.
+fn is_focus_visible() -> Bool { document.active_element?.matches(":focus-visible") == true }
 
 pub view BowlButtons(layout: Layout) {
   for number in 0..bowl_count {
@@ -69,10 +81,13 @@ pub view BowlButtons(layout: Layout) {
       <button
         class="plain again"
         aria-label="Cook bowl {number + 1} again"
-        title="Cook this again: {tunes.name_of(serving.recipe.rhythm)}, {serving.recipe.speed()}, seed {serving.recipe.seed}"
+        data-tip="Cook this again: {tunes.name_of(serving.recipe.rhythm)}, {serving.recipe.speed()}, seed {serving.recipe.seed}"
+        data-tip-side="bottom"
         on.click={session.cook(serving.recipe)}
         on.pointerenter={@admired = number}
-        on.pointerleave={@admired = none}
+        on.pointerleave={put_down(number)}
+        on.focus={if is_focus_visible() { @admired = number }}
+        on.blur={put_down(number)}
       ></button>
       <button
         class="eat"

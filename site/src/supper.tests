@@ -100,6 +100,13 @@ test "the keyboard holds up a bowl and shows its recipe, as the pointer does" {
   expect held_up(tab) == [false, false]
 }
 
+test "a bowl that a finger has chosen isn't left in the air" {
+  set_time_limit(40m)
+  tab = open_with_two_bowls()
+  tab.tap("Cook bowl 1 again")
+  expect tab.is_focused("Cook bowl 1 again") and held_up(tab) == [false, false]
+}
+
 test "a bowl that another tab eats is put down" {
   set_time_limit(40m)
   tab = open_with_two_bowls()

@@ -1,3 +1,4 @@
+import ./fidgets { Meter }
 import ./rhythm { Rhythm, Step, parts }
 import ./tunes
 
@@ -110,4 +111,30 @@ test "taps that are dead on time give her that pattern, even at five frames a se
   times = [1, 4, 7, 9, 12, 15].map(step => step * 15 * 1024 / ticks_per_second)
   tap_between_frames(edit kitchen, times, each(17, 102, 205))
   expect kitchen.recipe.rhythm == Rhythm.written(".x..x..x.x..x..x", rest, rest)
+}
+
+// How far a person may be off the beat, and how long a frame may be, in 1024ths of a second.
+type Slip = Int where -35 <= it <= 75
+type Frame = Int where 1 <= it <= 256
+
+test "at any frame rate, she learns the steps that were meant, and plays each once" (
+  meter: Meter,
+  slips: [Slip?; 16],
+  frame: Frame,
+) {
+  var meant = Rhythm { steps: List.filled(meter.size, Step {}) }, times = List<Int>()
+  var kitchen = Kitchen.empty(Recipe { rhythm: meant, flame: 120, seed: 1 })
+  for k in 0..meter.size {
+    slip = slips[k] else continue
+    step = 4 * meter.size - 5 + k  // Her phrase begins again partway through.
+    meant.set(step, :clack, true)
+    times.push(step * meant.ticks_per_step() * 1024 / ticks_per_second + slip)
+  }
+
+  tap_between_frames(edit kitchen, times, frame)
+  expect kitchen.recipe.rhythm == meant
+
+  last_tick = (5 * meter.size - 6) * meant.ticks_per_step()
+  while kitchen.ticks < last_tick { kitchen.tick() }
+  expect kitchen.pot.marks.size == times.size
 }

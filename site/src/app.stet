@@ -8,6 +8,7 @@ import widgets/toasts
 import widgets/tooltips
 import ./commands
 import ./controls { Controls }
+import ./frames
 import ./kitchen { Kitchen }
 import ./layout { Layout }
 import ./painter { Painter }
@@ -25,9 +26,6 @@ claim never uses Pot.advance except [session.pass_time, Kitchen.left_to_her]
 claim never uses Loudspeaker except [speaker.play]
 
 with Loudspeaker = WebAudio {}
-
-// A hidden tab gets no frames, so the time between two is limited.
-const longest_frame_seconds = 0.25
 
 var screen: HTMLCanvasElement? = none
 var has_gpu: Bool? = none
@@ -50,11 +48,10 @@ task find_gpu {
 task play {
   run while @has_gpu == true and @screen is some(canvas)
 
-  var painter = Painter(), last_frame = await Window.next_frame()
+  var painter = Painter()
+  _ = frames.begin(await Window.next_frame())
   loop {
-    now = await Window.next_frame()
-    seconds = min((now - last_frame) / 1000.0, longest_frame_seconds)
-    last_frame = now
+    seconds = frames.begin(await Window.next_frame())
     for cue in session.pass_time(seconds) { speaker.play(cue) }
     supper.pass_time(seconds)
 
@@ -66,7 +63,9 @@ task play {
 
 fn touch(event: PointerEvent) {
   uv = vec2(F32(event.x / event.width), F32(event.y / event.height))
-  if event.button == 0 and commands.part_touched(@layout, uv) is some(part) { commands.tap(part) }
+  if event.button == 0 and commands.part_touched(@layout, uv) is some(part) {
+    commands.tap(part, event.time_stamp)
+  }
 }
 
 view Page() {
@@ -80,7 +79,7 @@ view Page() {
     on.pointerup={speaker.wake()}
     on.keydown={
       speaker.wake()
-      if @keys.press(event, commands.all) is some(chosen) { commands.run(chosen, event.repeat) }
+      if @keys.press(event, commands.all) is some(chosen) { commands.run(chosen, event) }
     }
   >
     <div class="scene">

@@ -1,6 +1,7 @@
 // What the keys do, and what a touch on the picture does.
 import shading { Vec2 }
 import widgets/shortcuts { Command, Keys }
+import ./frames
 import ./layout { Layout }
 import ./rhythm { Part }
 import ./session
@@ -28,19 +29,21 @@ pub const all: List<Command<Action>> = [
 ]
 
 // Only the flame follows a key that's held down.
-pub fn run(chosen: Action, is_held: Bool) {
+pub fn run(chosen: Action, press: KeyEvent) {
   match chosen {
     :nudge_flame(change) => session.set_flame(session.flame + change)
-    _ if is_held => return
-    :tap(part) => tap(part)
+    _ if press.repeat => return
+    :tap(part) => tap(part, press.time_stamp)
     :ladle => supper.ladle()
     :hush => session.hush()
     :next_tune => session.next_tune()
   }
 }
 
-pub fn tap(part: Part) {
-  if session.tap(part) { speaker.play(Cue { sound: :stroke(part) }) }
+pub fn tap(part: Part, time: F64) {
+  if session.tap(part, frames.seconds_after_latest(time)) {
+    speaker.play(Cue { sound: :stroke(part) })
+  }
 }
 
 // Her feet play a heel, her open hand a roll, and the rest of her a clack, as the pot does too.

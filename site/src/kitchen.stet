@@ -12,6 +12,9 @@ const lesson_pause = ticks_per_bar * 3 / 2
 // Sound and pictures reach a person a little late, so their taps come this many ticks late too.
 const tap_lag = 2
 
+// The pot stands still between frames, so a tap may come so many ticks after its time, or before.
+pub type Offset = Int where -ticks_per_second <= it <= ticks_per_second
+
 // `spare` is the part of a tick that has passed since the last whole one. It only smooths the
 // picture, so the marks don't depend on the frame rate. `ticks_alone` is how long she has been
 // cooking by herself, and is none once a person has taken over.
@@ -116,14 +119,20 @@ pub fn Kitchen.tick(edit self) {
 
 fn Kitchen.change_feet(edit self) { @is_on_left_foot = not @is_on_left_foot }
 
+pub fn Kitchen.ticks_after(self, seconds: F64) -> Offset {
+  ticks = (@spare + seconds * F64(ticks_per_second)).floor()
+  ticks.to_int_clamped(-ticks_per_second, ticks_per_second)
+}
+
 // Teaches her a stroke on the nearest step. The first tap after a pause begins that part afresh.
 // Returns whether she struck at once.
-pub fn Kitchen.tap(edit self, part: Part) -> Bool {
-  spec step = old @step_tapped()
+pub fn Kitchen.tap(edit self, part: Part, offset: Offset = 0) -> Bool {
+  spec step = old @step_tapped(offset)
   spec lateness = old @pot.tick - step * old @recipe.rhythm.ticks_per_step()
   spec pattern = old @recipe.rhythm.steps
   spec marks = old @pot.marks
-  spec is_afresh = (old @last_taps).get(part) is not some(then) or old @ticks - then >= lesson_pause
+  spec is_afresh =
+    (old @last_taps).get(part) is not some(then) or old @ticks + offset - then >= lesson_pause
 
   claim @recipe == Recipe { ..old @recipe, rhythm: @recipe.rhythm }
   claim @recipe.rhythm.steps.size == pattern.size
@@ -133,7 +142,7 @@ pub fn Kitchen.tap(edit self, part: Part) -> Bool {
         == if other != part {
           pattern[k].has(other)
         } else {
-          k == step % pattern.size or (pattern[k].has(part) and not is_afresh)
+          k == step.floor_mod(pattern.size) or (pattern[k].has(part) and not is_afresh)
         }
     }
   }
@@ -144,14 +153,16 @@ pub fn Kitchen.tap(edit self, part: Part) -> Bool {
   claim if result { pot.is_knocked(old @pot, @pot, part, @recipe) } else { @pot == old @pot }
   claim @ticks_alone == old @ticks_alone and @flowed == old @flowed and @ticks == old @ticks
   claim every other: Part {
-    @last_taps.get(other) == if other == part { some(@ticks) } else { (old @last_taps).get(other) }
+    @last_taps.get(other)
+      == if other == part { some(@ticks + offset) } else { (old @last_taps).get(other) }
   }
 
-  is_going_on = @last_taps.get(part) is some(then) and @ticks - then < lesson_pause
+  now = @ticks + offset
+  is_going_on = @last_taps.get(part) is some(then) and now - then < lesson_pause
   if not is_going_on { @recipe.rhythm.clear(part) }
-  @last_taps[part] = @ticks
+  @last_taps[part] = now
 
-  nearest = @step_tapped()
+  nearest = @step_tapped(offset)
   @recipe.rhythm.set(nearest, part, true)
 
   // If the step has gone by without that stroke, she plays it now, and in time from the next bar.
@@ -164,12 +175,12 @@ pub fn Kitchen.tap(edit self, part: Part) -> Bool {
 }
 
 // The step that's nearest to when a person meant to tap, counted from the start of the phrase.
-fn Kitchen.step_tapped(self) -> Size {
+fn Kitchen.step_tapped(self, offset: Offset) -> Int {
   spec length = @recipe.rhythm.ticks_per_step()
-  claim -length <= 2 * (@pot.tick - tap_lag - result * length) < length
+  claim -length <= 2 * (@pot.tick + offset - tap_lag - result * length) < length
 
   step_ticks = @recipe.rhythm.ticks_per_step()
-  (@pot.tick - tap_lag + step_ticks / 2) / step_ticks
+  (@pot.tick + offset - tap_lag + step_ticks / 2).floor_div(step_ticks)
 }
 
 pub fn Kitchen.soup(self) -> Soup {

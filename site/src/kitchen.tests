@@ -92,24 +92,24 @@ test "nor do they when she works the flame herself" {
   expect kitchen.pot == by_hand.pot
 }
 
-// Taps the spoons at each of these times, while frames of this length go by. Both are in 1024ths of
-// a second.
-fn tap_between_frames(edit kitchen: Kitchen, times: [Int], frame: Int) {
+// Taps the spoons at each of these times, while frames of this length go by. A busy page hears of a
+// tap only after a `delay`. They're all in 1024ths of a second.
+fn tap_between_frames(edit kitchen: Kitchen, times: [Int], frame: Int, delay: Int = 0) {
   var latest_frame = 0
   for time in times {
-    while latest_frame + frame <= time {
+    while latest_frame + frame <= time + delay {
       _ = kitchen.pass_time(F64(frame) / 1024.0)
       latest_frame += frame
     }
 
-    _ = kitchen.tap(:clack)
+    _ = kitchen.tap(:clack, offset: kitchen.ticks_after(F64(time - latest_frame) / 1024.0))
   }
 }
 
-test "taps that are dead on time give her that pattern, even at five frames a second" {
+test "taps that are dead on time give her that pattern, even on a slow or busy page" {
   var kitchen = playing(rest, rest)
   times = [1, 4, 7, 9, 12, 15].map(step => step * 15 * 1024 / ticks_per_second)
-  tap_between_frames(edit kitchen, times, each(17, 102, 205))
+  tap_between_frames(edit kitchen, times, each(17, 102, 205), delay: each(0, 200))
   expect kitchen.recipe.rhythm == Rhythm.written(".x..x..x.x..x..x", rest, rest)
 }
 

@@ -25,8 +25,8 @@ view Line(part: Part) {
     <button
       class="pad"
       aria-label="Tap: {title(part)}"
-      on.pointerdown={if event.button == 0 { commands.tap(part) }}
-      on.click={if event.click_count == 0 { commands.tap(part) }}
+      on.pointerdown={if event.button == 0 { commands.tap(part, event.time_stamp) }}
+      on.click={if event.click_count == 0 { commands.tap(part, event.time_stamp) }}
     >
       {title(part)}
       <span class="wide-only"><KeyCaps keys={key_for(part)}/></span>

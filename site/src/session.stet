@@ -40,8 +40,8 @@ pub fn let_her_cook(is_allowed: Bool) {
   @kitchen.let_her_cook(is_allowed)
 }
 
-// Returns whether she struck at once.
-pub fn tap(part: Part) -> Bool {
+// The tap came `seconds` after the latest frame. Returns whether she struck at once.
+pub fn tap(part: Part, seconds: F64) -> Bool {
   claim if result {
     is_knocked(old @kitchen.pot, @kitchen.pot, part, @kitchen.recipe)
   } else {
@@ -52,7 +52,7 @@ pub fn tap(part: Part) -> Bool {
   claim @kitchen.recipe.rhythm.steps.any(step => step.has(part)) and @kitchen.ticks_alone is none
 
   let_her_cook(false)
-  @kitchen.tap(part)
+  @kitchen.tap(part, offset: @kitchen.ticks_after(seconds))
 }
 
 pub fn cook(recipe: Recipe) {

@@ -179,6 +179,14 @@ test flames_lining_up {
   "xxxxxxxxxxxxxxxx" => [30, 32, 40, 48, 60, 64, 80, 96, 120, 128]
 }
 
+// At this flame a potful has 4.8 of its marks to a spoke.
+test "two clacks that are three steps apart get the same verdict, wherever in the bar they come" {
+  rest = "..............."
+  rhythm = Rhythm.written(each("..x..x.........", "...x..x........"), rest, rest)
+  kitchen = Kitchen(Recipe { rhythm, flame: 100, seed: 0 })
+  expect judge(kitchen.pot, kitchen.recipe) == :too_slow
+}
+
 test "at those six flames, any pattern opens, with so many petals to each step" (
   whim: Whim,
   choice: u8,

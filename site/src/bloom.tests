@@ -1,4 +1,4 @@
-import ./fidgets { Whim }
+import ./fidgets { Meter, Whim }
 import ./kitchen { Kitchen }
 import ./recipe { Flame, Seed }
 import ./rhythm { Rhythm, ticks_per_second }
@@ -185,6 +185,19 @@ test "two clacks that are three steps apart get the same verdict, wherever in th
   rhythm = Rhythm.written(each("..x..x.........", "...x..x........"), rest, rest)
   kitchen = Kitchen(Recipe { rhythm, flame: 100, seed: 0 })
   expect judge(kitchen.pot, kitchen.recipe) == :too_slow
+}
+
+test "the same flames line a pattern up, whichever step it's begun on" (
+  meter: Meter,
+  chosen: [Small; 4],
+  are_rests: Bool,
+  shift: Small,
+) {
+  set_time_limit(120s)
+  clacks =
+    List.filled_by(meter.size, k => if chosen.has(k) == are_rests { "." } else { "x" }).join("")
+  first = shift % meter.size
+  expect flames_lining_up(clacks[first..] + clacks[..first]) == flames_lining_up(clacks)
 }
 
 test "at those six flames, any pattern opens, with so many petals to each step" (

@@ -67,22 +67,25 @@ fn petal_spokes(soup: Pot, recipe: Recipe) -> Set<Int> {
   Set.of(in_place.map(mark => mark.carried % turn))
 }
 
-// Whether a potful of this recipe's beats falls on few enough spokes to make petals.
+// Whether a potful of this recipe's beats falls on few enough spokes to make petals. A potful may
+// end partway through a bar, so its beats are counted on average.
 fn lines_up(recipe: Recipe) -> Bool {
   claim if recipe.flame is 30 | 40 | 48 | 60 | 80 | 120 { result }
   claim if result and not recipe.rhythm.is_silent() { may_line_up(recipe) }
 
   stride = recipe.rhythm.ticks_per_step() * recipe.flame
-  played = played_steps(recipe.rhythm, journey / stride)
+  (potful, bar) = (journey / stride, recipe.rhythm.steps.size)
+  played = played_steps(recipe.rhythm, potful)
   spokes = Set.of(played.map(k => k * stride % turn))
   prove every k in played { k * stride % turn == spoke_of(k, stride) }
   prove every spoke in spokes.keys() {
     any k in played { spoke_of(k, stride) == spoke }
   }
 
-  proof flame_decides(spokes.keys(), recipe, journey / stride, stride)
+  proof flame_decides(spokes.keys(), recipe, potful, stride)
+  proof average_is_near(recipe.rhythm, potful)
 
-  spokes.size * marks_per_petal <= played.size
+  spokes.size * marks_per_petal * bar <= played_steps(recipe.rhythm, bar).size * potful
 }
 
 fn played_steps(rhythm: Rhythm, count: Size) -> List<Int> {

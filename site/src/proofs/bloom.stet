@@ -30,6 +30,34 @@ proof fn counts_repeat(rhythm: Rhythm, period: Int, more: Int) {
   }
 }
 
+proof fn bars_count_alike(rhythm: Rhythm, bars: Int) {
+  spec bar = rhythm.steps.size
+
+  require bars >= 0
+
+  claim played_between(rhythm, 0, bars * bar).size == bars * played_between(rhythm, 0, bar).size
+
+  if bars > 0 {
+    bars_count_alike(rhythm, bars - 1)
+    counts_repeat(rhythm, bar, (bars - 1) * bar)
+  }
+}
+
+// The average count is exact for whole bars, and otherwise at most an eighth too high.
+proof fn average_is_near(rhythm: Rhythm, steps: Int) {
+  spec bar = rhythm.steps.size
+  spec in_bar = played_between(rhythm, 0, bar).size
+  spec in_all = played_between(rhythm, 0, steps).size
+
+  require steps >= 8 * bar
+
+  claim if steps % bar == 0 { in_bar * steps == in_all * bar }
+  claim 8 * in_bar * steps <= 9 * in_all * bar
+
+  bars_count_alike(rhythm, steps / bar)
+  counts_add(rhythm, steps / bar * bar, steps)
+}
+
 spec fn are_spokes(spokes: [Int], rhythm: Rhythm, steps: Int, stride: Int) -> Bool {
   spokes.all_distinct(spoke => spoke)
     and every k in 0..steps {
@@ -125,7 +153,10 @@ proof fn flame_decides(spokes: [Int], recipe: Recipe, steps: Int, stride: Int) {
   require are_spokes(spokes, recipe.rhythm, steps, stride)
 
   spec played = played_between(recipe.rhythm, 0, steps).size
-  claim if recipe.flame is 30 | 40 | 48 | 60 | 80 | 120 { spokes.size * 6 <= played }
+  claim if recipe.flame is 30 | 40 | 48 | 60 | 80 | 120 {
+    spokes.size * 6 <= played and steps % recipe.rhythm.steps.size == 0
+  }
+
   claim may_line_up(recipe) or played <= spokes.size * 4
   claim recipe.rhythm.is_silent() or spokes.size > 0
 

@@ -26,3 +26,7 @@ test "she doesn't ornament a silence" (seed: Seed) {
   silence = Rhythm { steps: List.filled(16, Step {}) }
   expect grace_ticks(Recipe { ..recipe(seed), rhythm: silence }).is_empty()
 }
+
+test "a flame that just misses a third of a turn doesn't read as one" {
+  expect Recipe { ..recipe(0), flame: 39 }.speed() != Recipe { ..recipe(0), flame: 40 }.speed()
+}

@@ -30,3 +30,10 @@ test "she doesn't ornament a silence" (seed: Seed) {
 test "a flame that just misses a third of a turn doesn't read as one" {
   expect Recipe { ..recipe(0), flame: 39 }.speed() != Recipe { ..recipe(0), flame: 40 }.speed()
 }
+
+test "the speed that's shown says which flame it is" {
+  flame = each(lowest_flame..=highest_flame)
+  shown = Recipe { ..recipe(0), flame }.speed()
+  turns = shown.strip_suffix(" turns to a bar")?.to_float() else panic("it isn't a speed")
+  expect (turns * 120.0).round() == F64(flame)
+}

@@ -138,7 +138,7 @@ test "at half the flame, the fire shrinks and the petals double" {
   set_time_limit(40m)
   tab = open_kitchen()
   tab.click("Half a turn to a bar")
-  expect tab.is_visible("0.50 turns to a bar") and tab.is_visible("The beats are lining up…")
+  expect tab.is_visible("0.500 turns to a bar") and tab.is_visible("The beats are lining up…")
 
   skip(tab, 42_857ms)  // This is twenty bars.
   expect tab.is_visible("A rosette of 16 petals!")
@@ -148,9 +148,9 @@ test "at half the flame, the fire shrinks and the petals double" {
 
 test "the page says how the flame compares with her tempo" {
   tab = open_tab("/")
-  expect tab.is_visible("1.00 turns to a bar") and tab.is_visible("A rosette of 8 petals!")
+  expect tab.is_visible("1.000 turns to a bar") and tab.is_visible("A rosette of 8 petals!")
   tab.type("Flame", "114")
-  expect tab.is_visible("0.95 turns to a bar")
+  expect tab.is_visible("0.950 turns to a bar")
   expect tab.is_visible("The soup lags behind her. Work the flame.")
   tab.type("Flame", "126")
   expect tab.is_visible("The soup outruns her. Turn it down.")
@@ -162,7 +162,7 @@ test "she knows other tunes, and leaves the flame as it is" {
   tab.click("Seed 6")
   expect tab.is_visible("Le Reel de la soupe") and tab.is_visible("Seed 7")
   tab.click("Next tune")
-  expect tab.is_visible("La Marguerite") and tab.is_visible("0.50 turns to a bar")
+  expect tab.is_visible("La Marguerite") and tab.is_visible("0.500 turns to a bar")
 }
 
 test "a pad or a key teaches her one part, and a box changes one step" {
@@ -209,7 +209,7 @@ test "a bowl is kept after a reload, and has her cook its recipe again" {
   tab.reload()
   expect tab.is_visible("Le Reel de la soupe")
   tab.click("Cook bowl 1 again")
-  expect tab.is_visible("La Marguerite") and tab.is_visible("0.75 turns to a bar")
+  expect tab.is_visible("La Marguerite") and tab.is_visible("0.750 turns to a bar")
   expect tab.is_visible("Seed 3")
 }
 

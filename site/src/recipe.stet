@@ -27,7 +27,7 @@ pub data Recipe { rhythm: Rhythm, flame: Flame, seed: Seed }
 pub Recipe is Json
 
 pub fn Recipe.speed(self) -> Text {
-  "{(F64(@flame) / F64(matching_flame)).to_fixed(2)} turns to a bar"
+  "{(F64(@flame) / F64(matching_flame)).to_fixed(3)} turns to a bar"
 }
 
 // She plays every stroke that she was taught, once and on its tick, and puts ornaments only in the

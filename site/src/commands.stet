@@ -41,9 +41,8 @@ pub fn run(chosen: Action, press: KeyEvent) {
 }
 
 pub fn tap(part: Part, time: F64) {
-  if session.tap(part, frames.seconds_after_latest(time)) {
-    speaker.play(Cue { sound: :stroke(part) })
-  }
+  offset = session.kitchen.ticks_after(frames.seconds_after_latest(time))
+  if session.tap(part, offset) { speaker.play(Cue { sound: :stroke(part) }) }
 }
 
 // Her feet play a heel, her open hand a roll, and the rest of her a clack, as the pot does too.

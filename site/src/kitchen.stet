@@ -124,32 +124,35 @@ pub fn Kitchen.ticks_after(self, seconds: F64) -> Offset {
   ticks.to_int_clamped(-ticks_per_second, ticks_per_second)
 }
 
-// Teaches her a stroke on the nearest step. The first tap after a pause begins that part afresh.
+// She learns a stroke on the nearest step. The first tap after a pause begins that part afresh.
+pub spec fn Kitchen.learns(self, next: Kitchen, part: Part, offset: Offset) -> Bool {
+  pattern = @recipe.rhythm.steps
+  is_afresh = @last_taps.get(part) is not some(then) or @ticks + offset - then >= lesson_pause
+  next.recipe == Recipe { ..@recipe, rhythm: next.recipe.rhythm }
+    and next.recipe.rhythm.steps.size == pattern.size
+    and every k in 0..pattern.size {
+      every other: Part {
+        next.recipe.rhythm.steps[k].has(other)
+          == if other != part {
+            pattern[k].has(other)
+          } else {
+            k == @step_tapped(offset).floor_mod(pattern.size)
+              or (pattern[k].has(part) and not is_afresh)
+          }
+      }
+    }
+}
+
+// She strikes at once just if the step has begun, and she hasn't played that part since it did.
+pub spec fn Kitchen.answers(self, part: Part, offset: Offset) -> Bool {
+  lateness = @pot.tick - @step_tapped(offset) * @recipe.rhythm.ticks_per_step()
+  lateness >= 0 and not @pot.marks.any(mark => mark.beat.voice == part and mark.age <= lateness)
+}
+
 // Returns whether she struck at once.
 pub fn Kitchen.tap(edit self, part: Part, offset: Offset = 0) -> Bool {
-  spec step = old @step_tapped(offset)
-  spec lateness = old @pot.tick - step * old @recipe.rhythm.ticks_per_step()
-  spec pattern = old @recipe.rhythm.steps
-  spec marks = old @pot.marks
-  spec is_afresh =
-    (old @last_taps).get(part) is not some(then) or old @ticks + offset - then >= lesson_pause
-
-  claim @recipe == Recipe { ..old @recipe, rhythm: @recipe.rhythm }
-  claim @recipe.rhythm.steps.size == pattern.size
-  claim every k in 0..pattern.size {
-    every other: Part {
-      @recipe.rhythm.steps[k].has(other)
-        == if other != part {
-          pattern[k].has(other)
-        } else {
-          k == step.floor_mod(pattern.size) or (pattern[k].has(part) and not is_afresh)
-        }
-    }
-  }
-
-  // She strikes just if the step has begun, and she hasn't played that part since it did.
-  claim result
-    == (lateness >= 0 and not marks.any(mark => mark.beat.voice == part and mark.age <= lateness))
+  claim (old self).learns(self, part, offset)
+  claim result == (old self).answers(part, offset)
   claim if result { pot.is_knocked(old @pot, @pot, part, @recipe) } else { @pot == old @pot }
   claim @ticks_alone == old @ticks_alone and @flowed == old @flowed and @ticks == old @ticks
   claim every other: Part {

@@ -66,15 +66,26 @@ pub fn Rhythm.step_starting(self, tick: BarTick) -> Size? {
   if tick % @ticks_per_step() == 0 { tick / @ticks_per_step() } else { none }
 }
 
-pub fn Rhythm.set(edit self, number: Int, part: Part, is_played: Bool) {
-  claim @steps.size == old @steps.size
-  claim @step(number).has(part) == is_played
-  claim every k in 0..@steps.size {
-    every other in parts {
-      (k == number.floor_mod(@steps.size) and other == part)
-        or @steps[k].has(other) == (old @steps)[k].has(other)
+// That one stroke is played or not, and all the others are as they were.
+pub spec fn is_set(
+  before: Rhythm,
+  after: Rhythm,
+  number: Int,
+  part: Part,
+  is_played: Bool,
+) -> Bool {
+  after.steps.size == before.steps.size
+    and after.step(number).has(part) == is_played
+    and every k in 0..after.steps.size {
+      every other in parts {
+        (k == number.floor_mod(after.steps.size) and other == part)
+          or after.steps[k].has(other) == before.steps[k].has(other)
+      }
     }
-  }
+}
+
+pub fn Rhythm.set(edit self, number: Int, part: Part, is_played: Bool) {
+  claim is_set(old self, self, number, part, is_played)
 
   place = number.floor_mod(@steps.size)
   match part {

@@ -2,10 +2,10 @@
 // proof knows nothing of a var after a call to the browser.
 import shading { saturate }
 import ./bloom
-import ./kitchen { Kitchen }
+import ./kitchen { Kitchen, Offset }
 import ./pot { is_knocked }
 import ./recipe { Recipe, highest_flame, lowest_flame, seed_count }
-import ./rhythm { Part, parts, ticks_per_bar }
+import ./rhythm { Part, is_set, parts, ticks_per_bar }
 import ./sounds { Cue }
 import ./tunes
 
@@ -40,8 +40,10 @@ pub fn let_her_cook(is_allowed: Bool) {
   @kitchen.let_her_cook(is_allowed)
 }
 
-// The tap came `seconds` after the latest frame. Returns whether she struck at once.
-pub fn tap(part: Part, seconds: F64) -> Bool {
+// Returns whether she struck at once.
+pub fn tap(part: Part, offset: Offset) -> Bool {
+  claim (old @kitchen).learns(@kitchen, part, offset)
+  claim result == (old @kitchen).answers(part, offset)
   claim if result {
     is_knocked(old @kitchen.pot, @kitchen.pot, part, @kitchen.recipe)
   } else {
@@ -52,7 +54,7 @@ pub fn tap(part: Part, seconds: F64) -> Bool {
   claim @kitchen.recipe.rhythm.steps.any(step => step.has(part)) and @kitchen.ticks_alone is none
 
   let_her_cook(false)
-  @kitchen.tap(part, offset: @kitchen.ticks_after(seconds))
+  @kitchen.tap(part, offset: offset)
 }
 
 pub fn cook(recipe: Recipe) {
@@ -68,7 +70,7 @@ pub fn set_step(number: Int, part: Part, is_played: Bool) {
     rhythm: @kitchen.recipe.rhythm,
   })
 
-  claim @kitchen.recipe.rhythm.step(number).has(part) == is_played
+  claim is_set(old @kitchen.recipe.rhythm, @kitchen.recipe.rhythm, number, part, is_played)
 
   let_her_cook(false)
   @kitchen.recipe.rhythm.set(number, part, is_played)
@@ -81,6 +83,7 @@ pub fn hush() {
   })
 
   claim @kitchen.recipe.rhythm.is_silent()
+  claim @kitchen.recipe.rhythm.steps.size == old @kitchen.recipe.rhythm.steps.size
 
   let_her_cook(false)
   for part in parts { @kitchen.recipe.rhythm.clear(part) }
@@ -93,6 +96,8 @@ pub fn set_flame(wanted: Int) {
   })
 
   claim if lowest_flame <= wanted <= highest_flame { @kitchen.recipe.flame == wanted }
+  claim if wanted < lowest_flame { @kitchen.recipe.flame == lowest_flame }
+  claim if wanted > highest_flame { @kitchen.recipe.flame == highest_flame }
 
   cook(Recipe { ..@kitchen.recipe, flame: wanted.clamp(lowest_flame, highest_flame) })
 }
@@ -104,13 +109,14 @@ pub fn next_seed() {
   })
 
   claim @kitchen.recipe.seed != old @kitchen.recipe.seed
+  claim @kitchen.recipe.seed == (old @kitchen.recipe.seed + 1) % seed_count
 
   cook(Recipe { ..@kitchen.recipe, seed: (@seed + 1) % seed_count })
 }
 
 pub fn next_tune() {
   claim (old @kitchen).turns_to(@kitchen, Recipe {
-    ..@kitchen.recipe,
+    ..tunes.after(old @kitchen.recipe.rhythm),
     flame: old @kitchen.recipe.flame,
   })
 

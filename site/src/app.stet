@@ -13,6 +13,7 @@ import ./kitchen { Kitchen }
 import ./layout { Layout }
 import ./painter { Painter }
 import ./pot { Pot }
+import ./servings { Row }
 import ./session
 import ./speaker { Loudspeaker, WebAudio }
 import ./supper { BowlButtons }
@@ -21,6 +22,9 @@ import ./supper { BowlButtons }
 claim never uses Pot.new except [Kitchen.left_to_her]
 claim never uses Pot.knock except [session.tap]
 claim never uses Pot.advance except [session.pass_time, Kitchen.left_to_her]
+
+// No bowl is eaten without an offer to undo it.
+claim never uses Row.eat except [supper.eat]
 
 // No sound gets round the sound switch.
 claim never uses Loudspeaker except [speaker.play]
@@ -71,6 +75,10 @@ fn touch(event: PointerEvent) {
 view Page() {
   // No control hurries the pot.
   claim never uses Kitchen.pass_time
+
+  // Nor does one swap the pot or the row of bowls for a new one.
+  claim never uses Pot.new except [session.kitchen]
+  claim never uses Row.new except [supper.row]
 
   var keys = shortcuts.Listener()
 

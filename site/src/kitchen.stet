@@ -187,7 +187,7 @@ fn Kitchen.step_tapped(self, offset: Offset) -> Int {
 }
 
 pub fn Kitchen.soup(self) -> Soup {
-  claim result.marks == @pot.marks
+  claim result.marks == @pot.marks and result.flame == @recipe.flame and result.flowed == @flowed
 
   Soup { marks: @pot.marks, flame: @recipe.flame, flowed: @flowed, spare: F32(@spare) }
 }

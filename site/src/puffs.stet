@@ -33,6 +33,8 @@ pub table lifted_by(voice: Voice) -> Ingredient {
   :grace => :barley
 }
 
+claim lifted_by(:clack) == :pea and lifted_by(:heel) == :carrot and lifted_by(:roll) == :herb
+
 // A puff has `size` specks. It holds those from `from` up to `to`, of which the first is its
 // `skipped`th. That's all of them, unless it lies across the place where the numbers begin again.
 pub data Puff {
@@ -77,13 +79,14 @@ spec fn speck_number(share: Share, rank: Int) -> Int {
   own.first + (share.start + rank).floor_mod(own.count)
 }
 
-// The puff is this share's own, and holds its `rank`th speck.
+// The puff is this share's own, has been carried as far as its mark, and holds its `rank`th speck.
 spec fn shows(puff: Puff, share: Share, rank: Int) -> Bool {
   number = speck_number(share, rank)
   puff.from <= number < puff.to
     and number - puff.from + puff.skipped == rank
     and (puff.size == share.size and puff.seed == share.mark.seed)
     and identical(puff.age, F32(share.mark.age))
+    and identical(puff.carried, F32(share.mark.carried) / F32(turn))
 }
 
 spec fn are_in_line(puffs: [Puff]) -> Bool {

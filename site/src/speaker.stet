@@ -28,6 +28,7 @@ pub fn toggle() { @is_on = not @is_on }
 
 pub fn play(cue: Cue) {
   claim Loudspeaker.emit.calls.size == (if old @is_on { 1 } else { 0 })
+  claim before Loudspeaker.emit(sent) { identical(sent, cue) }
 
   if @is_on { Loudspeaker.emit(cue) }
 }

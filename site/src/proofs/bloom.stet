@@ -163,9 +163,7 @@ proof fn flame_decides(spokes: [Int], recipe: Recipe, steps: Int, stride: Int) {
   spec size = recipe.rhythm.steps.size
   if recipe.flame is 30 | 40 | 48 | 60 | 80 | 120 {
     // At these flames, whole bars fill two turns.
-    prove steps % 6 == 0 and steps / 6 % size == 0 and steps / 6 * stride == 2 * turn by {
-      cases size
-    }
+    prove steps % 6 == 0 and steps / 6 % size == 0 and steps / 6 * stride == 2 * turn
 
     spokes_are_crowded(spokes, recipe.rhythm, steps / 6, stride)
   }

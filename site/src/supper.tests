@@ -1,7 +1,7 @@
 import json
 import shading { vec2 }
 import test_tabs { BrowserTab, open_tab, role, wait }
-import ./looking { colors_in, is_white, layout_of, open_kitchen }
+import ./looking { colors_in, is_white, layout_of, open_kitchen, skip }
 
 with test_tabs
 
@@ -115,4 +115,26 @@ test "a bowl that another tab eats is put down" {
   tab.store(:local, "bowls", json.encode(Row()))
   tab.hover("Hush")
   expect held_up(tab) == [false, false]
+}
+
+// What a bowl's tooltip says that it will cook.
+fn recipe_in(tab: BrowserTab, bowl: Int) -> Text {
+  tip = tab.attribute("Cook bowl {bowl} again", "data-tip") else panic("it has no tooltip")
+  tip.strip_prefix("Cook this again: ") else panic("it names no recipe")
+}
+
+test "a bowl cooks the flower that it shows, though she has turned the flame down since" {
+  set_time_limit(40m)
+  tab = open_kitchen(500, 500)
+  for pause in [18s, 11s, 2s] {
+    skip(tab, pause)
+    tab.click("Ladle a bowl")
+  }
+
+  expect recipe_in(tab, 1) == "Le Reel de la soupe, 1.000 turns to a bar, seed 6"
+  expect recipe_in(tab, 2) == "Le Reel de la soupe, 1.000 turns to a bar, seed 6"
+  expect recipe_in(tab, 3) == "Le Reel de la soupe, 0.500 turns to a bar, seed 6"
+  tab.click("Cook bowl 1 again")
+  skip(tab, 20s)
+  expect tab.is_visible("A rosette of 8 petals!")
 }

@@ -5,6 +5,7 @@ import ./kitchen { Kitchen }
 import ./pot { Mark, Pot, carry, follows, journey, turn }
 import ./recipe { Flame, Recipe, matching_flame }
 import ./rhythm { Part, ticks_per_bar }
+import ./servings { Serving }
 
 // Nobody has tapped, or changed the recipe. The pot may have held anything at the start.
 spec fn is_left_alone(history: [Pot], recipe: Recipe) -> Bool {
@@ -91,6 +92,19 @@ pub proof fn same_recipe_gives_same_flower(a: [Pot], b: [Pot], recipe: Recipe) {
   claim a[a.size - 1].marks == b[b.size - 1].marks
 
   new_marks_agree(a, a.size - 1, b, b.size - 1, recipe, min(a.size, b.size) - 1)
+}
+
+// A bowl from a pot that was left alone cooks the very flower that it shows, even if the recipe was
+// changed just before it was ladled. Bare broth has no flower to keep.
+pub proof fn bowl_cooks_its_flower(ladled: [Pot], recipe: Recipe, present: Recipe, again: [Pot]) {
+  require has_settled(ladled, recipe) and (present == recipe or not recipe.rhythm.is_silent())
+
+  spec bowl = Serving(ladled[ladled.size - 1], present)
+  claim bowl.recipe == recipe
+  claim if has_settled(again, bowl.recipe)
+    and again[again.size - 1].tick == ladled[ladled.size - 1].tick {
+    again[again.size - 1].marks == bowl.marks
+  }
 }
 
 // At one turn to a bar, two marks lie on the same spoke just if they're the same beat of the bar.

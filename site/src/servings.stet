@@ -1,6 +1,6 @@
 // The row of bowls. A serving keeps the marks that were in the pot, and the recipe of that moment.
 import json { Json }
-import ./pot { Mark }
+import ./pot { Mark, Pot }
 import ./recipe { Recipe }
 
 pub const bowl_count = 6
@@ -8,6 +8,10 @@ pub type BowlNumber = Int where 0 <= it < bowl_count
 
 pub data Serving { recipe: Recipe, marks: List<Mark> }
 pub Serving is Json
+
+pub fn Serving.new(soup: Pot, present: Recipe) -> Serving {
+  Serving { recipe: present, marks: soup.marks }
+}
 
 pub type Row { pub readonly bowls: List<Serving?> } where bowls.size == bowl_count
 pub Row is Json

@@ -28,7 +28,7 @@ pub fn pass_time(seconds: F64) {
 }
 
 pub fn ladle() {
-  serving = Serving { recipe: session.kitchen.recipe, marks: session.kitchen.pot.marks }
+  serving = Serving(session.kitchen.pot, session.kitchen.recipe)
   if not serve(serving) { toasts.show(no_room) }
 }
 

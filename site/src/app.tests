@@ -202,9 +202,11 @@ test "when she's hushed the soup clears, and a pattern tapped on her then grows 
 }
 
 test "a bowl is kept after a reload, and has her cook its recipe again" {
-  tab = open_tab("/")
+  set_time_limit(40m)
+  tab = open_kitchen(500, 500)
   tab.click("Next tune")
   tab.type("Flame", "90")
+  skip(tab, 9s)
   tab.click("Ladle a bowl")
   tab.reload()
   expect tab.is_visible("Le Reel de la soupe")
@@ -225,8 +227,12 @@ test "a full table takes no more until a bowl is eaten, which can be undone" {
 }
 
 test "two tabs ladle into the same row without spilling each other's bowls" {
-  (first, second) = (open_tab("/"), open_tab("/"))
+  set_time_limit(40m)
+  second = open_kitchen(500, 500)
   second.click("Next tune")
+  skip(second, 7s)
+  second.set_gpu_drawing(false)
+  first = open_tab("/")
   first.click("Ladle a bowl")
   second.click("Ladle a bowl")
   first.click("Cook bowl 2 again")

@@ -6,6 +6,7 @@ import ./pot { Mark, Pot, carry, follows, journey, turn }
 import ./recipe { Flame, Recipe, matching_flame }
 import ./rhythm { Part, ticks_per_bar }
 import ./servings { Serving }
+import ./trail { trail_length }
 
 // Nobody has tapped, or changed the recipe. The pot may have held anything at the start.
 spec fn is_left_alone(history: [Pot], recipe: Recipe) -> Bool {
@@ -102,8 +103,13 @@ pub proof fn bowl_cooks_its_flower(ladled: [Pot], recipe: Recipe, present: Recip
   spec bowl = Serving(ladled[ladled.size - 1], present)
   claim bowl.recipe == recipe
   claim if has_settled(again, bowl.recipe)
-    and again[again.size - 1].tick == ladled[ladled.size - 1].tick {
+      and again[again.size - 1].tick == ladled[ladled.size - 1].tick {
     again[again.size - 1].marks == bowl.marks
+  }
+
+  trail_fills(ladled, recipe, ladled.size - 1)
+  if has_settled(again, recipe) and again[again.size - 1].tick == ladled[ladled.size - 1].tick {
+    same_recipe_gives_same_flower(ladled, again, recipe)
   }
 }
 
@@ -222,4 +228,14 @@ proof fn new_marks_keep_pace(history: [Pot], recipe: Recipe, ticks: Int) {
   }
 
   if ticks > 0 { new_marks_keep_pace(history, recipe, ticks - 1) }
+}
+
+proof fn trail_fills(history: [Pot], recipe: Recipe, ticks: Int) {
+  require is_left_alone(history, recipe) and 0 <= ticks < history.size
+
+  spec played = history[ticks].trail.recipes()
+  spec reach = min(ticks * recipe.flame, trail_length)
+  claim played.size >= reach and every distance in 0..reach { played[distance] == recipe }
+
+  if ticks > 0 { trail_fills(history, recipe, ticks - 1) }
 }

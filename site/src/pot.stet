@@ -6,6 +6,7 @@ import ./recipe {
   ticks_per_phrase,
 }
 import ./rhythm { Part, Voice, ticks_per_bar }
+import ./trail { Trail }
 
 // The current is one spiral groove, and the soup moves along it by the flame's number at each tick.
 // A mark's journey runs from the spot where it's knocked up to the middle, where it sinks.
@@ -21,7 +22,11 @@ pub data Mark { beat: Beat, flame: Flame, seed: Seed = 0, age: Size = 0, carried
 pub Mark is Json
 
 // The marks run from the oldest to the newest.
-pub type Pot { pub readonly tick: PhraseTick = 0, pub readonly marks: List<Mark> = [] }
+pub type Pot {
+  pub readonly tick: PhraseTick = 0,
+  pub readonly marks: List<Mark> = [],
+  pub readonly trail: Trail = Trail(),
+}
   // A mark is exactly as old as its beat.
   claim every mark in @marks {
     (mark.beat.tick + mark.age) % ticks_per_bar == @tick % ticks_per_bar
@@ -55,6 +60,7 @@ pub fn Pot.new() -> Pot {
 pub spec fn follows(before: Pot, after: Pot, recipe: Recipe) -> Bool {
   after.tick == (before.tick + 1) % ticks_per_phrase
     and after.marks == carry(before.marks, recipe.flame) + struck(recipe, after.tick)
+    and after.trail == before.trail.after(recipe)
 }
 
 pub fn Pot.advance(edit self, recipe: Recipe) {
@@ -62,11 +68,12 @@ pub fn Pot.advance(edit self, recipe: Recipe) {
 
   @tick = (@tick + 1) % ticks_per_phrase
   @marks = carry(@marks, recipe.flame) + struck(recipe, @tick)
+  @trail = @trail.after(recipe)
 }
 
 // A knock adds one mark, at the spot, and nothing else happens.
 pub spec fn is_knocked(before: Pot, after: Pot, part: Part, recipe: Recipe) -> Bool {
-  after.tick == before.tick
+  (after.tick == before.tick and after.trail == before.trail)
     and after.marks.last() is some(mark)
     and after.marks == before.marks + [mark]
     and (mark.beat.voice == part and mark.carried == 0)

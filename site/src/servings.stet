@@ -1,4 +1,4 @@
-// The row of bowls. A serving keeps the marks that were in the pot, and the recipe of that moment.
+// The row of bowls. A serving keeps the marks that were in the pot, and a recipe to cook again.
 import json { Json }
 import ./pot { Mark, Pot }
 import ./recipe { Recipe }
@@ -9,8 +9,22 @@ pub type BowlNumber = Int where 0 <= it < bowl_count
 pub data Serving { recipe: Recipe, marks: List<Mark> }
 pub Serving is Json
 
+// A bowl takes the recipe that made most of what it shows, unless that's a silence or there's none.
 pub fn Serving.new(soup: Pot, present: Recipe) -> Serving {
-  Serving { recipe: present, marks: soup.marks }
+  claim result.marks == soup.marks
+  claim every recipe: Recipe {
+    if soup.trail.is_mostly(recipe) and not recipe.rhythm.is_silent() { result.recipe == recipe }
+  }
+
+  claim result.recipe == present
+    or (soup.trail.is_mostly(result.recipe) and not result.recipe.rhythm.is_silent())
+
+  recipe = match soup.trail.main_recipe() {
+    some(played) if not played.rhythm.is_silent() => played
+    else => present
+  }
+
+  Serving { recipe, marks: soup.marks }
 }
 
 pub type Row { pub readonly bowls: List<Serving?> } where bowls.size == bowl_count

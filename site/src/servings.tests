@@ -55,3 +55,22 @@ test "a bowl takes what she played for most of the last six turns, however that 
     expect bowl == Serving { recipe: recipe_due(played, present), marks: kitchen.pot.marks }
   }
 }
+
+test "exactly three turns aren't enough, and a tick more is" {
+  (ticks, seed) = each((719, 6), (720, 8), (721, 7))
+  var kitchen = Kitchen(reel)
+  kitchen.recipe.seed = 7
+  for _ in 0..ticks { kitchen.tick() }
+  expect Serving(kitchen.pot, Recipe { ..reel, seed: 8 }).recipe == Recipe { ..reel, seed }
+}
+
+test "a recipe that changes at every tick of the lowest flame is still added up" {
+  set_time_limit(5m)
+  var kitchen = Kitchen(reel)
+  for tick in 0..7 * turn / 31 {
+    kitchen.recipe.flame = 30 + tick % 2
+    kitchen.tick()
+  }
+
+  expect Serving(kitchen.pot, reel).recipe == Recipe { ..reel, flame: 31 }
+}

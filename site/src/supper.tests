@@ -1,22 +1,24 @@
 import json
 import shading { vec2 }
-import test_tabs { BrowserTab, open_tab, role, wait }
+import test_tabs { BrowserTab, css, open_tab, role, wait }
 import ./looking { colors_in, is_white, layout_of, open_kitchen, skip }
+import ./recipe { Recipe }
 
 with test_tabs
 
-// The page opens with this seed.
-const first_seed = 6
-
-// Each serving has a seed of its own, by which it can be told from the others.
-fn ladle_seed(tab: BrowserTab, seed: Int) {
-  tab.click("Ladle a bowl")
-  tab.click("Seed {seed}")
-}
+// Each serving has a seed of its own, by which it can be told from the others. One that's ladled
+// from the opening pot has seed 6.
+const first_seed = 20
 
 fn open_full_table() -> BrowserTab {
+  var full = Row()
+  for number in 0..bowl_count {
+    recipe = Recipe { ..tunes.all[0].recipe, seed: first_seed + number }
+    _ = full.serve(Serving { recipe, marks: [] }, number)
+  }
+
   tab = open_tab("/")
-  for number in 0..bowl_count { ladle_seed(tab, first_seed + number) }
+  tab.store(:local, "bowls", json.encode(full))
   tab
 }
 
@@ -32,19 +34,19 @@ test "Undo puts a serving back in its own bowl" {
   tab.click("Dismiss")
   tab.click("Eat bowl 4")
   tab.click("Undo")
-  expect saved_seeds(tab) == [none, 7, 8, 9, 10, 11]
+  expect saved_seeds(tab) == [none, 21, 22, 23, 24, 25]
 }
 
 test "if the table has filled meanwhile, Undo waits for as long as it takes to make room" {
   tab = open_full_table()
   tab.click("Eat bowl 3")
-  ladle_seed(tab, 12)
+  tab.click("Ladle a bowl")
   tab.click("Undo")
   wait(10m)
   expect tab.is_visible("Put bowl 3 back")
   tab.click("Eat bowl 5")
   tab.click("Put bowl 3 back")
-  expect saved_seeds(tab) == [6, 7, 12, 9, 8, 11]
+  expect saved_seeds(tab) == [20, 21, 6, 23, 22, 25]
 }
 
 test "whatever another tab has ladled meanwhile, Undo loses no serving and moves no other" {
@@ -72,8 +74,11 @@ test "whatever another tab has ladled meanwhile, Undo loses no serving and moves
 
 fn open_with_two_bowls() -> BrowserTab {
   tab = open_kitchen()
+  tab.click("Ladle a bowl")
+  tab.click("Seed 6")
+  skip(tab, 7s)
   tab.set_gpu_drawing(false)
-  for number in 0..2 { ladle_seed(tab, first_seed + number) }
+  tab.click("Ladle a bowl")
   wait(2s)
   tab
 }
@@ -137,4 +142,40 @@ test "a bowl cooks the flower that it shows, though she has turned the flame dow
   tab.click("Cook bowl 1 again")
   skip(tab, 20s)
   expect tab.is_visible("A rosette of 8 petals!")
+}
+
+test "two stretches of one recipe count together" {
+  set_time_limit(40m)
+  tab = open_kitchen(500, 500)
+  for key in ["down", "up"] {
+    tab.press(key)
+    skip(tab, 4s)
+  }
+
+  tab.click("Half a turn to a bar")
+  tab.click("Ladle a bowl")
+  expect recipe_in(tab, 1) == "Le Reel de la soupe, 1.000 turns to a bar, seed 6"
+}
+
+test "if no recipe has had three turns, a bowl takes the present one" {
+  set_time_limit(40m)
+  tab = open_kitchen(500, 500)
+  tab.click("Seed 6")
+  skip(tab, 6s)
+  tab.click("Seed 7")
+  skip(tab, 2s)
+  tab.click("Ladle a bowl")
+  expect recipe_in(tab, 1) == "Le Reel de la soupe, 1.000 turns to a bar, seed 8"
+}
+
+test "after a long rest, a bowl cooks the new pattern and not the silence" {
+  set_time_limit(40m)
+  tab = open_kitchen(500, 500)
+  tab.click("Hush")
+  skip(tab, 10s)
+  tab.click("Spoons on step 1")
+  tab.click("Ladle a bowl")
+  tab.click("Next tune")
+  tab.click("Cook bowl 1 again")
+  expect tab.is_checked("Spoons on step 1") and tab.count(css(".score :checked")) == 1
 }

@@ -1,6 +1,10 @@
+import json
 import shading { vec2 }
 import test_tabs { BrowserTab, css, wait }
 import ./looking { layout_of, open_kitchen, touch_at }
+import ./recipe { Recipe }
+import ./rhythm { Rhythm }
+import ./servings { Row, Serving }
 
 with test_tabs
 
@@ -48,4 +52,101 @@ test "three clacks that a stray click on the pot has replaced can be taken back"
   expect shown(tab) == "Spoons 5, Heel, Roll; 1.000 turns to a bar; Seed 6"
   tab.press("z")
   expect shown(tab) == mine
+}
+
+// All that a person can do on the page, and whether it sets a pattern of theirs aside.
+table Deed      | sets_aside: Bool {
+  hush          | true
+  hush_key      | true
+  next_tune     | true
+  next_tune_key | true
+  let_her_cook  | true
+  choose_bowl   | true
+  reload        | true
+  take_back     | true
+  tap_key       | true
+  tap_pad       | true
+  tap_pot       | true
+  tick_step     | false
+  slide_flame   | false
+  nudge_flame   | false
+  choose_notch  | false
+  next_seed     | false
+  ladle         | false
+  eat           | false
+  switch_sound  | false
+  read_help     | false
+  look_away     | false
+}
+
+fn Deed.apply(self, tab: BrowserTab) {
+  match self {
+    :hush => tab.click("Hush")
+    :hush_key => tab.press("h")
+    :next_tune => tab.click("Next tune")
+    :next_tune_key => tab.press("n")
+    :let_her_cook => tab.click("Let her cook")
+    :choose_bowl => tab.click("Cook bowl 1 again")
+    :reload => tab.reload()
+    :take_back => tab.click("Take it back")
+    :tap_key => tab.press("k")
+    :tap_pad => tab.click("Tap: Heel")
+    :tap_pot => click_pot(tab)
+    :tick_step => tab.click("Heel on step 9")
+    :slide_flame => tab.type("Flame", "77")
+    :nudge_flame => tab.press("up")
+    :choose_notch => tab.click("A third of a turn to a bar")
+    :next_seed => tab.click(css("button", showing: "Seed"))
+    :ladle => tab.click("Ladle a bowl")
+    :eat => tab.click("Eat bowl 1")
+    :switch_sound => tab.click("Sound")
+    :read_help => {
+      tab.click("How to play")
+      tab.click("Back to the soup")
+    }
+    :look_away => {
+      tab.hide()
+      tab.show()
+    }
+  }
+}
+
+// The one bowl has a roll on step 5, and a flame and a seed that no test chooses.
+fn lay_table(tab: BrowserTab) {
+  rest = "................"
+  recipe = Recipe { rhythm: Rhythm.written(rest, rest, "....x..........."), flame: 33, seed: 500 }
+  var row = Row()
+  _ = row.serve(Serving { recipe, marks: [] }, 0)
+  tab.store(:local, "bowls", json.encode(row))
+}
+
+type Pattern = mine | silent | hers | in_a_bowl
+
+test "just the deeds that are meant to set a pattern aside do, and only if it's mine" {
+  set_time_limit(40m)
+  pattern = each(Pattern.mine, Pattern.silent, Pattern.hers, Pattern.in_a_bowl)
+  tab = open_unwatched()
+  tab.set_frame_rate(4)
+  for deed in Deed.all {
+    lay_table(tab)
+    tab.press("h")
+    tab.click("Heel on step 2")
+    earlier = shown(tab)
+    tab.press("h")
+
+    match pattern {
+      :mine => tab.click("Spoons on step 3")
+      :silent => {}
+      :hers => tab.press("n")
+      :in_a_bowl => tab.click("Roll on step 5")
+    }
+
+    tab.press("down")
+    if deed is :tap_key | :tap_pad | :tap_pot { wait(3500ms) }
+    expected = if pattern == :mine and deed.sets_aside { shown(tab) } else { earlier }
+    deed.apply(tab)
+    tab.press("z")
+    expect (deed, shown(tab)) == (deed, expected)
+    expect not tab.is_checked("Let her cook")
+  }
 }

@@ -12,6 +12,7 @@ import ./frames
 import ./kitchen { Kitchen }
 import ./layout { Layout }
 import ./painter { Painter }
+import ./pantry
 import ./pot { Pot }
 import ./servings { Row }
 import ./session
@@ -25,6 +26,27 @@ claim never uses Pot.advance except [session.pass_time, Kitchen.left_to_her]
 
 // No bowl is eaten without an offer to undo it.
 claim never uses Row.eat except [supper.eat]
+
+// Nothing replaces a pattern without going by the shelf.
+claim never uses session.hush except [pantry.hush]
+claim never uses session.next_tune except [pantry.next_tune]
+claim never uses session.tap except [pantry.tap]
+
+claim never uses session.cook except [
+  pantry.cook_again,
+  pantry.take_back,
+  session.next_tune,
+  session.set_flame,
+  session.next_seed,
+]
+
+claim never uses session.let_her_cook except [
+  pantry.let_her_cook,
+  session.tap,
+  session.cook,
+  session.set_step,
+  session.hush,
+]
 
 // No sound gets round the sound switch.
 claim never uses Loudspeaker except [speaker.play]

@@ -3,13 +3,14 @@ import shading { Vec2 }
 import widgets/shortcuts { Command, Keys }
 import ./frames
 import ./layout { Layout }
+import ./pantry
 import ./rhythm { Part }
 import ./session
 import ./sounds { Cue }
 import ./speaker
 import ./supper
 
-pub type Action = tap(Part) | nudge_flame(Int) | ladle | hush | next_tune
+pub type Action = tap(Part) | nudge_flame(Int) | ladle | hush | next_tune | take_back
 
 pub table key_for(part: Part) -> Keys {
   :clack => "j"
@@ -26,6 +27,7 @@ pub const all: List<Command<Action>> = [
   Command { id: :ladle, label: "Ladle a bowl", keys: "b" },
   Command { id: :hush, label: "Hush", keys: "h" },
   Command { id: :next_tune, label: "Next tune", keys: "n" },
+  Command { id: :take_back, label: "Take it back", keys: "z" },
 ]
 
 // Only the flame follows a key that's held down.
@@ -35,14 +37,15 @@ pub fn run(chosen: Action, press: KeyEvent) {
     _ if press.repeat => return
     :tap(part) => tap(part, press.time_stamp)
     :ladle => supper.ladle()
-    :hush => session.hush()
-    :next_tune => session.next_tune()
+    :hush => pantry.hush()
+    :next_tune => pantry.next_tune()
+    :take_back => pantry.take_back()
   }
 }
 
 pub fn tap(part: Part, time: F64) {
   offset = session.kitchen.ticks_after(frames.seconds_after_latest(time))
-  if session.tap(part, offset) { speaker.play(Cue { sound: :stroke(part) }) }
+  if pantry.tap(part, offset) { speaker.play(Cue { sound: :stroke(part) }) }
 }
 
 // Her feet play a heel, her open hand a roll, and the rest of her a clack, as the pot does too.

@@ -25,5 +25,6 @@
 .in-flower { color: var(--pea); }
 
 .choices { display: grid; gap: 0.35rem; justify-items: center; --gap: 0.35rem; }
+.choices header { display: flex; align-items: center; justify-content: space-between; justify-self: stretch; gap: var(--gap); }
 .choices h1 { margin: 0; font: italic 1.2rem/1.3 var(--font-heading); }
 .her-turn { display: flex; align-items: center; gap: 0.35rem; font-size: 0.82rem; white-space: nowrap; }

@@ -1,6 +1,7 @@
 // The panel under the picture.
 import icons { Icon }
 import ./help { HelpButton }
+import ./pantry
 import ./recipe { highest_flame, lowest_flame }
 import ./score { Score }
 import ./session
@@ -57,9 +58,19 @@ view FlameDial() {
 
 view Choices() {
   <section class="choices" aria-label="The tune">
-    <h1>{tunes.name_of(session.rhythm)}</h1>
+    <header>
+      <h1>{tunes.name_of(session.rhythm)}</h1>
+      <button
+        class="small"
+        data-tip="Go back to the last pattern of your own"
+        disabled={pantry.is_empty}
+        on.click={pantry.take_back()}
+      >
+        <Icon name={icons.undo_2}/>"Take it back"
+      </button>
+    </header>
     <div class="row">
-      <button class="small" on.click={session.next_tune()}>
+      <button class="small" on.click={pantry.next_tune()}>
         <Icon name={icons.music}/>"Next tune"
       </button>
       <button
@@ -69,7 +80,7 @@ view Choices() {
       >
         <Icon name={icons.sprout}/>"Seed {session.seed}"
       </button>
-      <button class="small" data-tip="Clear the pattern" on.click={session.hush()}>
+      <button class="small" data-tip="Clear the pattern" on.click={pantry.hush()}>
         <Icon name={icons.eraser}/>"Hush"
       </button>
     </div>
@@ -82,7 +93,7 @@ view Choices() {
           type="checkbox"
           role="switch"
           checked={session.is_she_cooking}
-          on.change={session.let_her_cook(checked)}
+          on.change={pantry.let_her_cook(checked)}
         />
         "Let her cook"
       </label>

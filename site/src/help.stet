@@ -36,6 +36,10 @@ pub view HelpButton() {
           <strong>"Ladle out your favourites."</strong>
           " Choose a bowl, and she’ll cook it again."
         </p>
+        <p>
+          <strong>"Lost your pattern?"</strong>
+          " She sets the last one of your own aside, so you can take it back."
+        </p>
         <shortcuts.Sheet commands={commands.all}/>
         <button class="primary" on.click={@is_open = false}>"Back to the soup"</button>
       </div>

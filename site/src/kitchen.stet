@@ -124,6 +124,15 @@ pub fn Kitchen.ticks_after(self, seconds: F64) -> Offset {
   ticks.to_int_clamped(-ticks_per_second, ticks_per_second)
 }
 
+// Whether no part has been tapped for a bar and a half.
+pub fn Kitchen.has_paused(self, offset: Offset) -> Bool {
+  claim result == every part: Part {
+    @last_taps.get(part) is not some(then) or 2 * (@ticks + offset - then) >= 3 * ticks_per_bar
+  }
+
+  @last_taps.all((_, then) => @ticks + offset - then >= lesson_pause)
+}
+
 // She learns a stroke on the nearest step. The first tap after a pause begins that part afresh.
 pub spec fn Kitchen.learns(self, next: Kitchen, part: Part, offset: Offset) -> Bool {
   pattern = @recipe.rhythm.steps

@@ -138,3 +138,13 @@ test "at any frame rate, she learns the steps that were meant, and plays each on
   while kitchen.ticks < last_tick { kitchen.tick() }
   expect kitchen.pot.marks.size == times.size
 }
+
+test "there's been a pause only when no part at all has been tapped for a bar and a half" {
+  var kitchen = playing(rest, rest)
+  expect kitchen.has_paused(0)
+  tap_after(edit kitchen, [30])
+  for _ in 0..300 { kitchen.tick() }
+  _ = kitchen.tap(:heel)
+  for _ in 0..359 { kitchen.tick() }
+  expect not kitchen.has_paused(0) and kitchen.has_paused(1)
+}

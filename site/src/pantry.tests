@@ -1,6 +1,6 @@
 import json
 import shading { vec2 }
-import test_tabs { BrowserTab, css, wait }
+import test_tabs { BrowserTab, css, open_tab, wait }
 import ./looking { layout_of, open_kitchen, touch_at }
 import ./recipe { Recipe }
 import ./rhythm { Rhythm }
@@ -148,5 +148,120 @@ test "just the deeds that are meant to set a pattern aside do, and only if it's 
     tab.press("z")
     expect (deed, shown(tab)) == (deed, expected)
     expect not tab.is_checked("Let her cook")
+  }
+}
+
+const pattern_p = "Spoons 1 4 7, Heel 1, Roll; 0.500 turns to a bar; Seed 6"
+
+fn make_p(tab: BrowserTab) {
+  tab.click("Hush")
+  for number in [1, 4, 7] { tab.click("Spoons on step {number}") }
+  tab.click("Heel on step 1")
+  tab.click("Half a turn to a bar")
+}
+
+test "until something has been set aside, the button is disabled and Z does nothing" {
+  set_time_limit(5m)
+  tab = open_tab("/")
+  tab.press("z")
+  expect tab.is_disabled("Take it back") and tab.is_checked("Let her cook")
+  make_p(tab)
+  tab.press("z")
+  expect tab.is_disabled("Take it back") and shown(tab) == pattern_p
+  expect tab.stored_keys(:local).is_empty()
+}
+
+test "my pattern outlasts all the tunes, hushes or reloads that follow it" {
+  set_time_limit(40m)
+  deed = each(Deed.next_tune, Deed.hush, Deed.let_her_cook, Deed.reload)
+  tab = open_unwatched()
+  make_p(tab)
+  for _ in 0..3 {
+    deed.apply(tab)
+    wait(50ms)
+  }
+
+  expect shown(tab) != pattern_p and tab.is_enabled("Take it back")
+  expect tab.is_checked("Let her cook") == (deed is :let_her_cook | :reload)
+  tab.press("z")
+  expect shown(tab) == pattern_p and not tab.is_checked("Let her cook")
+}
+
+test "a run of taps sets my pattern aside once, and two patterns of mine swap" {
+  set_time_limit(40m)
+  tab = open_unwatched()
+  make_p(tab)
+  click_pot(tab)
+  wait(500ms)
+  tab.press("f")
+  tab.click("Take it back")
+  expect shown(tab) == pattern_p
+  tab.click("Take it back")
+  expect shown(tab) == "Spoons 1, Heel 5, Roll; 0.500 turns to a bar; Seed 6"
+}
+
+test "a pattern that's in a bowl doesn't push out one that isn't" {
+  set_time_limit(40m)
+  tab = open_unwatched()
+  make_p(tab)
+  tab.set_frame_rate(5)
+  wait(30s)
+  tab.click("Ladle a bowl")
+  tab.click("Roll on step 3")
+  tab.click("Cook bowl 1 again")
+  expect shown(tab) == pattern_p
+  tab.click("Next tune")
+  tab.click("Take it back")
+  expect shown(tab) == "Spoons 1 4 7, Heel 1, Roll 3; 0.500 turns to a bar; Seed 6"
+}
+
+test "with two tabs, the pattern that was set aside last is kept, even by closing one" {
+  set_time_limit(5m)
+  (first, second) = (open_tab("/"), open_tab("/"))
+  make_p(first)
+  second.click("Roll on step 1")
+  second.press("up")
+  other = shown(second)
+  first.click("Hush")
+  second.click("Hush")
+  first.click("Take it back")
+  expect shown(first) == other
+
+  // Switching Let her cook off, or closing a tab that has no pattern, sets nothing aside.
+  first.click("Let her cook")
+  make_p(second)
+  second.close()
+  first.click("Let her cook")
+  open_tab("/").close()
+  third = open_tab("/")
+  expect third.is_visible("Le Reel de la soupe") and third.is_checked("Let her cook")
+  third.press("z")
+  expect shown(third) == pattern_p
+}
+
+test "my pattern can be taken back even if the browser can't save it" {
+  set_time_limit(5m)
+  tab = open_tab("/")
+  tab.set_storage_full(true)
+  make_p(tab)
+  tab.click("Hush")
+  expect tab.is_visible("Your changes couldn't be saved on this device.")
+  tab.click("Take it back")
+  expect shown(tab) == pattern_p
+}
+
+test "on a phone, the button fits beside the name of every tune, and stays where it is" {
+  set_time_limit(5m)
+  width = each(320, 390)
+  tab = open_tab("/")
+  tab.resize(width, 780)
+  make_p(tab)
+  button = tab.bounding_box("Take it back")
+  expect button.x + button.width <= F64(width) and button.y + button.height <= 780.0
+  for _ in 0..7 {
+    tab.click("Next tune")
+    expect tab.bounding_box("Take it back") == button
+    expect not button.overlaps(tab.bounding_box(css("h1")))
+    expect not tab.overflows_horizontally(css("html"))
   }
 }

@@ -18,7 +18,7 @@ pub view Score() {
 }
 
 view Line(part: Part) {
-  live steps_per_beat = if session.rhythm.steps.size % 3 == 0 { 3 } else { 4 }
+  steps_per_beat = if session.rhythm.steps.size % 3 == 0 { 3 } else { 4 }
 
   <div class="line" data-part={part.name}>
     // A tap counts when the finger lands. A click with no count comes from the keyboard.
@@ -35,7 +35,7 @@ view Line(part: Part) {
       <input
         type="checkbox"
         aria-label="{title(part)} on step {number + 1}"
-        class.on-beat={number % @steps_per_beat == 0}
+        class.on-beat={number % steps_per_beat == 0}
         class.now={number == session.step_now}
         checked={step.has(part)}
         on.change={session.set_step(number, part, checked)}

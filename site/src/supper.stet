@@ -5,6 +5,7 @@ import storage
 import widgets/toasts
 import ./bowls { Ladling, Setting }
 import ./layout { Layout }
+import ./pantry
 import ./servings { BowlNumber, Row, Serving, bowl_count }
 import ./session
 import ./tunes
@@ -28,6 +29,10 @@ pub fn pass_time(seconds: F64) {
 }
 
 pub fn ladle() {
+  // It makes no mark and lets no time pass.
+  claim never uses session.tap
+  claim never uses session.pass_time
+
   serving = Serving(session.kitchen.pot, session.kitchen.recipe)
   if not serve(serving) { toasts.show(no_room) }
 }
@@ -83,7 +88,7 @@ pub view BowlButtons(layout: Layout) {
         aria-label="Cook bowl {number + 1} again"
         data-tip="Cook this again: {tunes.name_of(serving.recipe.rhythm)}, {serving.recipe.speed()}, seed {serving.recipe.seed}"
         data-tip-side="bottom"
-        on.click={session.cook(serving.recipe)}
+        on.click={pantry.cook_again(serving.recipe)}
         on.pointerenter={@admired = number}
         on.pointerleave={put_down(number)}
         on.focus={if is_focus_visible() { @admired = number }}

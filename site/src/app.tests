@@ -3,7 +3,7 @@ import test_tabs { BrowserTab, css, open_tab, role, wait }
 import ./layout { Place }
 import ./looking {
   color_in, colors_in, is_blue, is_carrot, is_herb, is_pea, is_red, is_white, layout_of,
-  open_kitchen, skip, spoke, touch_at,
+  open_kitchen, skip, spoke, steps_of, touch_at,
 }
 import ./sounds { Cue, Sound }
 import ./current
@@ -25,11 +25,6 @@ fn petals(tab: BrowserTab, place: Place, count: Size) -> Text {
   })
 
   letters.join("")
-}
-
-// The steps that the page shows as played, in one part's line.
-fn steps_of(tab: BrowserTab, part: Str) -> List<Int> {
-  List.filled_by(16, k => k + 1).filter(number => tab.is_checked("{part} on step {number}"))
 }
 
 test "a browser with no GPU is told what's missing" {

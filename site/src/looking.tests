@@ -25,6 +25,11 @@ pub fn skip(tab: BrowserTab, time: Duration) {
   wait(20ms)
 }
 
+// The steps that the page shows as played, in one part's line.
+pub fn steps_of(tab: BrowserTab, part: Str) -> List<Int> {
+  List.filled_by(16, k => k + 1).filter(number => tab.is_checked("{part} on step {number}"))
+}
+
 pub fn layout_of(tab: BrowserTab) -> Layout { layout_in(tab.bounding_box(css("canvas"))) }
 
 fn layout_in(box: BoundingBox) -> Layout { Layout(F32(box.width / box.height)) }

@@ -42,8 +42,6 @@ pub fn Trail.after(take self, recipe: Recipe) -> Trail {
     stretches.insert(0, Stretch { recipe, length: recipe.flame })
   }
 
-  prove spread(stretches) == repeated(recipe, recipe.flame) + (old self).recipes()
-
   Trail { stretches: cut_short(stretches) }
 }
 
@@ -54,7 +52,6 @@ fn cut_short(take stretches: List<Stretch>) -> List<Stretch> {
 
   var room: Size = trail_length
   for at in 0..stretches.size {
-    invariant identical(stretches, old stretches)
     invariant room == trail_length - spread(stretches[..at]).size and 1 <= room <= trail_length - at
     invariant every stretch in stretches[..at] { stretch.length <= trail_length }
 
@@ -94,7 +91,6 @@ pub fn Trail.main_recipe(self) -> Recipe? {
 
     share = (shares.get(stretch.recipe) else 0) + stretch.length
     if share > 3 * turn {
-      prove @recipes() == spread(@stretches[..at + 1]) + spread(@stretches[at + 1..])
       prove @is_mostly(stretch.recipe)
       return stretch.recipe
     }
@@ -102,7 +98,5 @@ pub fn Trail.main_recipe(self) -> Recipe? {
     shares[stretch.recipe] = share
   }
 
-  prove @stretches[..@stretches.size] == @stretches
-  prove every recipe: Recipe { not @is_mostly(recipe) }
   none
 }

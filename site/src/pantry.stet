@@ -18,7 +18,7 @@ task set_aside_on_leaving {
   }
 }
 
-pub fn set_aside() {
+fn set_aside() {
   spec had = old session.kitchen.recipe
   claim (save called) == is_mine(had.rhythm, old supper.setting.row)
   claim before save(recipe) { recipe == had }

@@ -1,7 +1,7 @@
 import ./fidgets { Meter, Whim }
 import ./kitchen { Kitchen }
 import ./recipe { Flame, Seed }
-import ./rhythm { Rhythm, ticks_per_second }
+import ./rhythm { Rhythm, her_tempo }
 import ./tunes
 
 test "each flame is judged by what it does to her first tune" {
@@ -29,7 +29,7 @@ fn first_tune() -> Kitchen { Kitchen(tunes.all[0].recipe) }
 // Lets time pass, and returns the verdict at the start and each one that it changes to.
 fn verdicts_over(edit kitchen: Kitchen, seconds: Int) -> List<Bloom> {
   var verdicts: List<Bloom> = [judge(kitchen.pot, kitchen.recipe)]
-  for _ in 0..seconds * ticks_per_second {
+  for _ in 0..seconds * her_tempo {
     kitchen.tick()
     verdict = judge(kitchen.pot, kitchen.recipe)
     if verdicts.last() != verdict { verdicts.push(verdict) }

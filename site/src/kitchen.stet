@@ -3,7 +3,7 @@ import ./habits
 import ./pot { Pot, follows }
 import ./puffs { Flowed }
 import ./recipe { Recipe, ticks_per_phrase }
-import ./rhythm { Part, Voice, ticks_per_bar, ticks_per_second }
+import ./rhythm { Part, Tempo, Voice, fastest_tempo, her_tempo, ticks_per_bar }
 import ./specks { Soup }
 
 // A pause of a bar and a half ends a tapped pattern.
@@ -13,23 +13,28 @@ const lesson_pause = ticks_per_bar * 3 / 2
 const tap_lag = 2
 
 // The pot stands still between frames, so a tap may come so many ticks after its time, or before.
-pub type Offset = Int where -ticks_per_second <= it <= ticks_per_second
+pub type Offset = Int where -fastest_tempo <= it <= fastest_tempo
 
 // `spare` is the part of a tick that has passed since the last whole one. It only smooths the
 // picture, so the marks don't depend on the frame rate. `ticks_alone` is how long she has been
 // cooking by herself, and is none once a person has taken over.
 pub type Kitchen {
   pub recipe: Recipe,
+  // It only says how soon each tick comes, so it's no part of a recipe.
+  pub readonly tempo: Tempo = her_tempo,
   pub readonly pot: Pot,
   flowed: Flowed = 0,
   pub readonly spare: F64 = 0.0,
   ticks: Int = 0,
+  seconds: F64 = 0.0,
   // How many ticks passed in the latest frame that had any.
   frame_ticks: Size = 0,
   pub readonly ticks_alone: Int? = none,
   pub readonly is_on_left_foot: Bool = false,
   last_taps: Map<Part, Int> = Map(),
 }
+  // Her own cooking is at her own tempo.
+  claim @ticks_alone is none or @tempo == her_tempo
 
 pub fn Kitchen.empty(recipe: Recipe) -> Kitchen { Kitchen { recipe, pot: Pot() } }
 
@@ -38,15 +43,24 @@ pub fn Kitchen.new(recipe: Recipe) -> Kitchen {
   var kitchen = Kitchen.empty(recipe)
   phrases = pot.journey.ceil_div(recipe.flame * ticks_per_phrase)
   for _ in 0..phrases * ticks_per_phrase { kitchen.tick() }
+  kitchen.seconds = F64(kitchen.ticks) / F64(her_tempo)
   kitchen
 }
 
 pub fn Kitchen.left_to_her() -> Kitchen {
-  Kitchen { ..Kitchen(habits.recipe_after(0)), ticks_alone: 0 }
+  var kitchen = Kitchen(habits.recipe_after(0))
+  kitchen.let_her_cook(true)
+  kitchen
 }
 
 pub fn Kitchen.let_her_cook(edit self, is_allowed: Bool) {
+  if is_allowed { @tempo = her_tempo }
   @ticks_alone = if is_allowed { 0 } else { none }
+}
+
+pub fn Kitchen.set_tempo(edit self, tempo: Tempo) {
+  @ticks_alone = none
+  @tempo = tempo
 }
 
 // In one tick the pot moves on, and she turns to her next recipe if she's cooking by herself.
@@ -69,18 +83,24 @@ pub spec fn Kitchen.is_like(self, other: Kitchen) -> Bool {
   @pot == other.pot and @recipe == other.recipe and @ticks_alone == other.ticks_alone
 }
 
-// A person gives her this recipe, which touches nothing that's in the pot.
+// A person gives her this recipe and tempo, which touches nothing that's in the pot.
+pub spec fn Kitchen.turns_to_both(self, next: Kitchen, recipe: Recipe, tempo: Tempo) -> Bool {
+  next.pot == @pot and next.recipe == recipe and next.tempo == tempo and next.ticks_alone is none
+}
+
 pub spec fn Kitchen.turns_to(self, next: Kitchen, recipe: Recipe) -> Bool {
-  next.pot == @pot and next.recipe == recipe and next.ticks_alone is none
+  @turns_to_both(next, recipe, @tempo)
 }
 
 // Returns how many ticks have passed.
 pub fn Kitchen.pass_time(edit self, seconds: F64) -> Int {
   claim (old self).comes_to(self, result) and @frame_ticks >= result
   claim @ticks == old @ticks + result and identical(@last_taps, old @last_taps)
+  claim @tempo == old @tempo
 
   before = @ticks
-  @spare += seconds * F64(ticks_per_second)
+  @seconds += seconds
+  @spare += seconds * F64(@tempo)
   while @spare >= 1.0 {
     // Only the ticks so far have changed the pot or the recipe.
     invariant (old self).comes_to(self, @ticks - before)
@@ -103,6 +123,7 @@ pub fn Kitchen.has_just_played(self, voice: Voice) -> Bool {
 pub fn Kitchen.tick(edit self) {
   claim (old self).ticks_to(self)
   claim @ticks == old @ticks + 1 and identical(@last_taps, old @last_taps)
+  claim @tempo == old @tempo
 
   // The broth goes as far as the marks do.
   claim @flowed == (old @flowed + old @recipe.flame) % puffs.loop_length
@@ -120,8 +141,8 @@ pub fn Kitchen.tick(edit self) {
 fn Kitchen.change_feet(edit self) { @is_on_left_foot = not @is_on_left_foot }
 
 pub fn Kitchen.ticks_after(self, seconds: F64) -> Offset {
-  ticks = (@spare + seconds * F64(ticks_per_second)).floor()
-  ticks.to_int_clamped(-ticks_per_second, ticks_per_second)
+  ticks = (@spare + seconds * F64(@tempo)).floor()
+  ticks.to_int_clamped(-fastest_tempo, fastest_tempo)
 }
 
 // Whether no part has been tapped for a bar and a half.
@@ -164,6 +185,7 @@ pub fn Kitchen.tap(edit self, part: Part, offset: Offset = 0) -> Bool {
   claim result == (old self).answers(part, offset)
   claim if result { pot.is_knocked(old @pot, @pot, part, @recipe) } else { @pot == old @pot }
   claim @ticks_alone == old @ticks_alone and @flowed == old @flowed and @ticks == old @ticks
+  claim @tempo == old @tempo
   claim every other: Part {
     @last_taps.get(other)
       == if other == part { some(@ticks + offset) } else { (old @last_taps).get(other) }
@@ -201,10 +223,9 @@ pub fn Kitchen.soup(self) -> Soup {
   Soup { marks: @pot.marks, flame: @recipe.flame, flowed: @flowed, spare: F32(@spare) }
 }
 
-// The seconds that move the flames and the steam. They begin again each hour, to fit an F32.
-pub fn Kitchen.time(self) -> F32 {
-  (F32(@ticks % (3600 * ticks_per_second)) + F32(@spare)) / ticks_per_second
-}
+// The seconds that move the flames and the steam, whatever her tempo. They begin again each hour,
+// to fit an F32.
+pub fn Kitchen.time(self) -> F32 { F32(@seconds % 3600.0) }
 
 // How far she is through the bar, from 0.0 to 1.0.
 pub fn Kitchen.bar_progress(self) -> F32 {

@@ -61,12 +61,14 @@ test "a pause ends a pattern after exactly a bar and a half" {
   expect kitchen.recipe.rhythm == Rhythm.written(clacks, rest, rest)
 }
 
-test "uneven frames neither gain time nor lose it" (frames: List<u8>) {
+test "uneven frames neither gain time nor lose it" (frames: List<u8>, tempo: Tempo) {
   var kitchen = playing(rest, rest), elapsed = 0, ticks = 0
+  kitchen.set_tempo(tempo)
   for frame in frames {
     ticks += kitchen.pass_time(F64(frame) / 1024.0)
     elapsed += frame
-    expect ticks == elapsed * 112 / 1024 and 0.0 <= kitchen.spare < 1.0
+    expect ticks == elapsed * tempo / 1024 and 0.0 <= kitchen.spare < 1.0
+    expect kitchen.time() == F32(elapsed) / 1024  // The steam takes no notice of her tempo.
   }
 }
 
@@ -84,12 +86,22 @@ test "nor do they when she works the flame herself" {
 
   // She halves the flame after eight bars, which is partway through a frame at the lower rates.
   var by_hand = Kitchen(tunes.all[0].recipe)
-  for ticks in 0..20 * ticks_per_second {
+  for ticks in 0..20 * her_tempo {
     if ticks == 8 * ticks_per_bar { by_hand.recipe.flame = 60 }
     by_hand.tick()
   }
 
   expect kitchen.pot == by_hand.pot
+}
+
+test "the marks are the same at every tempo" (tempo: Tempo) {
+  set_time_limit(120s)
+  recipe = tunes.all[2].recipe
+  var hers = Kitchen.empty(recipe), mine = Kitchen.empty(recipe)
+  mine.set_tempo(tempo)
+  for _ in 0..tempo { _ = hers.pass_time(0.125) }
+  for _ in 0..her_tempo { _ = mine.pass_time(0.125) }
+  expect mine.pot == hers.pot and mine.pot.marks.size > 50
 }
 
 // Taps the spoons at each of these times, while frames of this length go by. A busy page hears of a
@@ -108,8 +120,16 @@ fn tap_between_frames(edit kitchen: Kitchen, times: [Int], frame: Int, delay: In
 
 test "taps that are dead on time give her that pattern, even on a slow or busy page" {
   var kitchen = playing(rest, rest)
-  times = [1, 4, 7, 9, 12, 15].map(step => step * 15 * 1024 / ticks_per_second)
+  times = [1, 4, 7, 9, 12, 15].map(step => step * 15 * 1024 / her_tempo)
   tap_between_frames(edit kitchen, times, each(17, 102, 205), delay: each(0, 200))
+  expect kitchen.recipe.rhythm == Rhythm.written(".x..x..x.x..x..x", rest, rest)
+}
+
+test "so they do at the slowest tempo and the fastest" {
+  var kitchen = playing(rest, rest)
+  kitchen.set_tempo(each(60, 160))
+  times = [1, 4, 7, 9, 12, 15].map(step => step * 15 * 1024 / kitchen.tempo)
+  tap_between_frames(edit kitchen, times, each(17, 205), delay: each(0, 200))
   expect kitchen.recipe.rhythm == Rhythm.written(".x..x..x.x..x..x", rest, rest)
 }
 
@@ -128,7 +148,7 @@ test "at any frame rate, she learns the steps that were meant, and plays each on
     slip = slips[k] else continue
     step = 4 * meter.size - 5 + k  // Her phrase begins again partway through.
     meant.set(step, :clack, true)
-    times.push(step * meant.ticks_per_step() * 1024 / ticks_per_second + slip)
+    times.push(step * meant.ticks_per_step() * 1024 / her_tempo + slip)
   }
 
   tap_between_frames(edit kitchen, times, frame)

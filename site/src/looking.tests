@@ -5,12 +5,19 @@ import test_tabs { BoundingBox, BrowserTab, TestColor, css, open_blank_tab, wait
 import ./layout { Layout, Place }
 
 // Opens the page, and lets it draw its first frame, which is at the start of a phrase.
-pub fn open_kitchen(width: Int = 950, height: Int = 640) -> BrowserTab {
+pub fn open_kitchen(width: Int = 950, height: Int = 676) -> BrowserTab {
   tab = open_blank_tab()
   tab.add_gpu()
   tab.resize(width, height)
   tab.visit("/")
   wait(17ms)
+  tab
+}
+
+// Time passes in it, but nothing is drawn, which is much quicker.
+pub fn open_unwatched() -> BrowserTab {
+  tab = open_kitchen(500, 700)
+  tab.set_gpu_drawing(false)
   tab
 }
 

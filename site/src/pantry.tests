@@ -1,7 +1,7 @@
 import json
 import shading { vec2 }
 import test_tabs { BrowserTab, css, open_tab, wait }
-import ./looking { layout_of, open_kitchen, touch_at }
+import ./looking { layout_of, open_unwatched, touch_at }
 import ./recipe { Recipe }
 import ./rhythm { Rhythm }
 import ./servings { Row, Serving }
@@ -25,13 +25,6 @@ fn shown(tab: BrowserTab) -> Text {
 
   speed = tab.texts(css(".speed"))[0]
   "{lines.join(", ")}; {speed}; {tab.texts(css("button", showing: "Seed"))[0]}"
-}
-
-// Time passes in it, but nothing is drawn, which is much quicker.
-fn open_unwatched() -> BrowserTab {
-  tab = open_kitchen(500, 700)
-  tab.set_gpu_drawing(false)
-  tab
 }
 
 fn click_pot(tab: BrowserTab) { touch_at(tab, layout_of(tab).pot, vec2(0, 0)) }

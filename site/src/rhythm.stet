@@ -2,8 +2,13 @@
 // Time is counted in whole ticks, so a beat never drifts.
 import json { Json }
 
-pub const ticks_per_second = 112
 pub const ticks_per_bar = 240
+
+// A bar lasts 240 ÷ tempo seconds, so a tempo is also the number of ticks to a second.
+pub const her_tempo = 112
+pub const slowest_tempo = 60
+pub const fastest_tempo = 160
+pub type Tempo = Int where slowest_tempo <= it <= fastest_tempo
 
 pub type BarTick = Int where 0 <= it < ticks_per_bar
 

@@ -4,6 +4,7 @@ import widgets/shortcuts { KeyCaps }
 import ./commands { key_for }
 import ./rhythm { Part, parts }
 import ./session
+import ./timing { Timing }
 
 table title(part: Part) -> Str {
   :clack => "Spoons"
@@ -14,6 +15,7 @@ table title(part: Part) -> Str {
 pub view Score() {
   <section class="score" aria-label="Her pattern">
     for part in parts { <Line part={part}/> }
+    <Timing/>
   </section>
 }
 

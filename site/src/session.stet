@@ -5,7 +5,7 @@ import ./bloom
 import ./kitchen { Kitchen, Offset }
 import ./pot { is_knocked }
 import ./recipe { Recipe, highest_flame, lowest_flame, seed_count }
-import ./rhythm { Part, is_set, parts, ticks_per_bar }
+import ./rhythm { Part, Tempo, her_tempo, is_set, parts, ticks_per_bar }
 import ./sounds { Cue }
 import ./tunes
 
@@ -18,6 +18,7 @@ pub var delight: F32 = 1
 pub live flame = @kitchen.recipe.flame
 pub live speed = @kitchen.recipe.speed()
 pub live seed = @kitchen.recipe.seed
+pub live tempo = @kitchen.tempo
 pub live rhythm = @kitchen.recipe.rhythm
 pub live step_now = @kitchen.pot.tick % ticks_per_bar / @rhythm.ticks_per_step()
 pub live verdict = bloom.judge(@kitchen.pot, @kitchen.recipe)
@@ -27,15 +28,17 @@ pub live is_she_cooking = @kitchen.ticks_alone is not none
 // Returns the sounds that she has made meanwhile.
 pub fn pass_time(seconds: F64) -> List<Cue> {
   claim any ticks: Int { (old @kitchen).comes_to(@kitchen, ticks) }
+  claim @kitchen.tempo == old @kitchen.tempo
 
   ticks = @kitchen.pass_time(seconds)
   @delight = saturate(@delight + F32(seconds) * (if @is_in_flower { 2 } else { -2 }))
-  sounds.cues(@kitchen.pot, ticks, @is_in_flower)
+  sounds.cues(@kitchen.pot, ticks, @kitchen.tempo, @is_in_flower)
 }
 
 pub fn let_her_cook(is_allowed: Bool) {
   claim @kitchen.pot == old @kitchen.pot and @kitchen.recipe == old @kitchen.recipe
   claim (@kitchen.ticks_alone is not none) == is_allowed
+  claim @kitchen.tempo == if is_allowed { her_tempo } else { old @kitchen.tempo }
 
   @kitchen.let_her_cook(is_allowed)
 }
@@ -52,6 +55,7 @@ pub fn tap(part: Part, offset: Offset) -> Bool {
 
   claim @kitchen.recipe == Recipe { ..old @kitchen.recipe, rhythm: @kitchen.recipe.rhythm }
   claim @kitchen.recipe.rhythm.steps.any(step => step.has(part)) and @kitchen.ticks_alone is none
+  claim @kitchen.tempo == old @kitchen.tempo
 
   let_her_cook(false)
   @kitchen.tap(part, offset: offset)
@@ -100,6 +104,12 @@ pub fn set_flame(wanted: Int) {
   claim if wanted > highest_flame { @kitchen.recipe.flame == highest_flame }
 
   cook(Recipe { ..@kitchen.recipe, flame: wanted.clamp(lowest_flame, highest_flame) })
+}
+
+pub fn set_tempo(wanted: Tempo) {
+  claim (old @kitchen).turns_to_both(@kitchen, old @kitchen.recipe, wanted)
+
+  @kitchen.set_tempo(wanted)
 }
 
 pub fn next_seed() {

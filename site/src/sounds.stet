@@ -3,7 +3,7 @@ import math { tau }
 import shading { exp, random, sin, smoothstep }
 import ./pot { Pot }
 import ./recipe { longest_swing, ticks_per_phrase }
-import ./rhythm { Voice, ticks_per_second }
+import ./rhythm { Tempo, Voice }
 
 pub const sample_rate = 32_000
 const sample_count = sample_rate * 3 / 10
@@ -24,10 +24,10 @@ const air = [
 
 // The sounds of the last few ticks. A frame hears of a beat up to two ticks late, so the newer ones
 // wait a little, which keeps them evenly spaced.
-pub fn cues(soup: Pot, ticks: Int, is_humming: Bool) -> List<Cue> {
+pub fn cues(soup: Pot, ticks: Int, tempo: Tempo, is_humming: Bool) -> List<Cue> {
   var all = List<Cue>()
   for mark in soup.marks.filter(mark => mark.age < ticks) {
-    delay = F64(max(2 - mark.age, 0)) / F64(ticks_per_second)
+    delay = F64(max(2 - mark.age, 0)) / F64(tempo)
     loudness = 0.4 + 0.6 * F64(mark.beat.swing) / F64(longest_swing)
     all.push(Cue { sound: :stroke(mark.beat.voice), loudness, delay })
     if is_humming and mark.beat.voice == :clack {

@@ -32,9 +32,10 @@ claim never uses session.hush except [pantry.hush]
 claim never uses session.next_tune except [pantry.next_tune]
 claim never uses session.tap except [pantry.tap]
 
+claim never uses session.cook_at except [pantry.cook_again, pantry.take_back]
+
 claim never uses session.cook except [
-  pantry.cook_again,
-  pantry.take_back,
+  session.cook_at,
   session.next_tune,
   session.set_flame,
   session.next_seed,

@@ -4,7 +4,7 @@ import ./bloom { has_mark, holds_flower, is_right_at, judge, judged_length }
 import ./kitchen { Kitchen }
 import ./pot { Mark, Pot, carry, follows, journey, turn }
 import ./recipe { Flame, Recipe, matching_flame }
-import ./rhythm { Part, ticks_per_bar }
+import ./rhythm { Part, Tempo, ticks_per_bar }
 import ./servings { Serving }
 import ./trail { trail_length }
 
@@ -97,10 +97,16 @@ pub proof fn same_recipe_gives_same_flower(a: [Pot], b: [Pot], recipe: Recipe) {
 
 // A bowl from a pot that was left alone cooks the very flower that it shows, even if the recipe was
 // changed just before it was ladled. Bare broth has no flower to keep.
-pub proof fn bowl_cooks_its_flower(ladled: [Pot], recipe: Recipe, present: Recipe, again: [Pot]) {
+pub proof fn bowl_cooks_its_flower(
+  ladled: [Pot],
+  recipe: Recipe,
+  present: Recipe,
+  tempo: Tempo,
+  again: [Pot],
+) {
   require has_settled(ladled, recipe) and (present == recipe or not recipe.rhythm.is_silent())
 
-  spec bowl = Serving(ladled[ladled.size - 1], present)
+  spec bowl = Serving(ladled[ladled.size - 1], present, tempo)
   claim bowl.recipe == recipe
   claim if has_settled(again, bowl.recipe)
       and again[again.size - 1].tick == ladled[ladled.size - 1].tick {

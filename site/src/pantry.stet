@@ -2,7 +2,7 @@
 import storage
 import ./kitchen { Offset }
 import ./recipe { Recipe }
-import ./rhythm { Part }
+import ./rhythm { Part, Tempo }
 import ./session
 import ./shelf { Shelf, is_mine }
 import ./supper
@@ -21,12 +21,14 @@ task set_aside_on_leaving {
 fn set_aside() {
   spec had = old session.kitchen.recipe
   claim (save called) == is_mine(had.rhythm, old supper.setting.row)
-  claim before save(recipe) { recipe == had }
+  claim before save(recipe, tempo) { recipe == had and tempo == old session.kitchen.tempo }
 
-  if is_mine(session.kitchen.recipe.rhythm, supper.setting.row) { save(session.kitchen.recipe) }
+  if is_mine(session.kitchen.recipe.rhythm, supper.setting.row) {
+    save(session.kitchen.recipe, session.kitchen.tempo)
+  }
 }
 
-fn save(recipe: Recipe) { @saved.set(Shelf { recipe }) }
+fn save(recipe: Recipe, tempo: Tempo) { @saved.set(Shelf { recipe, tempo }) }
 
 pub fn take_back() {
   // It makes no mark and lets no time pass.
@@ -34,13 +36,14 @@ pub fn take_back() {
   claim never uses session.pass_time
 
   if @is_empty { return }
-  (present, row) = (session.kitchen.recipe, supper.setting.row)
-  if @saved.change(it => it.take_back(present, row)) is some(recipe) { session.cook(recipe) }
+  (present, present_tempo, row) = (session.kitchen.recipe, session.tempo, supper.setting.row)
+  (recipe, tempo) = @saved.change(it => it.take_back(present, present_tempo, row)) else return
+  session.cook_at(recipe, tempo)
 }
 
-pub fn cook_again(recipe: Recipe) {
+pub fn cook_again(recipe: Recipe, tempo: Tempo) {
   set_aside()
-  session.cook(recipe)
+  session.cook_at(recipe, tempo)
 }
 
 pub fn hush() {

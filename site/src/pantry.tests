@@ -63,6 +63,7 @@ table Deed      | sets_aside: Bool {
   tick_step     | false
   slide_flame   | false
   nudge_flame   | false
+  slide_tempo   | false
   choose_notch  | false
   next_seed     | false
   ladle         | false
@@ -87,6 +88,7 @@ fn Deed.apply(self, tab: BrowserTab) {
     :tap_pot => click_pot(tab)
     :tick_step => tab.click("Heel on step 9")
     :slide_flame => tab.type("Flame", "77")
+    :slide_tempo => tab.type("Tempo", "133")
     :nudge_flame => tab.press("up")
     :choose_notch => tab.click("A third of a turn to a bar")
     :next_seed => tab.click(css("button", showing: "Seed"))
@@ -257,4 +259,20 @@ test "on a phone, the button fits beside the name of every tune, and stays where
     expect not button.overlaps(tab.bounding_box(css("h1")))
     expect not tab.overflows_horizontally(css("html"))
   }
+}
+
+test "a pattern that's set aside keeps its tempo, and two of mine swap theirs" {
+  set_time_limit(5m)
+  deed = each(Deed.next_tune, Deed.let_her_cook, Deed.reload)
+  tab = open_tab("/")
+  make_p(tab)
+  tab.type("Tempo", "80")
+  deed.apply(tab)
+  tab.click("Roll on step 2")
+  tab.type("Tempo", "150")
+  other = shown(tab)
+  tab.press("z")
+  expect shown(tab) == pattern_p and tab.value("Tempo") == "80"
+  tab.press("z")
+  expect shown(tab) == other and tab.value("Tempo") == "150"
 }

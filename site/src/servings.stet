@@ -2,16 +2,18 @@
 import json { Json }
 import ./pot { Mark, Pot }
 import ./recipe { Recipe }
+import ./rhythm { Tempo, her_tempo }
 
 pub const bowl_count = 6
 pub type BowlNumber = Int where 0 <= it < bowl_count
 
-pub data Serving { recipe: Recipe, marks: List<Mark> }
+pub data Serving { recipe: Recipe, marks: List<Mark>, tempo: Tempo = her_tempo }
 pub Serving is Json
 
 // A bowl takes the recipe that made most of what it shows, unless that's a silence or there's none.
-pub fn Serving.new(soup: Pot, present: Recipe) -> Serving {
-  claim result.marks == soup.marks
+// Its tempo is always the present one.
+pub fn Serving.new(soup: Pot, present: Recipe, tempo: Tempo) -> Serving {
+  claim result.marks == soup.marks and result.tempo == tempo
   claim every recipe: Recipe {
     if soup.trail.is_mostly(recipe) and not recipe.rhythm.is_silent() { result.recipe == recipe }
   }
@@ -24,7 +26,7 @@ pub fn Serving.new(soup: Pot, present: Recipe) -> Serving {
     else => present
   }
 
-  Serving { recipe, marks: soup.marks }
+  Serving { recipe, marks: soup.marks, tempo }
 }
 
 pub type Row { pub readonly bowls: List<Serving?> } where bowls.size == bowl_count

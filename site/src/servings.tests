@@ -1,6 +1,6 @@
 import ./kitchen { Kitchen }
 import ./pot { turn }
-import ./rhythm { Rhythm }
+import ./rhythm { Rhythm, Tempo }
 import ./tunes
 
 const reel = tunes.all[0].recipe
@@ -40,19 +40,20 @@ type Ticks = Int where 0 <= it <= 960
 
 test "a bowl takes what she played for most of the last six turns, however that was broken up" (
   is_full_at_first: Bool,
-  spells: [(Choice, Ticks); 8],
+  spells: [(Choice, Ticks, Tempo); 8],
 ) {
   set_time_limit(5m)
   var kitchen = if is_full_at_first { Kitchen(reel) } else { Kitchen.empty(reel) }
   var played = List.filled(if is_full_at_first { 12 * 240 } else { 0 }, Choice.same)
-  for (choice, ticks) in spells {
+  for (choice, ticks, tempo) in spells {
+    kitchen.set_tempo(tempo)
     kitchen.recipe = recipe_for(choice)
     for _ in 0..ticks { kitchen.tick() }
     played.grow_by(ticks, choice)
 
     present = if choice == :reseeded { Choice.slow } else { Choice.reseeded }
-    bowl = Serving(kitchen.pot, recipe_for(present))
-    expect bowl == Serving { recipe: recipe_due(played, present), marks: kitchen.pot.marks }
+    bowl = Serving(kitchen.pot, recipe_for(present), tempo)
+    expect bowl == Serving { recipe: recipe_due(played, present), marks: kitchen.pot.marks, tempo }
   }
 }
 
@@ -61,7 +62,7 @@ test "exactly three turns aren't enough, and a tick more is" {
   var kitchen = Kitchen(reel)
   kitchen.recipe.seed = 7
   for _ in 0..ticks { kitchen.tick() }
-  expect Serving(kitchen.pot, Recipe { ..reel, seed: 8 }).recipe == Recipe { ..reel, seed }
+  expect Serving(kitchen.pot, Recipe { ..reel, seed: 8 }, 112).recipe == Recipe { ..reel, seed }
 }
 
 test "a recipe that changes at every tick of the lowest flame is still added up" {
@@ -72,5 +73,5 @@ test "a recipe that changes at every tick of the lowest flame is still added up"
     kitchen.tick()
   }
 
-  expect Serving(kitchen.pot, reel).recipe == Recipe { ..reel, flame: 31 }
+  expect Serving(kitchen.pot, reel, 112).recipe == Recipe { ..reel, flame: 31 }
 }

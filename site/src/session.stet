@@ -68,6 +68,13 @@ pub fn cook(recipe: Recipe) {
   @kitchen.recipe = recipe
 }
 
+pub fn cook_at(recipe: Recipe, wanted: Tempo) {
+  claim (old @kitchen).turns_to_both(@kitchen, recipe, wanted)
+
+  cook(recipe)
+  set_tempo(wanted)
+}
+
 pub fn set_step(number: Int, part: Part, is_played: Bool) {
   claim (old @kitchen).turns_to(@kitchen, Recipe {
     ..old @kitchen.recipe,

@@ -1,11 +1,11 @@
 // The one recipe that's been set aside, so that a person can take their pattern back.
 import json { Json }
 import ./recipe { Recipe }
-import ./rhythm { Rhythm }
+import ./rhythm { Rhythm, Tempo, her_tempo }
 import ./servings { Row }
 import ./tunes
 
-pub data Shelf { recipe: Recipe? = none }
+pub data Shelf { recipe: Recipe? = none, tempo: Tempo = her_tempo }
 pub Shelf is Json
 
 // A pattern is a person's own if there's something to lose, and nowhere else to find it.
@@ -16,10 +16,13 @@ pub fn is_mine(rhythm: Rhythm, row: Row) -> Bool {
 }
 
 // Returns what was set aside, and leaves the present recipe in its place if that's mine.
-pub fn Shelf.take_back(edit self, present: Recipe, row: Row) -> Recipe? {
-  claim result == old @recipe
-  claim @recipe
-    == if result is not none and is_mine(present.rhythm, row) { some(present) } else { old @recipe }
+pub fn Shelf.take_back(edit self, present: Recipe, tempo: Tempo, row: Row) -> (Recipe, Tempo)? {
+  claim result == (old @recipe).map(recipe => (recipe, old @tempo))
+  claim if result is not none and is_mine(present.rhythm, row) {
+    @recipe == present and @tempo == tempo
+  } else {
+    self == old self
+  }
 
   // It never loses a pattern, which is still on the shelf, hers or in a bowl.
   claim result is none
@@ -30,12 +33,12 @@ pub fn Shelf.take_back(edit self, present: Recipe, row: Row) -> Recipe? {
       bowl is some(serving) and serving.recipe.rhythm == present.rhythm
     }
 
-  kept = try @recipe
-  if is_mine(present.rhythm, row) { @recipe = present }
+  kept = (try @recipe, @tempo)
+  if is_mine(present.rhythm, row) { self = Shelf { recipe: present, tempo } }
   kept
 }
 
-// The browser keeps the shelf as text, which gives back exactly the same rhythm, flame and seed.
+// The browser keeps the shelf as text, which gives back exactly the same recipe and tempo.
 pub proof fn shelf_reads_back(shelf: Shelf) {
   claim json.try_decode<Shelf>(json.encode(shelf)) == shelf
 }

@@ -33,7 +33,7 @@ pub fn ladle() {
   claim never uses session.tap
   claim never uses session.pass_time
 
-  serving = Serving(session.kitchen.pot, session.kitchen.recipe)
+  serving = Serving(session.kitchen.pot, session.kitchen.recipe, session.tempo)
   if not serve(serving) { toasts.show(no_room) }
 }
 
@@ -86,9 +86,9 @@ pub view BowlButtons(layout: Layout) {
       <button
         class="plain again"
         aria-label="Cook bowl {number + 1} again"
-        data-tip="Cook this again: {tunes.name_of(serving.recipe.rhythm)}, {serving.recipe.speed()}, seed {serving.recipe.seed}"
+        data-tip="Cook this again: {tunes.name_of(serving.recipe.rhythm)}, {serving.recipe.speed()}, seed {serving.recipe.seed}, tempo {serving.tempo}"
         data-tip-side="bottom"
-        on.click={pantry.cook_again(serving.recipe)}
+        on.click={pantry.cook_again(serving.recipe, serving.tempo)}
         on.pointerenter={@admired = number}
         on.pointerleave={put_down(number)}
         on.focus={if is_focus_visible() { @admired = number }}

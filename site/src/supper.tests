@@ -1,7 +1,7 @@
 import json
 import shading { vec2 }
 import test_tabs { BrowserTab, css, open_tab, role, wait }
-import ./looking { colors_in, is_white, layout_of, open_kitchen, skip }
+import ./looking { colors_in, is_white, layout_of, open_kitchen, open_unwatched, skip }
 import ./recipe { Recipe }
 
 with test_tabs
@@ -136,9 +136,9 @@ test "a bowl cooks the flower that it shows, though she has turned the flame dow
     tab.click("Ladle a bowl")
   }
 
-  expect recipe_in(tab, 1) == "Le Reel de la soupe, 1.000 turns to a bar, seed 6"
-  expect recipe_in(tab, 2) == "Le Reel de la soupe, 1.000 turns to a bar, seed 6"
-  expect recipe_in(tab, 3) == "Le Reel de la soupe, 0.500 turns to a bar, seed 6"
+  expect recipe_in(tab, 1) == "Le Reel de la soupe, 1.000 turns to a bar, seed 6, tempo 112"
+  expect recipe_in(tab, 2) == "Le Reel de la soupe, 1.000 turns to a bar, seed 6, tempo 112"
+  expect recipe_in(tab, 3) == "Le Reel de la soupe, 0.500 turns to a bar, seed 6, tempo 112"
   tab.click("Cook bowl 1 again")
   skip(tab, 20s)
   expect tab.is_visible("A rosette of 8 petals!")
@@ -154,7 +154,7 @@ test "two stretches of one recipe count together" {
 
   tab.click("Half a turn to a bar")
   tab.click("Ladle a bowl")
-  expect recipe_in(tab, 1) == "Le Reel de la soupe, 1.000 turns to a bar, seed 6"
+  expect recipe_in(tab, 1) == "Le Reel de la soupe, 1.000 turns to a bar, seed 6, tempo 112"
 }
 
 test "if no recipe has had three turns, a bowl takes the present one" {
@@ -165,7 +165,7 @@ test "if no recipe has had three turns, a bowl takes the present one" {
   tab.click("Seed 7")
   skip(tab, 2s)
   tab.click("Ladle a bowl")
-  expect recipe_in(tab, 1) == "Le Reel de la soupe, 1.000 turns to a bar, seed 8"
+  expect recipe_in(tab, 1) == "Le Reel de la soupe, 1.000 turns to a bar, seed 8, tempo 112"
 }
 
 test "after a long rest, a bowl cooks the new pattern and not the silence" {
@@ -178,4 +178,36 @@ test "after a long rest, a bowl cooks the new pattern and not the silence" {
   tab.click("Next tune")
   tab.click("Cook bowl 1 again")
   expect tab.is_checked("Spoons on step 1") and tab.count(css(".score :checked")) == 1
+}
+
+test "a bowl keeps the tempo at which it was ladled, which has no say in its recipe" {
+  set_time_limit(40m)
+  tab = open_unwatched()
+  tab.set_frame_rate(5)
+  tab.type("Tempo", "120")
+  wait(4s)
+  tab.type("Tempo", "60")
+  wait(8s)
+  tab.click("Seed 6")
+  tab.click("Ladle a bowl")
+  expect recipe_in(tab, 1) == "Le Reel de la soupe, 1.000 turns to a bar, seed 6, tempo 60"
+  tab.click("Let her cook")
+  expect tab.value("Tempo") == "112"
+  tab.reload()
+  tab.click("Cook bowl 1 again")
+  expect tab.value("Tempo") == "60" and not tab.is_checked("Let her cook")
+}
+
+test "a bowl or a pattern that was saved before there was a tempo has 112" {
+  set_time_limit(5m)
+  steps = List.filled(12, `{"clack":true,"heel":false,"roll":false}`).join(",")
+  recipe = `{"rhythm":{"steps":[` + steps + `]},"flame":90,"seed":41}`
+  tab = open_tab("/")
+  tab.store(:local, "shelf", `{"recipe":` + recipe + "}")
+  bowls = `{"recipe":` + recipe + `,"marks":[]},null,null,null,null,null`
+  tab.store(:local, "bowls", `{"bowls":[` + bowls + "]}")
+  expect recipe_in(tab, 1) == "A tune of your own, 0.750 turns to a bar, seed 41, tempo 112"
+  tab.type("Tempo", "60")
+  tab.click(each("Cook bowl 1 again", "Take it back"))
+  expect tab.value("Tempo") == "112" and tab.is_visible("Seed 41")
 }

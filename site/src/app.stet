@@ -30,12 +30,15 @@ claim never uses Row.eat except [supper.eat]
 // Nothing replaces a pattern without going by the shelf.
 claim never uses session.hush except [pantry.hush]
 claim never uses session.next_tune except [pantry.next_tune]
+claim never uses session.set_meter except [pantry.set_meter]
 claim never uses session.tap except [pantry.tap]
 
 claim never uses session.cook_at except [pantry.cook_again, pantry.take_back]
 
 claim never uses session.cook except [
   session.cook_at,
+  session.hush,
+  session.set_meter,
   session.next_tune,
   session.set_flame,
   session.next_seed,
@@ -46,7 +49,6 @@ claim never uses session.let_her_cook except [
   session.tap,
   session.cook,
   session.set_step,
-  session.hush,
 ]
 
 // No sound gets round the sound switch.

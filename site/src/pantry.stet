@@ -2,7 +2,7 @@
 import storage
 import ./kitchen { Offset }
 import ./recipe { Recipe }
-import ./rhythm { Part, Tempo }
+import ./rhythm { Part, StepCount, Tempo }
 import ./session
 import ./shelf { Shelf, is_mine }
 import ./supper
@@ -54,6 +54,12 @@ pub fn hush() {
 pub fn next_tune() {
   set_aside()
   session.next_tune()
+}
+
+pub fn set_meter(count: StepCount) {
+  if count == session.rhythm.steps.size { return }
+  if session.original is none { set_aside() }
+  session.set_meter(count)
 }
 
 pub fn let_her_cook(is_allowed: Bool) {

@@ -1,31 +1,12 @@
 import json
 import shading { vec2 }
 import test_tabs { BrowserTab, css, open_tab, wait }
-import ./looking { layout_of, open_unwatched, touch_at }
+import ./looking { layout_of, open_unwatched, shown, touch_at }
 import ./recipe { Recipe }
 import ./rhythm { Rhythm }
 import ./servings { Row, Serving }
 
 with test_tabs
-
-// The recipe that the page shows, as in "Spoons 1 4, Heel 1, Roll; 0.500 turns to a bar; Seed 6".
-fn shown(tab: BrowserTab) -> Text {
-  lines = [("clack", "Spoons"), ("heel", "Heel"), ("roll", "Roll")].map(((part, title)) => {
-    var line: Text = title, number = 0, left = tab.count(css("[data-part={part}] :checked"))
-    while left > 0 {
-      number += 1
-      if tab.is_checked("{title} on step {number}") {
-        line += " {number}"
-        left -= 1
-      }
-    }
-
-    line
-  })
-
-  speed = tab.texts(css(".speed"))[0]
-  "{lines.join(", ")}; {speed}; {tab.texts(css("button", showing: "Seed"))[0]}"
-}
 
 fn click_pot(tab: BrowserTab) { touch_at(tab, layout_of(tab).pot, vec2(0, 0)) }
 
@@ -55,11 +36,13 @@ table Deed      | sets_aside: Bool {
   next_tune_key | true
   let_her_cook  | true
   choose_bowl   | true
+  new_meter     | true
   reload        | true
   take_back     | true
   tap_key       | true
   tap_pad       | true
   tap_pot       | true
+  same_meter    | false
   tick_step     | false
   slide_flame   | false
   nudge_flame   | false
@@ -81,11 +64,13 @@ fn Deed.apply(self, tab: BrowserTab) {
     :next_tune_key => tab.press("n")
     :let_her_cook => tab.click("Let her cook")
     :choose_bowl => tab.click("Cook bowl 1 again")
+    :new_meter => tab.click("15 steps")
     :reload => tab.reload()
     :take_back => tab.click("Take it back")
     :tap_key => tab.press("k")
     :tap_pad => tab.click("Tap: Heel")
     :tap_pot => click_pot(tab)
+    :same_meter => tab.click("16 steps")
     :tick_step => tab.click("Heel on step 9")
     :slide_flame => tab.type("Flame", "77")
     :slide_tempo => tab.type("Tempo", "133")

@@ -37,6 +37,12 @@ pub fn Step.is_rest(self) -> Bool { self == Step {} }
 pub data Rhythm { steps: List<Step> } where steps.size is 12 | 15 | 16
 pub Rhythm is Json
 
+pub type StepCount = Int where it is 12 | 15 | 16
+
+pub const step_counts: [StepCount; 3] = [12, 15, 16]
+
+pub fn Rhythm.silence(count: StepCount) -> Rhythm { Rhythm { steps: List.filled(count, Step {}) } }
+
 // Reads a line for each part, in which "x" is a stroke, as in "x...x...x...x...".
 pub fn Rhythm.written(clacks: Str, heels: Str, rolls: Str) -> Rhythm {
   require clacks.size is 12 | 15 | 16
@@ -109,4 +115,47 @@ pub fn Rhythm.clear(edit self, part: Part) {
   }
 
   for number in 0..@steps.size { @set(number, part, false) }
+}
+
+// The step that's nearest to a moment `at` in a bar of this `length`. Halfway goes later, and the
+// bar's end is the first step again.
+pub fn nearest_step(at: Int, length: Int, count: StepCount) -> Size {
+  require length > 0
+  claim result < count
+  claim if 0 <= at <= length {
+    -length <= 2 * (at * count - result * length) < length
+      or (result == 0 and 2 * (length - at) * count <= length)
+  }
+
+  (2 * at * count + length).floor_div(2 * length).floor_mod(count)
+}
+
+// Each stroke has moved to the nearest new step, and there's no other.
+pub spec fn is_moved(before: Rhythm, after: Rhythm) -> Bool {
+  every k in 0..after.steps.size {
+    every part: Part {
+      after.steps[k].has(part) == any from in 0..before.steps.size {
+        before.steps[from].has(part)
+          and nearest_step(from, before.steps.size, after.steps.size) == k
+      }
+    }
+  }
+}
+
+pub fn Rhythm.in_meter(self, count: StepCount) -> Rhythm {
+  claim result.steps.size == count and is_moved(self, result)
+
+  // Going back restores a pattern.
+  claim if count == @steps.size { result == self }
+
+  var moved = Rhythm.silence(count)
+  for from, step in @steps {
+    for part in parts {
+      if step.has(part) {
+        moved.set(nearest_step(from, @steps.size, count), part, true)
+      }
+    }
+  }
+
+  moved
 }

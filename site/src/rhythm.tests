@@ -22,3 +22,19 @@ test "clearing a part leaves the others" {
   rhythm.clear(:roll)
   expect rhythm.is_silent()
 }
+
+// The bar is 1600 long, so each of its steps is 100.
+test nearest_step {
+  0, 1600, 16    => 0
+  49, 1600, 16   => 0
+  50, 1600, 16   => 1
+  1549, 1600, 16 => 15
+  1550, 1600, 16 => 0
+  1600, 1600, 16 => 0
+}
+
+test "in a new meter, halfway goes later, and two strokes may come to share a step" {
+  reel = Rhythm.written("x.xx....x......x", "......x.........", "..............x.")
+  expect reel.in_meter(12) == Rhythm.written("x.x...x....x", ".....x......", "...........x")
+  expect jig.in_meter(15) == Rhythm.written("x.......x......", "x...x..........", "..............x")
+}

@@ -5,11 +5,16 @@ import ./bloom
 import ./kitchen { Kitchen, Offset }
 import ./pot { is_knocked }
 import ./recipe { Recipe, highest_flame, lowest_flame, seed_count }
-import ./rhythm { Part, Tempo, her_tempo, is_set, parts, ticks_per_bar }
+import ./rhythm {
+  Part, Rhythm, StepCount, Tempo, her_tempo, is_moved, is_set, parts, ticks_per_bar,
+}
 import ./sounds { Cue }
 import ./tunes
 
 pub var kitchen = Kitchen.left_to_her()
+
+// The rhythm as it was before a run of new meters, until something else changes it.
+pub var original: Rhythm? = none
 
 // Her face follows the flower, from 0.0 to 1.0, over half a second.
 pub var delight: F32 = 1
@@ -39,8 +44,14 @@ pub fn let_her_cook(is_allowed: Bool) {
   claim @kitchen.pot == old @kitchen.pot and @kitchen.recipe == old @kitchen.recipe
   claim (@kitchen.ticks_alone is not none) == is_allowed
   claim @kitchen.tempo == if is_allowed { her_tempo } else { old @kitchen.tempo }
+  claim @original == if is_allowed { none } else { old @original }
 
+  if is_allowed { @original = none }
   @kitchen.let_her_cook(is_allowed)
+}
+
+fn forget_original_if_changed(before: Rhythm) {
+  if @kitchen.recipe.rhythm != before { @original = none }
 }
 
 // Returns whether she struck at once.
@@ -56,16 +67,23 @@ pub fn tap(part: Part, offset: Offset) -> Bool {
   claim @kitchen.recipe == Recipe { ..old @kitchen.recipe, rhythm: @kitchen.recipe.rhythm }
   claim @kitchen.recipe.rhythm.steps.any(step => step.has(part)) and @kitchen.ticks_alone is none
   claim @kitchen.tempo == old @kitchen.tempo
+  claim @original == if @rhythm == old @rhythm { old @original } else { none }
 
+  before = @rhythm
   let_her_cook(false)
-  @kitchen.tap(part, offset: offset)
+  has_struck = @kitchen.tap(part, offset: offset)
+  forget_original_if_changed(before)
+  has_struck
 }
 
 pub fn cook(recipe: Recipe) {
   claim (old @kitchen).turns_to(@kitchen, recipe)
+  claim @original == if @rhythm == old @rhythm { old @original } else { none }
 
+  before = @rhythm
   let_her_cook(false)
   @kitchen.recipe = recipe
+  forget_original_if_changed(before)
 }
 
 pub fn cook_at(recipe: Recipe, wanted: Tempo) {
@@ -82,9 +100,12 @@ pub fn set_step(number: Int, part: Part, is_played: Bool) {
   })
 
   claim is_set(old @kitchen.recipe.rhythm, @kitchen.recipe.rhythm, number, part, is_played)
+  claim @original == if @rhythm == old @rhythm { old @original } else { none }
 
+  before = @rhythm
   let_her_cook(false)
   @kitchen.recipe.rhythm.set(number, part, is_played)
+  forget_original_if_changed(before)
 }
 
 pub fn hush() {
@@ -95,9 +116,24 @@ pub fn hush() {
 
   claim @kitchen.recipe.rhythm.is_silent()
   claim @kitchen.recipe.rhythm.steps.size == old @kitchen.recipe.rhythm.steps.size
+  claim @original == if @rhythm == old @rhythm { old @original } else { none }
 
-  let_her_cook(false)
-  for part in parts { @kitchen.recipe.rhythm.clear(part) }
+  cook(Recipe { ..@kitchen.recipe, rhythm: Rhythm.silence(@rhythm.steps.size) })
+}
+
+pub fn set_meter(count: StepCount) {
+  spec source = old @original else old @rhythm
+  claim (old @kitchen).turns_to(@kitchen, Recipe {
+    ..old @kitchen.recipe,
+    rhythm: @kitchen.recipe.rhythm,
+  })
+
+  claim @rhythm.steps.size == count and is_moved(source, @rhythm) and @original == source
+  claim if count == source.steps.size { @rhythm == source }
+
+  first = @original else @rhythm
+  cook(Recipe { ..@kitchen.recipe, rhythm: first.in_meter(count) })
+  @original = first
 }
 
 pub fn set_flame(wanted: Int) {

@@ -1,9 +1,22 @@
 // How she keeps time.
-import ./rhythm { fastest_tempo, slowest_tempo }
+import ./pantry
+import ./rhythm { fastest_tempo, slowest_tempo, step_counts }
 import ./session
 
 pub view Timing() {
   <div class="timing">
+    <div class="segmented" role="group" aria-label="Meter" data-tip="Steps to the bar">
+      for count in step_counts {
+        <button
+          class="small"
+          aria-label="{count} steps"
+          aria-pressed={session.rhythm.steps.size == count}
+          on.click={pantry.set_meter(count)}
+        >
+          "{count}"
+        </button>
+      }
+    </div>
     <div class="tempo">
       <span>"Tempo {session.tempo}"</span>
       <input

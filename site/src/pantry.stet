@@ -10,6 +10,9 @@ import ./supper
 live saved = storage.slot("shelf", Shelf {})
 pub live is_empty = @saved.value.recipe is none
 
+// It's true from Take it back until the next tap.
+var has_taken_back = false
+
 // The browser sends this for a reload too, but not for a tab that's only hidden.
 task set_aside_on_leaving {
   loop {
@@ -38,6 +41,7 @@ pub fn take_back() {
   if @is_empty { return }
   (present, present_tempo, row) = (session.kitchen.recipe, session.tempo, supper.setting.row)
   (recipe, tempo) = @saved.change(it => it.take_back(present, present_tempo, row)) else return
+  @has_taken_back = true
   session.cook_at(recipe, tempo)
 }
 
@@ -69,6 +73,7 @@ pub fn let_her_cook(is_allowed: Bool) {
 
 // Returns whether she struck at once.
 pub fn tap(part: Part, offset: Offset) -> Bool {
-  if session.kitchen.has_paused(offset) { set_aside() }
+  if @has_taken_back or session.kitchen.has_paused(offset) { set_aside() }
+  @has_taken_back = false
   session.tap(part, offset)
 }

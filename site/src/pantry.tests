@@ -1,7 +1,7 @@
 import json
 import shading { vec2 }
 import test_tabs { BrowserTab, css, open_tab, wait }
-import ./looking { layout_of, open_unwatched, shown, touch_at }
+import ./looking { layout_of, make_q, open_unwatched, pattern_q, shown, steps_of, touch_at }
 import ./recipe { Recipe }
 import ./rhythm { Rhythm }
 import ./servings { Row, Serving }
@@ -260,4 +260,21 @@ test "a pattern that's set aside keeps its tempo, and two of mine swap theirs" {
   expect shown(tab) == pattern_p and tab.value("Tempo") == "80"
   tab.press("z")
   expect shown(tab) == other and tab.value("Tempo") == "150"
+}
+
+test "the first tap after Take it back sets my pattern aside, however soon it comes" {
+  set_time_limit(40m)
+  tab = open_unwatched()
+  make_q(tab)
+  click_pot(tab)
+  wait(300ms)
+  tab.press("z")
+  wait(300ms)
+  tab.press("f")
+  expect steps_of(tab, "Heel") == [5]
+
+  // The second tap doesn't.
+  tab.press("k")
+  tab.press("z")
+  expect shown(tab) == pattern_q
 }

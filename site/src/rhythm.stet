@@ -117,17 +117,13 @@ pub fn Rhythm.clear(edit self, part: Part) {
   for number in 0..@steps.size { @set(number, part, false) }
 }
 
-// The step that's nearest to a moment `at` in a bar of this `length`. Halfway goes later, and the
-// bar's end is the first step again.
-pub fn nearest_step(at: Int, length: Int, count: StepCount) -> Size {
+// The number of the step that's nearest to a moment `at` in a bar of this `length`. Halfway goes
+// later.
+pub fn nearest_step(at: Int, length: Int, count: StepCount) -> Int {
   require length > 0
-  claim result < count
-  claim if 0 <= at <= length {
-    -length <= 2 * (at * count - result * length) < length
-      or (result == 0 and 2 * (length - at) * count <= length)
-  }
+  claim -length < 2 * (result * length - at * count) <= length
 
-  (2 * at * count + length).floor_div(2 * length).floor_mod(count)
+  (2 * at * count + length).floor_div(2 * length)
 }
 
 // Each stroke has moved to the nearest new step, and there's no other.

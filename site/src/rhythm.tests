@@ -29,8 +29,8 @@ test nearest_step {
   49, 1600, 16   => 0
   50, 1600, 16   => 1
   1549, 1600, 16 => 15
-  1550, 1600, 16 => 0
-  1600, 1600, 16 => 0
+  1550, 1600, 16 => 16
+  1600, 1600, 16 => 16
 }
 
 test "in a new meter, halfway goes later, and two strokes may come to share a step" {

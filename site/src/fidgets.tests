@@ -1,7 +1,8 @@
 // For tests in which a person doesn't leave her alone.
 import ./kitchen { Kitchen }
+import ./lesson { Bar }
 import ./recipe { Flame, Recipe, Seed }
-import ./rhythm { Part, Rhythm, Step, Tempo }
+import ./rhythm { Part, Rhythm, Step, Tempo, parts }
 
 pub table Meter | size: Int {
   jig           | 12
@@ -16,7 +17,15 @@ pub fn Whim.recipe(self) -> Recipe {
   Recipe { rhythm: Rhythm { steps: @steps[..@meter.size] }, flame: @flame, seed: @seed }
 }
 
-pub type Fidget = watch | tap(Part) | flame(Flame) | cook(Whim) | tempo(Tempo)
+// `press` is in 1024ths of a second after the latest frame.
+pub type Fidget =
+  | watch
+  | tap(Part)
+  | flame(Flame)
+  | cook(Whim)
+  | tempo(Tempo)
+  | tap_in_lesson(Part)
+  | come_in(whim: Whim, tempo: Tempo, press: u8)
 
 pub fn Fidget.apply(self, edit kitchen: Kitchen) {
   match self {
@@ -25,5 +34,10 @@ pub fn Fidget.apply(self, edit kitchen: Kitchen) {
     :flame(flame) => kitchen.recipe.flame = flame
     :cook(whim) => kitchen.recipe = whim.recipe()
     :tempo(tempo) => kitchen.set_tempo(tempo)
+    :tap_in_lesson(part) => _ = kitchen.strike(part)
+    :come_in(whim, tempo, press) => {
+      opening = parts.filter(part => whim.steps[0].has(part))
+      _ = kitchen.come_in(Bar { rhythm: whim.recipe().rhythm, tempo, opening }, F64(press) / 1024.0)
+    }
   }
 }

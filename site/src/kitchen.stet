@@ -1,9 +1,10 @@
 // The recipe that she's playing and the pot that she's playing it to, as time passes.
 import ./habits
+import ./lesson { Bar }
 import ./pot { Pot, follows }
 import ./puffs { Flowed }
 import ./recipe { Recipe, ticks_per_phrase }
-import ./rhythm { Part, Tempo, Voice, fastest_tempo, her_tempo, ticks_per_bar }
+import ./rhythm { Part, Tempo, Voice, fastest_tempo, her_tempo, parts, ticks_per_bar }
 import ./specks { Soup }
 
 // A pause of a bar and a half ends a tapped pattern.
@@ -25,6 +26,8 @@ pub type Kitchen {
   pub readonly pot: Pot,
   flowed: Flowed = 0,
   pub readonly spare: F64 = 0.0,
+  // The seconds after the latest frame that don't count, since her phrase began again meanwhile.
+  waiting: F64 = 0.0,
   ticks: Int = 0,
   seconds: F64 = 0.0,
   // How many ticks passed in the latest frame that had any.
@@ -100,7 +103,8 @@ pub fn Kitchen.pass_time(edit self, seconds: F64) -> Int {
 
   before = @ticks
   @seconds += seconds
-  @spare += seconds * F64(@tempo)
+  @spare += max(seconds - @waiting, 0.0) * F64(@tempo)
+  @waiting = max(@waiting - seconds, 0.0)
   while @spare >= 1.0 {
     // Only the ticks so far have changed the pot or the recipe.
     invariant (old self).comes_to(self, @ticks - before)
@@ -141,7 +145,7 @@ pub fn Kitchen.tick(edit self) {
 fn Kitchen.change_feet(edit self) { @is_on_left_foot = not @is_on_left_foot }
 
 pub fn Kitchen.ticks_after(self, seconds: F64) -> Offset {
-  ticks = (@spare + seconds * F64(@tempo)).floor()
+  ticks = (@spare + (seconds - @waiting) * F64(@tempo)).floor()
   ticks.to_int_clamped(-fastest_tempo, fastest_tempo)
 }
 
@@ -202,10 +206,61 @@ pub fn Kitchen.tap(edit self, part: Part, offset: Offset = 0) -> Bool {
   // If the step has gone by without that stroke, she plays it now, and in time from the next bar.
   ticks_late = @pot.tick - nearest * @recipe.rhythm.ticks_per_step()
   was_played = @pot.ticks_since(part) is some(ago) and ago <= ticks_late
-  if ticks_late < 0 or was_played { return false }
+  ticks_late >= 0 and not was_played and @strike(part)
+}
+
+// Whether a mark of this part is still at the spot.
+pub spec fn Kitchen.is_striking(self, part: Part) -> Bool {
+  @pot.marks.any(mark => mark.beat.voice == part and mark.age == 0)
+}
+
+// She plays a stroke there and then, unless this tick has one already. Returns whether she did.
+pub fn Kitchen.strike(edit self, part: Part) -> Bool {
+  claim result == not (old self).is_striking(part)
+  claim if result { pot.is_knocked(old @pot, @pot, part, @recipe) } else { @pot == old @pot }
+  claim identical(self, Kitchen { ..old self, pot: @pot, is_on_left_foot: @is_on_left_foot })
+
+  if @pot.ticks_since(part) == 0 { return false }
   @pot.knock(part, @recipe)
   if part == :heel { @change_feet() }
   true
+}
+
+// She takes up a bar from the start of her phrase. Each part of its opening then has a mark at the
+// spot, and the only new marks are those of the parts that she has `struck`.
+pub spec fn Kitchen.comes_in(self, next: Kitchen, bar: Bar, struck: [Part]) -> Bool {
+  known = @pot.marks.size
+  (next.recipe == Recipe { ..@recipe, rhythm: bar.rhythm } and next.tempo == bar.tempo)
+    and (next.pot.tick == 0 and next.pot.trail == @pot.trail and next.ticks_alone is none)
+    and (next.pot.marks.size == known + struck.size and next.pot.marks[..known] == @pot.marks)
+    and every k, part in struck {
+      next.pot.marks[known + k].beat.voice == part and next.pot.marks[known + k].carried == 0
+    }
+    and every part: Part {
+      struck.has(part) == (bar.opening.has(part) and not @is_striking(part))
+        and next.last_taps.get(part) == next.ticks
+    }
+}
+
+// The press came so many seconds after the latest frame. Returns the parts that she struck.
+pub fn Kitchen.come_in(edit self, bar: Bar, seconds: F64) -> List<Part> {
+  claim (old self).comes_in(self, bar, result)
+  claim @flowed == old @flowed and @ticks == old @ticks
+
+  @set_tempo(bar.tempo)
+  @recipe.rhythm = bar.rhythm
+  @pot.restart_phrase()
+
+  // The soup can't go back, so it waits until her next tick is a whole tick after the press.
+  @waiting = seconds + @spare / F64(@tempo)
+
+  var struck = List<Part>()
+  for part in parts {
+    @last_taps[part] = @ticks
+    if bar.opening.has(part) and @strike(part) { struck.push(part) }
+  }
+
+  struck
 }
 
 // The step that's nearest to when a person meant to tap, counted from the start of the phrase.

@@ -1,5 +1,5 @@
 import ./fidgets { Meter }
-import ./rhythm { Rhythm, Step, parts }
+import ./rhythm { Rhythm, Step }
 import ./tunes
 
 const rest = "................"
@@ -167,4 +167,56 @@ test "there's been a pause only when no part at all has been tapped for a bar an
   _ = kitchen.tap(:heel)
   for _ in 0..359 { kitchen.tick() }
   expect not kitchen.has_paused(0) and kitchen.has_paused(1)
+}
+
+// A busy page may hear of a press only after a later frame.
+type Press = Int where -256 <= it <= 256
+
+const my_bar = Bar {
+  rhythm: Rhythm.written("x..x..x.........", "x.......x.......", rest),
+  tempo: 128,
+  opening: [:clack, :heel],
+}
+
+test "her phrase is timed from the press, wherever that falls among the frames" (
+  tempo: Tempo,
+  frame: Frame,
+  press: Press,
+) {
+  var kitchen = playing(rest, rest)
+  kitchen.set_tempo(tempo)
+  _ = kitchen.pass_time(1.0 + F64(frame) / 1024.0)
+  (flowed, spare) = (kitchen.flowed, kitchen.spare)
+  expect kitchen.come_in(my_bar, F64(press) / 1024.0) == [:clack, :heel]
+  expect kitchen.flowed == flowed and kitchen.spare == spare
+
+  // At this tempo a tick is 8 of these units.
+  for since_press in frame - press..2000 by frame {
+    _ = kitchen.pass_time(F64(frame) / 1024.0)
+    expect kitchen.pot.tick == max(since_press, 0) / 8 and 0.0 <= kitchen.spare < 1.0
+  }
+}
+
+test "as she comes in, the marks stay where they are, and no tick gets two of a kind" {
+  var kitchen = playing("x.x.x.x.x.x.x.x.", rest)
+  for _ in 0..570 { kitchen.tick() }
+  before = kitchen.pot.marks
+  expect kitchen.come_in(my_bar, 0.0) == [:heel]
+  expect kitchen.pot.marks[..before.size] == before and kitchen.pot.marks.size == before.size + 1
+  expect not kitchen.strike(:heel) and kitchen.strike(:roll)
+}
+
+test "every part then counts as just tapped, for a bar and a half" {
+  (pause, clacks) = each((359, "x..x..x.x......."), (360, "........x......."))
+  var kitchen = playing(rest, rest)
+  _ = kitchen.come_in(Bar { ..my_bar, opening: [] }, 0.0)
+  tap_after(edit kitchen, [pause])
+  expect kitchen.recipe.rhythm == Rhythm.written(clacks, "x.......x.......", rest)
+}
+
+test "a tap before the next frame is timed from the press too" {
+  var kitchen = playing(rest, rest)
+  _ = kitchen.come_in(my_bar, 0.125)
+  _ = kitchen.tap(:roll, offset: kitchen.ticks_after(0.24))
+  expect kitchen.recipe.rhythm.steps.find_where(step => step.roll) == 1
 }

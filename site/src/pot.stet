@@ -26,11 +26,14 @@ pub type Pot {
   pub readonly tick: PhraseTick = 0,
   pub readonly marks: List<Mark> = [],
   pub readonly trail: Trail = Trail(),
+  // How many ticks ago she last broke off to begin her phrase again, if she ever has.
+  pub readonly since_restart: Size? = none,
 }
-  // A mark is exactly as old as its beat.
+  // A mark is exactly as old as its beat, unless she has broken off since.
   claim every mark in @marks {
-    (mark.beat.tick + mark.age) % ticks_per_bar == @tick % ticks_per_bar
+    bar_tick_now(mark) == @tick % ticks_per_bar or (@since_restart is some(ago) and ago <= mark.age)
   }
+  claim @since_restart is not some(ago) or @tick <= ago
   claim every mark in @marks { mark.carried >= mark.age * lowest_flame }
   claim are_in_order(@marks)
   // She plays a grace note only as a step begins, in one meter or another.
@@ -38,7 +41,11 @@ pub type Pot {
     if mark.beat.voice == :grace { mark.beat.tick % 5 == 0 or mark.beat.tick % 16 == 0 }
   }
 
-// No voice has two marks from one tick, and an older mark has always been carried farther.
+// Where she'd be in the bar, if she had kept time since this mark.
+pub spec fn bar_tick_now(mark: Mark) -> Int { (mark.beat.tick + mark.age) % ticks_per_bar }
+
+// No voice has two marks from one tick, and an older mark has always been carried farther. She
+// never breaks off between two grace notes that are less than a bar apart.
 pub spec fn are_in_order(marks: [Mark]) -> Bool {
   every newer in 0..marks.size {
     every older in 0..newer { is_ahead(marks[older], marks[newer]) }
@@ -48,6 +55,9 @@ pub spec fn are_in_order(marks: [Mark]) -> Bool {
 pub spec fn is_ahead(older: Mark, newer: Mark) -> Bool {
   older.age - newer.age >= (if older.beat.voice == newer.beat.voice { 1 } else { 0 })
     and older.carried - newer.carried >= (older.age - newer.age) * lowest_flame
+    and if older.beat.voice == :grace and newer.beat.voice == :grace {
+      older.age - newer.age >= ticks_per_bar or bar_tick_now(older) == bar_tick_now(newer)
+    }
 }
 
 pub fn Pot.new() -> Pot {
@@ -61,6 +71,7 @@ pub spec fn follows(before: Pot, after: Pot, recipe: Recipe) -> Bool {
   after.tick == (before.tick + 1) % ticks_per_phrase
     and after.marks == carry(before.marks, recipe.flame) + struck(recipe, after.tick)
     and after.trail == before.trail.after(recipe)
+    and after.since_restart == before.since_restart.map(ago => ago + 1)
 }
 
 pub fn Pot.advance(edit self, recipe: Recipe) {
@@ -69,6 +80,15 @@ pub fn Pot.advance(edit self, recipe: Recipe) {
   @tick = (@tick + 1) % ticks_per_phrase
   @marks = carry(@marks, recipe.flame) + struck(recipe, @tick)
   @trail = @trail.after(recipe)
+  if @since_restart is some(ago) { @since_restart = ago + 1 }
+}
+
+// Her phrase begins again, and every mark stays as it is.
+pub fn Pot.restart_phrase(edit self) {
+  claim @tick == 0 and @marks == old @marks and @trail == old @trail
+
+  @tick = 0
+  @since_restart = 0
 }
 
 // A knock adds one mark, at the spot, and nothing else happens.

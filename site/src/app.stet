@@ -19,27 +19,33 @@ import ./session
 import ./speaker { Loudspeaker, WebAudio }
 import ./supper { BowlButtons }
 
-// Once she has filled the pot that the page opens on, only a tap or passing time makes a mark.
+// Once she has filled the pot that the page opens on, only a tap, the press that ends a bar or
+// passing time makes a mark.
 claim never uses Pot.new except [Kitchen.left_to_her]
-claim never uses Pot.knock except [session.tap]
+claim never uses Pot.knock except [session.tap, session.hear, session.end_bar]
+claim never uses Pot.restart_phrase except [session.end_bar]
 claim never uses Pot.advance except [session.pass_time, Kitchen.left_to_her]
 
 // No bowl is eaten without an offer to undo it.
 claim never uses Row.eat except [supper.eat]
 
 // Nothing replaces a pattern without going by the shelf.
-claim never uses session.hush except [pantry.hush]
+claim never uses session.hush except [pantry.hush, session.begin_lesson]
+claim never uses session.begin_lesson except [pantry.begin_lesson]
 claim never uses session.next_tune except [pantry.next_tune]
 claim never uses session.set_meter except [pantry.set_meter]
 claim never uses session.tap except [pantry.tap]
 
-claim never uses session.cook_at except [pantry.cook_again, pantry.take_back]
+claim never uses session.cook_at except [
+  pantry.cook_again,
+  pantry.take_back,
+  session.hush,
+  session.next_tune,
+]
 
 claim never uses session.cook except [
   session.cook_at,
-  session.hush,
   session.set_meter,
-  session.next_tune,
   session.set_flame,
   session.next_seed,
 ]

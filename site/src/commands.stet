@@ -10,7 +10,7 @@ import ./sounds { Cue }
 import ./speaker
 import ./supper
 
-pub type Action = tap(Part) | nudge_flame(Int) | ladle | hush | next_tune | take_back
+pub type Action = tap(Part) | teach | nudge_flame(Int) | ladle | hush | next_tune | take_back
 
 pub table key_for(part: Part) -> Keys {
   :clack => "j"
@@ -22,6 +22,7 @@ pub const all: List<Command<Action>> = [
   Command { id: :tap(:clack), label: "Clack the spoons, for peas", keys: key_for(:clack) },
   Command { id: :tap(:heel), label: "Drop a heel, for carrot", keys: key_for(:heel) },
   Command { id: :tap(:roll), label: "Roll down her fingers, for herbs", keys: key_for(:roll) },
+  Command { id: :teach, label: "Teach her a bar, or end it", keys: "t" },
   Command { id: :nudge_flame(1), label: "Turn the flame up", keys: "up" },
   Command { id: :nudge_flame(-1), label: "Turn the flame down", keys: "down" },
   Command { id: :ladle, label: "Ladle a bowl", keys: "b" },
@@ -36,6 +37,7 @@ pub fn run(chosen: Action, press: KeyEvent) {
     :nudge_flame(change) => session.set_flame(session.flame + change)
     _ if press.repeat => return
     :tap(part) => tap(part, press.time_stamp)
+    :teach => teach(press.time_stamp)
     :ladle => supper.ladle()
     :hush => pantry.hush()
     :next_tune => pantry.next_tune()
@@ -45,7 +47,23 @@ pub fn run(chosen: Action, press: KeyEvent) {
 
 pub fn tap(part: Part, time: F64) {
   offset = session.kitchen.ticks_after(frames.seconds_after_latest(time))
-  if pantry.tap(part, offset) { speaker.play(Cue { sound: :stroke(part) }) }
+  if pantry.tap(part, frames.whole_milliseconds(time), offset) { sound_stroke(part) }
+}
+
+pub fn teach(time: F64) {
+  if not session.is_listening { return pantry.begin_lesson() }
+  struck = session.end_bar(frames.whole_milliseconds(time), frames.seconds_after_latest(time))
+  for part in struck { sound_stroke(part) }
+}
+
+fn sound_stroke(part: Part) { speaker.play(Cue { sound: :stroke(part) }) }
+
+// A button clicks only when Space is let go, which is too late for a lesson. So this takes over the
+// keys that would click one, and says whether one has just landed.
+pub fn takes_as_click(press: KeyEvent) -> Bool {
+  if press.key is not " " | "Enter" { return false }
+  press.prevent_default()
+  not press.repeat
 }
 
 // Her feet play a heel, her open hand a roll, and the rest of her a clack, as the pot does too.

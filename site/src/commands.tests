@@ -36,6 +36,7 @@ test "How to play lists each key" {
     "J: Clack the spoons, for peas",
     "F: Drop a heel, for carrot",
     "K: Roll down her fingers, for herbs",
+    "T: Teach her a bar, or end it",
     "↑: Turn the flame up",
     "↓: Turn the flame down",
     "B: Ladle a bowl",
@@ -65,6 +66,7 @@ test "each key does what How to play says, and nothing else" {
     ("h", "A tune of your own, 1.008, 0+0+0, 1"),
     ("down", "A tune of your own, 1.000, 0+0+0, 1"),
     ("z", "A tune of your own, 1.008, 1+1+1, 1"),
+    ("t", "A tune of your own, 1.008, 0+0+0, 1"),
   ] {
     tab.press(key)
     expect (key, summary(tab)) == (key, outcome)
@@ -84,7 +86,7 @@ test "the flame follows a key that's held down" {
 test "no other key repeats" {
   set_time_limit(5m)
   tab = open_tab("/")
-  for key in ["b", "n", "j", "f", "k", "h", "z"] {
+  for key in ["b", "n", "j", "f", "k", "h", "z", "t"] {
     tab.key_down(key)
 
     // Whichever key it is, a second press would now change something.

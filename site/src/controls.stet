@@ -50,9 +50,7 @@ view FlameDial() {
         </button>
       }
     </div>
-    <p class="verdict" role="status" class.in-flower={session.is_in_flower}>
-      {session.verdict.describe()}
-    </p>
+    <p class="verdict" role="status" class.in-flower={session.is_in_flower}>{session.status}</p>
   </section>
 }
 

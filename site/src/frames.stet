@@ -17,3 +17,5 @@ pub fn begin(time: F64) -> F64 {
   @latest = time
   seconds
 }
+
+pub fn whole_milliseconds(time: F64) -> Int { time.round().to_int() else panic("not a time") }

@@ -1,6 +1,7 @@
 // The shelf that the browser keeps, and the controls that would lose a pattern without it.
 import storage
 import ./kitchen { Offset }
+import ./pot { Pot }
 import ./recipe { Recipe }
 import ./rhythm { Part, StepCount, Tempo }
 import ./session
@@ -36,6 +37,7 @@ fn save(recipe: Recipe, tempo: Tempo) { @saved.set(Shelf { recipe, tempo }) }
 pub fn take_back() {
   // It makes no mark and lets no time pass.
   claim never uses session.tap
+  claim never uses Pot.knock
   claim never uses session.pass_time
 
   if @is_empty { return }
@@ -55,6 +57,11 @@ pub fn hush() {
   session.hush()
 }
 
+pub fn begin_lesson() {
+  set_aside()
+  session.begin_lesson()
+}
+
 pub fn next_tune() {
   set_aside()
   session.next_tune()
@@ -72,8 +79,9 @@ pub fn let_her_cook(is_allowed: Bool) {
 }
 
 // Returns whether she struck at once.
-pub fn tap(part: Part, offset: Offset) -> Bool {
-  if @has_taken_back or session.kitchen.has_paused(offset) { set_aside() }
-  @has_taken_back = false
+pub fn tap(part: Part, time: Int, offset: Offset) -> Bool {
+  is_first_since_taking_back = replace(edit @has_taken_back, false)
+  if session.is_listening { return session.hear(part, time) }
+  if is_first_since_taking_back or session.kitchen.has_paused(offset) { set_aside() }
   session.tap(part, offset)
 }

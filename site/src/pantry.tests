@@ -32,6 +32,8 @@ test "three clacks that a stray click on the pot has replaced can be taken back"
 table Deed      | sets_aside: Bool {
   hush          | true
   hush_key      | true
+  teach         | true
+  teach_key     | true
   next_tune     | true
   next_tune_key | true
   let_her_cook  | true
@@ -60,6 +62,8 @@ fn Deed.apply(self, tab: BrowserTab) {
   match self {
     :hush => tab.click("Hush")
     :hush_key => tab.press("h")
+    :teach => tab.click("Teach her")
+    :teach_key => tab.press("t")
     :next_tune => tab.click("Next tune")
     :next_tune_key => tab.press("n")
     :let_her_cook => tab.click("Let her cook")

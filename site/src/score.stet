@@ -28,6 +28,11 @@ view Line(part: Part) {
       class="pad"
       aria-label="Tap: {title(part)}"
       on.pointerdown={if event.button == 0 { commands.tap(part, event.time_stamp) }}
+      on.keydown={
+        if session.is_listening and commands.takes_as_click(event) {
+          commands.tap(part, event.time_stamp)
+        }
+      }
       on.click={if event.click_count == 0 { commands.tap(part, event.time_stamp) }}
     >
       {title(part)}

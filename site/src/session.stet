@@ -3,6 +3,7 @@
 import shading { saturate }
 import ./bloom
 import ./kitchen { Kitchen, Offset }
+import ./lesson { Lesson, Tap, keeps_up, longest_bar }
 import ./pot { is_knocked }
 import ./recipe { Recipe, highest_flame, lowest_flame, seed_count }
 import ./rhythm {
@@ -15,6 +16,10 @@ pub var kitchen = Kitchen.left_to_her()
 
 // The rhythm as it was before a run of new meters, until something else changes it.
 pub var original: Rhythm? = none
+
+// It's none unless she's listening for a bar. Until she has learned one, she has no pattern.
+pub var listening: Lesson? = none
+tested claim @listening is none or (@rhythm.is_silent() and not @is_she_cooking)
 
 // Her face follows the flower, from 0.0 to 1.0, over half a second.
 pub var delight: F32 = 1
@@ -29,6 +34,19 @@ pub live step_now = @kitchen.pot.tick % ticks_per_bar / @rhythm.ticks_per_step()
 pub live verdict = bloom.judge(@kitchen.pot, @kitchen.recipe)
 pub live is_in_flower = @verdict is :rosette(_)
 pub live is_she_cooking = @kitchen.ticks_alone is not none
+pub live is_listening = @listening is not none
+pub live status: Text = @listening?.describe() else @verdict.describe()
+
+live bar_start = @listening?.taps.first()?.time
+
+// This only tells the person. Which taps count is decided by when they landed.
+task notice_a_long_bar {
+  run while @bar_start is not none
+  restart on @bar_start
+
+  await sleep(Duration.from_ms(longest_bar))
+  if edit @listening is some(heard) { heard.has_missed = true }
+}
 
 // Returns the sounds that she has made meanwhile.
 pub fn pass_time(seconds: F64) -> List<Cue> {
@@ -45,8 +63,13 @@ pub fn let_her_cook(is_allowed: Bool) {
   claim (@kitchen.ticks_alone is not none) == is_allowed
   claim @kitchen.tempo == if is_allowed { her_tempo } else { old @kitchen.tempo }
   claim @original == if is_allowed { none } else { old @original }
+  claim @listening == if is_allowed { none } else { old @listening }
 
-  if is_allowed { @original = none }
+  if is_allowed {
+    @original = none
+    @listening = none
+  }
+
   @kitchen.let_her_cook(is_allowed)
 }
 
@@ -87,8 +110,9 @@ pub fn cook(recipe: Recipe) {
 }
 
 pub fn cook_at(recipe: Recipe, wanted: Tempo) {
-  claim (old @kitchen).turns_to_both(@kitchen, recipe, wanted)
+  claim (old @kitchen).turns_to_both(@kitchen, recipe, wanted) and @listening is none
 
+  @listening = none
   cook(recipe)
   set_tempo(wanted)
 }
@@ -101,8 +125,10 @@ pub fn set_step(number: Int, part: Part, is_played: Bool) {
 
   claim is_set(old @kitchen.recipe.rhythm, @kitchen.recipe.rhythm, number, part, is_played)
   claim @original == if @rhythm == old @rhythm { old @original } else { none }
+  claim @listening is none
 
   before = @rhythm
+  @listening = none
   let_her_cook(false)
   @kitchen.recipe.rhythm.set(number, part, is_played)
   forget_original_if_changed(before)
@@ -117,8 +143,9 @@ pub fn hush() {
   claim @kitchen.recipe.rhythm.is_silent()
   claim @kitchen.recipe.rhythm.steps.size == old @kitchen.recipe.rhythm.steps.size
   claim @original == if @rhythm == old @rhythm { old @original } else { none }
+  claim @listening is none
 
-  cook(Recipe { ..@kitchen.recipe, rhythm: Rhythm.silence(@rhythm.steps.size) })
+  cook_at(Recipe { ..@kitchen.recipe, rhythm: Rhythm.silence(@rhythm.steps.size) }, @tempo)
 }
 
 pub fn set_meter(count: StepCount) {
@@ -173,5 +200,65 @@ pub fn next_tune() {
     flame: old @kitchen.recipe.flame,
   })
 
-  cook(Recipe { ..tunes.after(@rhythm), flame: @flame })
+  claim @listening is none
+
+  cook_at(Recipe { ..tunes.after(@rhythm), flame: @flame }, @tempo)
+}
+
+pub fn begin_lesson() {
+  claim (old @kitchen).turns_to(@kitchen, Recipe {
+    ..old @kitchen.recipe,
+    rhythm: @kitchen.recipe.rhythm,
+  })
+
+  claim @rhythm.is_silent() and @rhythm.steps.size == old @rhythm.steps.size
+  claim @listening == Lesson {}
+
+  hush()
+  @listening = Lesson {}
+}
+
+// A tap in a lesson. Returns whether she struck at once.
+pub fn hear(part: Part, time: Int) -> Bool {
+  claim result == not (old @kitchen).is_striking(part)
+  claim if result {
+    is_knocked(old @kitchen.pot, @kitchen.pot, part, @kitchen.recipe)
+  } else {
+    @kitchen.pot == old @kitchen.pot
+  }
+
+  claim @kitchen.recipe == old @kitchen.recipe and @kitchen.tempo == old @kitchen.tempo
+  claim old @listening is some(before)
+    and @listening is some(after)
+    and after.taps
+      == (if before.length_at(time) is none { [] } else { before.taps }) + [Tap { part, time }]
+
+  edit heard = @listening else panic("she isn't listening")
+  heard.hear(Tap { part, time })
+  @kitchen.strike(part)
+}
+
+// The press that ends a bar, so many `seconds` after the latest frame. Returns the parts that she
+// struck.
+pub fn end_bar(time: Int, seconds: F64) -> List<Part> {
+  claim old @listening is some(before) and match before.outcome(time, old @rhythm.steps.size) {
+    :no_bar => @listening is none and identical(@kitchen, old @kitchen)
+    :too_short => @listening == Lesson { has_missed: true } and identical(@kitchen, old @kitchen)
+    :learned(bar) => @listening is none
+      and (old @kitchen).comes_in(@kitchen, bar, result)
+      and keeps_up(@rhythm, before.taps, time)
+      and @original is none
+  }
+
+  heard = @listening.take() else panic("she isn't listening")
+  match heard.outcome(time, @rhythm.steps.size) {
+    :no_bar => {}
+    :too_short => @listening = Lesson { has_missed: true }
+    :learned(bar) => {
+      @original = none
+      return @kitchen.come_in(bar, seconds)
+    }
+  }
+
+  []
 }

@@ -6,6 +6,7 @@ import widgets/toasts
 import ./bowls { Ladling, Setting }
 import ./layout { Layout }
 import ./pantry
+import ./pot { Pot }
 import ./servings { BowlNumber, Row, Serving, bowl_count }
 import ./session
 import ./tunes
@@ -31,6 +32,7 @@ pub fn pass_time(seconds: F64) {
 pub fn ladle() {
   // It makes no mark and lets no time pass.
   claim never uses session.tap
+  claim never uses Pot.knock
   claim never uses session.pass_time
 
   serving = Serving(session.kitchen.pot, session.kitchen.recipe, session.tempo)

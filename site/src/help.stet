@@ -29,6 +29,16 @@ pub view HelpButton() {
           "After a pause, your next tap begins that part afresh."
         </p>
         <p>
+          <strong>"Teach her a bar"</strong>
+          " at your own speed. Press Teach her, play one bar of 1½ to 4 seconds, and press again "
+          "where the next would begin. She takes your tempo, and comes in on your beat."
+        </p>
+        <p>
+          <strong>"Set her tempo and meter."</strong>
+          " The Tempo slider hurries or slows her, and the soup keeps pace. Beside it, choose 12, "
+          "15 or 16 steps to the bar, and each stroke moves to the nearest."
+        </p>
+        <p>
           <strong>"Work the flame"</strong>
           " until the soup turns once to a bar, and wait. Then try half that speed."
         </p>

@@ -121,3 +121,33 @@ test "once something else has changed the rhythm, even back again, a new meter s
   tab.click("Take it back")
   expect meter(tab) == 12 and shown(tab) == with_spoons("1 3 7 12")
 }
+
+test "How to play explains the lesson, the tempo and the meter" {
+  set_time_limit(5m)
+  tab = open_tab("/")
+  tab.click("How to play")
+  for words in ["Press Teach her, play one bar", "The Tempo slider", "12, 15 or 16 steps"] {
+    expect tab.has_text(css("dialog"), words)
+  }
+}
+
+test "on a phone the controls fit, and stay where they are through a lesson" {
+  set_time_limit(5m)
+  (width, height) = each((320, 640), (390, 780))
+  tab = open_tab("/")
+  tab.resize(width, height)
+  controls = css(".timing button, .timing input, .tempo span, .pad")
+  boxes = tab.bounding_boxes(controls)
+  expect boxes.size == 9 and tab.bounding_box("Tempo").width >= 116.0
+  for k, box in boxes {
+    expect box.x >= 0.0 and box.x + box.width <= F64(width) and box.y + box.height <= F64(height)
+    expect not boxes[..k].any(other => other.overlaps(box))
+  }
+
+  tab.type("Tempo", "60")
+  for key in ["t", "j", "t"] {
+    tab.press(key)
+    expect tab.bounding_boxes(controls) == boxes
+    for part in ["html", ".verdict", ".teach"] { expect not tab.overflows_horizontally(css(part)) }
+  }
+}

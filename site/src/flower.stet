@@ -2,7 +2,7 @@
 // when it's left to simmer under one recipe. A `history` is a pot as it was at each tick in turn.
 import ./bloom { has_mark, holds_flower, is_right_at, judge, judged_length }
 import ./kitchen { Kitchen }
-import ./pot { Mark, Pot, carry, follows, journey, turn }
+import ./pot { Mark, Pot, bar_tick_now, carry, follows, journey, turn }
 import ./recipe { Flame, Recipe, matching_flame }
 import ./rhythm { Part, Tempo, ticks_per_bar }
 import ./servings { Serving }
@@ -83,6 +83,24 @@ pub proof fn ticks_decide(start: Kitchen, a: Kitchen, b: Kitchen, ticks: Int) {
       ticks_decide(start, before_a, before_b, ticks - 1)
     }
   }
+}
+
+// Nor do they depend on the tempo. These two kitchens may each have any.
+pub proof fn tempo_changes_no_mark(
+  slow: Kitchen,
+  fast: Kitchen,
+  a: Kitchen,
+  b: Kitchen,
+  ticks: Int,
+) {
+  require slow.pot == fast.pot
+    and slow.recipe == fast.recipe
+    and slow.ticks_alone == fast.ticks_alone
+  require slow.comes_to(a, ticks) and fast.comes_to(b, ticks)
+  claim a.pot.marks == b.pot.marks
+
+  frames_add_up(slow, fast, b, 0, ticks)
+  ticks_decide(slow, a, b, ticks)
 }
 
 // The same rhythm, flame and seed give the same flower, whatever was in the pot before. The flower
@@ -230,7 +248,9 @@ proof fn nothing_overtakes(marks: [Mark], flame: Flame, distance: Int) {
 proof fn new_marks_keep_pace(history: [Pot], recipe: Recipe, ticks: Int) {
   require is_left_alone(history, recipe) and 0 <= ticks < history.size
   claim every mark in history[ticks].marks {
-    mark.carried >= ticks * recipe.flame or mark.carried == mark.age * recipe.flame
+    mark.carried >= ticks * recipe.flame
+      or (mark.carried == mark.age * recipe.flame
+        and bar_tick_now(mark) == history[ticks].tick % ticks_per_bar)
   }
 
   if ticks > 0 { new_marks_keep_pace(history, recipe, ticks - 1) }

@@ -61,12 +61,7 @@ pub fn Lesson.outcome(self, time: Int, count: StepCount) -> Outcome {
   length = @length_at(time) else return :no_bar
   if length < shortest_bar { return :too_short }
 
-  var rhythm = Rhythm.silence(count)
-  start = @taps[0].time
-  for tap in @taps {
-    rhythm.set(nearest_step(tap.time - start, length, count), tap.part, true)
-  }
-
+  rhythm = put_in_time(@taps, length, count)
   opening = parts.filter(part => {
     rhythm.steps[0].has(part)
       and not @taps.any(tap => tap.part == part and 2 * count * (time - tap.time) <= length)
@@ -75,22 +70,50 @@ pub fn Lesson.outcome(self, time: Int, count: StepCount) -> Outcome {
   :learned(Bar { rhythm, tempo: (240_000 + length / 2) / length, opening })
 }
 
+fn put_in_time(taps: [Tap], length: Int, count: StepCount) -> Rhythm {
+  require length > 0 and taps.size > 0
+  claim result.steps.size == count and has_just(result, taps, taps[0].time, length)
+  claim keeps_up(result, taps, taps[0].time + length)
+
+  start = taps[0].time
+  var rhythm = Rhythm.silence(count)
+  for at, tap in taps {
+    invariant rhythm.steps.size == count and has_just(rhythm, taps[..at], start, length)
+
+    rhythm.set(nearest_step(tap.time - start, length, count), tap.part, true)
+  }
+
+  prove every tap in taps {
+    is_near(tap, nearest_step(tap.time - start, length, count), count, start, start + length)
+  }
+
+  rhythm
+}
+
+// The rhythm has each tap on its nearest step, and nothing else.
+spec fn has_just(rhythm: Rhythm, taps: [Tap], start: Int, length: Int) -> Bool {
+  count = rhythm.steps.size
+  every k in 0..count {
+    every part: Part {
+      rhythm.steps[k].has(part) == any tap in taps {
+        tap.part == part and nearest_step(tap.time - start, length, count).floor_mod(count) == k
+      }
+    }
+  }
+}
+
 // The tempo is 240 ÷ the bar's seconds, rounded, and each tap is on its nearest step. She comes in
 // with the first step, except for a part that was tapped within the last half step.
 pub spec fn Bar.is_learned_from(self, taps: [Tap], length: Int) -> Bool {
   count = @rhythm.steps.size
-  -length < 2 * (@tempo * length - 240_000) <= length and every part: Part {
-    every k in 0..count {
-      @rhythm.steps[k].has(part) == any tap in taps {
-        tap.part == part
-          and nearest_step(tap.time - taps[0].time, length, count).floor_mod(count) == k
-      }
-    }
-      and @opening.has(part)
+  -length < 2 * (@tempo * length - 240_000) <= length
+    and has_just(@rhythm, taps, taps[0].time, length)
+    and every part: Part {
+      @opening.has(part)
         == (@rhythm.steps[0].has(part) and every tap in taps {
           tap.part != part or 2 * count * (taps[0].time + length - tap.time) > length
         })
-  }
+    }
 }
 
 // Every tap has its stroke within half a step, and the pattern has no other. The steps are

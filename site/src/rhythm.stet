@@ -130,11 +130,15 @@ pub fn nearest_step(at: Int, length: Int, count: StepCount) -> Int {
 pub spec fn is_moved(before: Rhythm, after: Rhythm) -> Bool {
   every k in 0..after.steps.size {
     every part: Part {
-      after.steps[k].has(part) == any from in 0..before.steps.size {
-        before.steps[from].has(part)
-          and nearest_step(from, before.steps.size, after.steps.size) == k
-      }
+      after.steps[k].has(part) == lands_on(before, before.steps.size, part, k, after.steps.size)
     }
+  }
+}
+
+// Whether one of the first so many `steps` has a stroke that moves to step `k` of the new meter.
+spec fn lands_on(rhythm: Rhythm, steps: Int, part: Part, k: Int, count: StepCount) -> Bool {
+  any from in 0..steps {
+    rhythm.steps[from].has(part) and nearest_step(from, rhythm.steps.size, count) == k
   }
 }
 
@@ -146,10 +150,15 @@ pub fn Rhythm.in_meter(self, count: StepCount) -> Rhythm {
 
   var moved = Rhythm.silence(count)
   for from, step in @steps {
-    for part in parts {
-      if step.has(part) {
-        moved.set(nearest_step(from, @steps.size, count), part, true)
+    invariant moved.steps.size == count and every k in 0..count {
+      every part: Part {
+        moved.steps[k].has(part) == lands_on(self, from, part, k, count)
       }
+    }
+
+    nearest = nearest_step(from, @steps.size, count)
+    for part in parts {
+      if step.has(part) { moved.set(nearest, part, true) }
     }
   }
 

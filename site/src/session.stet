@@ -7,7 +7,7 @@ import ./lesson { Lesson, Tap, keeps_up, longest_bar }
 import ./pot { is_knocked }
 import ./recipe { Recipe, highest_flame, lowest_flame, seed_count }
 import ./rhythm {
-  Part, Rhythm, StepCount, Tempo, her_tempo, is_moved, is_set, parts, ticks_per_bar,
+  Part, Rhythm, StepCount, Tempo, her_tempo, is_moved, is_set, ticks_per_bar,
 }
 import ./sounds { Cue }
 import ./tunes
@@ -73,6 +73,10 @@ pub fn let_her_cook(is_allowed: Bool) {
   @kitchen.let_her_cook(is_allowed)
 }
 
+spec fn original_left(kept: Rhythm?, before: Kitchen, after: Kitchen) -> Rhythm? {
+  if after.recipe.rhythm == before.recipe.rhythm { kept } else { none }
+}
+
 fn forget_original_if_changed(before: Rhythm) {
   if @kitchen.recipe.rhythm != before { @original = none }
 }
@@ -90,7 +94,7 @@ pub fn tap(part: Part, offset: Offset) -> Bool {
   claim @kitchen.recipe == Recipe { ..old @kitchen.recipe, rhythm: @kitchen.recipe.rhythm }
   claim @kitchen.recipe.rhythm.steps.any(step => step.has(part)) and @kitchen.ticks_alone is none
   claim @kitchen.tempo == old @kitchen.tempo
-  claim @original == if @rhythm == old @rhythm { old @original } else { none }
+  claim @original == original_left(old @original, old @kitchen, @kitchen)
 
   before = @rhythm
   let_her_cook(false)
@@ -100,8 +104,8 @@ pub fn tap(part: Part, offset: Offset) -> Bool {
 }
 
 pub fn cook(recipe: Recipe) {
-  claim (old @kitchen).turns_to(@kitchen, recipe)
-  claim @original == if @rhythm == old @rhythm { old @original } else { none }
+  claim (old @kitchen).turns_to(@kitchen, recipe) and @listening == old @listening
+  claim @original == original_left(old @original, old @kitchen, @kitchen)
 
   before = @rhythm
   let_her_cook(false)
@@ -111,6 +115,7 @@ pub fn cook(recipe: Recipe) {
 
 pub fn cook_at(recipe: Recipe, wanted: Tempo) {
   claim (old @kitchen).turns_to_both(@kitchen, recipe, wanted) and @listening is none
+  claim @original == original_left(old @original, old @kitchen, @kitchen)
 
   @listening = none
   cook(recipe)
@@ -124,7 +129,7 @@ pub fn set_step(number: Int, part: Part, is_played: Bool) {
   })
 
   claim is_set(old @kitchen.recipe.rhythm, @kitchen.recipe.rhythm, number, part, is_played)
-  claim @original == if @rhythm == old @rhythm { old @original } else { none }
+  claim @original == original_left(old @original, old @kitchen, @kitchen)
   claim @listening is none
 
   before = @rhythm
@@ -142,21 +147,24 @@ pub fn hush() {
 
   claim @kitchen.recipe.rhythm.is_silent()
   claim @kitchen.recipe.rhythm.steps.size == old @kitchen.recipe.rhythm.steps.size
-  claim @original == if @rhythm == old @rhythm { old @original } else { none }
+  claim @original == original_left(old @original, old @kitchen, @kitchen)
   claim @listening is none
 
   cook_at(Recipe { ..@kitchen.recipe, rhythm: Rhythm.silence(@rhythm.steps.size) }, @tempo)
 }
 
 pub fn set_meter(count: StepCount) {
-  spec source = old @original else old @rhythm
+  spec source = old @original else old @kitchen.recipe.rhythm
   claim (old @kitchen).turns_to(@kitchen, Recipe {
     ..old @kitchen.recipe,
     rhythm: @kitchen.recipe.rhythm,
   })
 
-  claim @rhythm.steps.size == count and is_moved(source, @rhythm) and @original == source
-  claim if count == source.steps.size { @rhythm == source }
+  claim @kitchen.recipe.rhythm.steps.size == count
+    and is_moved(source, @kitchen.recipe.rhythm)
+    and @original == source
+  claim if count == source.steps.size { @kitchen.recipe.rhythm == source }
+  claim @listening == old @listening
 
   first = @original else @rhythm
   cook(Recipe { ..@kitchen.recipe, rhythm: first.in_meter(count) })
@@ -172,12 +180,14 @@ pub fn set_flame(wanted: Int) {
   claim if lowest_flame <= wanted <= highest_flame { @kitchen.recipe.flame == wanted }
   claim if wanted < lowest_flame { @kitchen.recipe.flame == lowest_flame }
   claim if wanted > highest_flame { @kitchen.recipe.flame == highest_flame }
+  claim @original == old @original and @listening == old @listening
 
   cook(Recipe { ..@kitchen.recipe, flame: wanted.clamp(lowest_flame, highest_flame) })
 }
 
 pub fn set_tempo(wanted: Tempo) {
   claim (old @kitchen).turns_to_both(@kitchen, old @kitchen.recipe, wanted)
+  claim @original == old @original and @listening == old @listening
 
   @kitchen.set_tempo(wanted)
 }
@@ -190,6 +200,7 @@ pub fn next_seed() {
 
   claim @kitchen.recipe.seed != old @kitchen.recipe.seed
   claim @kitchen.recipe.seed == (old @kitchen.recipe.seed + 1) % seed_count
+  claim @original == old @original and @listening == old @listening
 
   cook(Recipe { ..@kitchen.recipe, seed: (@seed + 1) % seed_count })
 }
@@ -200,6 +211,7 @@ pub fn next_tune() {
     flame: old @kitchen.recipe.flame,
   })
 
+  claim @original == original_left(old @original, old @kitchen, @kitchen)
   claim @listening is none
 
   cook_at(Recipe { ..tunes.after(@rhythm), flame: @flame }, @tempo)
@@ -211,7 +223,8 @@ pub fn begin_lesson() {
     rhythm: @kitchen.recipe.rhythm,
   })
 
-  claim @rhythm.is_silent() and @rhythm.steps.size == old @rhythm.steps.size
+  claim @kitchen.recipe.rhythm.is_silent()
+    and @kitchen.recipe.rhythm.steps.size == old @kitchen.recipe.rhythm.steps.size
   claim @listening == Lesson {}
 
   hush()
@@ -241,14 +254,15 @@ pub fn hear(part: Part, time: Int) -> Bool {
 // The press that ends a bar, so many `seconds` after the latest frame. Returns the parts that she
 // struck.
 pub fn end_bar(time: Int, seconds: F64) -> List<Part> {
-  claim old @listening is some(before) and match before.outcome(time, old @rhythm.steps.size) {
-    :no_bar => @listening is none and identical(@kitchen, old @kitchen)
-    :too_short => @listening == Lesson { has_missed: true } and identical(@kitchen, old @kitchen)
-    :learned(bar) => @listening is none
-      and (old @kitchen).comes_in(@kitchen, bar, result)
-      and keeps_up(@rhythm, before.taps, time)
-      and @original is none
-  }
+  claim old @listening is some(before)
+    and match before.outcome(time, old @kitchen.recipe.rhythm.steps.size) {
+      :no_bar => @listening is none and identical(@kitchen, old @kitchen)
+      :too_short => @listening == Lesson { has_missed: true } and identical(@kitchen, old @kitchen)
+      :learned(bar) => @listening is none
+        and (old @kitchen).comes_in(@kitchen, bar, result)
+        and keeps_up(@kitchen.recipe.rhythm, before.taps, time)
+        and @original is none
+    }
 
   heard = @listening.take() else panic("she isn't listening")
   match heard.outcome(time, @rhythm.steps.size) {

@@ -6,9 +6,7 @@ import ./kitchen { Kitchen, Offset }
 import ./lesson { Lesson, Tap, keeps_up, longest_bar }
 import ./pot { is_knocked }
 import ./recipe { Recipe, highest_flame, lowest_flame, seed_count }
-import ./rhythm {
-  Part, Rhythm, StepCount, Tempo, her_tempo, is_moved, is_set, ticks_per_bar,
-}
+import ./rhythm { Part, Rhythm, StepCount, Tempo, her_tempo, is_moved, is_set, ticks_per_bar }
 import ./sounds { Cue }
 import ./tunes
 

@@ -24,6 +24,7 @@ pub type Fidget =
   | flame(Flame)
   | cook(Whim)
   | tempo(Tempo)
+  | switch_part(Part)
   | tap_in_lesson(Part)
   | come_in(whim: Whim, tempo: Tempo, press: u8)
 
@@ -34,6 +35,7 @@ pub fn Fidget.apply(self, edit kitchen: Kitchen) {
     :flame(flame) => kitchen.recipe.flame = flame
     :cook(whim) => kitchen.recipe = whim.recipe()
     :tempo(tempo) => kitchen.set_tempo(tempo)
+    :switch_part(part) => kitchen.switch_part(part)
     :tap_in_lesson(part) => _ = kitchen.strike(part)
     :come_in(whim, tempo, press) => {
       opening = parts.filter(part => whim.steps[0].has(part))

@@ -22,7 +22,7 @@ spec fn has_settled(history: [Pot], recipe: Recipe) -> Bool {
 spec data History { pots: [Pot] }
 
 spec fn leads_between(history: History, start: Kitchen, end: Kitchen, ticks: Int) -> Bool {
-  is_left_alone(history.pots, start.recipe)
+  is_left_alone(history.pots, start.played())
     and history.pots.size == ticks + 1
     and (history.pots[0] == start.pot and history.pots[ticks] == end.pot)
 }
@@ -30,7 +30,7 @@ spec fn leads_between(history: History, start: Kitchen, end: Kitchen, ticks: Int
 // Once a person has taken over, the time that passes on the page gives the pot just such a history.
 pub proof fn time_leaves_the_pot_alone(start: Kitchen, end: Kitchen, ticks: Int) {
   require start.ticks_alone is none and start.comes_to(end, ticks)
-  claim end.ticks_alone is none and end.recipe == start.recipe
+  claim end.ticks_alone is none and end.recipe == start.recipe and end.sitting_out == start.sitting_out
   claim any history: History { leads_between(history, start, end, ticks) }
 
   if ticks > 0 {
@@ -38,6 +38,7 @@ pub proof fn time_leaves_the_pot_alone(start: Kitchen, end: Kitchen, ticks: Int)
       if start.comes_to(previous, ticks - 1) and previous.ticks_to(end) {
         end.ticks_alone is none
           and end.recipe == start.recipe
+          and end.sitting_out == start.sitting_out
           and any history: History { leads_between(history, start, end, ticks) }
       }
     } by {
@@ -95,6 +96,7 @@ pub proof fn tempo_changes_no_mark(
 ) {
   require slow.pot == fast.pot
     and slow.recipe == fast.recipe
+    and slow.sitting_out == fast.sitting_out
     and slow.ticks_alone == fast.ticks_alone
   require slow.comes_to(a, ticks) and fast.comes_to(b, ticks)
   claim a.pot.marks == b.pot.marks

@@ -92,3 +92,18 @@ test "she draws back between strokes, and uses each foot in turn" {
     for _ in 0..20 { kitchen.tick() }
   }
 }
+
+test "she doesn't so much as wind up for a part that sits out" {
+  set_time_limit(120s)
+  part = rhythm.parts[each(0..3)]
+  reel = Rhythm.written("x.x.x.x.x.x.x.x.", "x...x...x...x...", "..x...x...x...x.")
+  var kitchen = Kitchen.empty(Recipe { rhythm: reel, flame: highest_flame, seed: 6 })
+  var unticked = copy kitchen
+  kitchen.switch_part(part)
+  unticked.recipe.rhythm.clear(part)
+  for _ in 0..ticks_per_phrase {
+    kitchen.tick()
+    unticked.tick()
+    expect Pose(kitchen) == Pose(unticked)
+  }
+}

@@ -4,7 +4,7 @@ import ./lesson { Bar }
 import ./pot { Pot, follows }
 import ./puffs { Flowed }
 import ./recipe { Recipe, ticks_per_phrase }
-import ./rhythm { Part, Tempo, Voice, fastest_tempo, her_tempo, parts, ticks_per_bar }
+import ./rhythm { Part, Parts, Tempo, Voice, fastest_tempo, her_tempo, parts, ticks_per_bar }
 import ./specks { Soup }
 
 // A pause of a bar and a half ends a tapped pattern.
@@ -21,6 +21,8 @@ pub type Offset = Int where -fastest_tempo <= it <= fastest_tempo
 // cooking by herself, and is none once a person has taken over.
 pub type Kitchen {
   pub recipe: Recipe,
+  // She skips these parts, though the recipe keeps all of their steps.
+  pub readonly sitting_out: Parts = Parts {},
   // It only says how soon each tick comes, so it's no part of a recipe.
   pub readonly tempo: Tempo = her_tempo,
   pub readonly pot: Pot,
@@ -36,8 +38,8 @@ pub type Kitchen {
   pub readonly is_on_left_foot: Bool = false,
   last_taps: Map<Part, Int> = Map(),
 }
-  // Her own cooking is at her own tempo.
-  claim @ticks_alone is none or @tempo == her_tempo
+  // Her own cooking is at her own tempo, and has every part.
+  claim @ticks_alone is none or (@tempo == her_tempo and @sitting_out == Parts {})
 
 pub fn Kitchen.empty(recipe: Recipe) -> Kitchen { Kitchen { recipe, pot: Pot() } }
 
@@ -57,7 +59,11 @@ pub fn Kitchen.left_to_her() -> Kitchen {
 }
 
 pub fn Kitchen.let_her_cook(edit self, is_allowed: Bool) {
-  if is_allowed { @tempo = her_tempo }
+  if is_allowed {
+    @tempo = her_tempo
+    @bring_all_back()
+  }
+
   @ticks_alone = if is_allowed { 0 } else { none }
 }
 
@@ -66,14 +72,45 @@ pub fn Kitchen.set_tempo(edit self, tempo: Tempo) {
   @tempo = tempo
 }
 
+// It sits that part out or brings it back, and a person has then taken over. Nothing else changes.
+pub spec fn Kitchen.switches(self, next: Kitchen, part: Part) -> Bool {
+  identical(next, Kitchen { ..self, ticks_alone: none, sitting_out: next.sitting_out })
+    and every other: Part {
+      (next.sitting_out.has(other) != @sitting_out.has(other)) == (other == part)
+    }
+}
+
+pub fn Kitchen.switch_part(edit self, part: Part) {
+  claim (old self).switches(self, part)
+
+  @ticks_alone = none
+  @sitting_out.set(part, not @sitting_out.has(part))
+}
+
+pub fn Kitchen.bring_all_back(edit self) { @sitting_out = Parts {} }
+
+// That part doesn't sit out, and the others are as they were.
+pub spec fn Kitchen.brings_back(self, next: Kitchen, part: Part) -> Bool {
+  every other: Part {
+    next.sitting_out.has(other) == (other != part and @sitting_out.has(other))
+  }
+}
+
+// The recipe as she's playing it, which is the one that the flower comes from.
+pub fn Kitchen.played(self) -> Recipe {
+  Recipe { rhythm: @recipe.rhythm.without(@sitting_out), flame: @recipe.flame, seed: @recipe.seed }
+}
+
 // In one tick the pot moves on, and she turns to her next recipe if she's cooking by herself.
 pub spec fn Kitchen.ticks_to(self, next: Kitchen) -> Bool {
-  follows(@pot, next.pot, @recipe) and match next.ticks_alone {
-    none => @ticks_alone is none and next.recipe == @recipe
-    some(alone) => @ticks_alone is some(so_far)
-      and alone == so_far + 1
-      and if habits.recipe_after(alone) returns hers { next.recipe == hers }
-  }
+  follows(@pot, next.pot, @played())
+    and next.sitting_out == @sitting_out
+    and match next.ticks_alone {
+      none => @ticks_alone is none and next.recipe == @recipe
+      some(alone) => @ticks_alone is some(so_far)
+        and alone == so_far + 1
+        and if habits.recipe_after(alone) returns hers { next.recipe == hers }
+    }
 }
 
 // So many ticks pass, and nothing else happens.
@@ -83,7 +120,8 @@ pub spec fn Kitchen.comes_to(self, later: Kitchen, ticks: Int) -> Bool {
 }
 
 pub spec fn Kitchen.is_like(self, other: Kitchen) -> Bool {
-  @pot == other.pot and @recipe == other.recipe and @ticks_alone == other.ticks_alone
+  (@pot == other.pot and @recipe == other.recipe)
+    and (@sitting_out == other.sitting_out and @ticks_alone == other.ticks_alone)
 }
 
 // A person gives her this recipe and tempo, which touches nothing that's in the pot.
@@ -133,7 +171,7 @@ pub fn Kitchen.tick(edit self) {
   claim @flowed == (old @flowed + old @recipe.flame) % puffs.loop_length
 
   @ticks += 1
-  @pot.advance(@recipe)
+  @pot.advance(@played())
   @flowed = (@flowed + @recipe.flame) % puffs.loop_length
   if @pot.ticks_since(:heel) == 0 { @change_feet() }
 
@@ -185,7 +223,7 @@ pub spec fn Kitchen.answers(self, part: Part, offset: Offset) -> Bool {
 
 // Returns whether she struck at once.
 pub fn Kitchen.tap(edit self, part: Part, offset: Offset = 0) -> Bool {
-  claim (old self).learns(self, part, offset)
+  claim (old self).learns(self, part, offset) and (old self).brings_back(self, part)
   claim result == (old self).answers(part, offset)
   claim if result { pot.is_knocked(old @pot, @pot, part, @recipe) } else { @pot == old @pot }
   claim @ticks_alone == old @ticks_alone and @flowed == old @flowed and @ticks == old @ticks
@@ -195,6 +233,7 @@ pub fn Kitchen.tap(edit self, part: Part, offset: Offset = 0) -> Bool {
       == if other == part { some(@ticks + offset) } else { (old @last_taps).get(other) }
   }
 
+  @sitting_out.set(part, false)
   now = @ticks + offset
   is_going_on = @last_taps.get(part) is some(then) and now - then < lesson_pause
   if not is_going_on { @recipe.rhythm.clear(part) }
@@ -215,11 +254,18 @@ pub spec fn Kitchen.is_striking(self, part: Part) -> Bool {
 }
 
 // She plays a stroke there and then, unless this tick has one already. Returns whether she did.
+// Either way, the part is back.
 pub fn Kitchen.strike(edit self, part: Part) -> Bool {
-  claim result == not (old self).is_striking(part)
+  claim result == not (old self).is_striking(part) and (old self).brings_back(self, part)
   claim if result { pot.is_knocked(old @pot, @pot, part, @recipe) } else { @pot == old @pot }
-  claim identical(self, Kitchen { ..old self, pot: @pot, is_on_left_foot: @is_on_left_foot })
+  claim identical(self, Kitchen {
+    ..old self,
+    pot: @pot,
+    sitting_out: @sitting_out,
+    is_on_left_foot: @is_on_left_foot,
+  })
 
+  @sitting_out.set(part, false)
   if @pot.ticks_since(part) == 0 { return false }
   @pot.knock(part, @recipe)
   if part == :heel { @change_feet() }
@@ -232,6 +278,7 @@ pub spec fn Kitchen.comes_in(self, next: Kitchen, bar: Bar, struck: [Part]) -> B
   known = @pot.marks.size
   (next.recipe == Recipe { ..@recipe, rhythm: bar.rhythm } and next.tempo == bar.tempo)
     and (next.pot.tick == 0 and next.pot.trail == @pot.trail and next.ticks_alone is none)
+    and next.sitting_out == Parts {}
     and (next.pot.marks.size == known + struck.size and next.pot.marks[..known] == @pot.marks)
     and every k, part in struck {
       next.pot.marks[known + k].beat.voice == part and next.pot.marks[known + k].carried == 0
@@ -249,6 +296,7 @@ pub fn Kitchen.come_in(edit self, bar: Bar, seconds: F64) -> List<Part> {
 
   @set_tempo(bar.tempo)
   @recipe.rhythm = bar.rhythm
+  @bring_all_back()
   @pot.restart_phrase()
 
   // The soup can't go back, so it waits until her next tick is a whole tick after the press.

@@ -61,8 +61,9 @@ fn stroke_of(kitchen: Kitchen, voice: Voice) -> Stroke {
 }
 
 fn ticks_until(kitchen: Kitchen, voice: Voice) -> Int {
+  played = kitchen.played()
   for ahead in 1..horizon {
-    beats = kitchen.recipe.beats_at((kitchen.pot.tick + ahead) % ticks_per_phrase)
+    beats = played.beats_at((kitchen.pot.tick + ahead) % ticks_per_phrase)
     if beats.any(beat => beat.voice == voice) { return ahead }
   }
 

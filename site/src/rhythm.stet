@@ -31,7 +31,22 @@ pub fn Step.has(self, part: Part) -> Bool {
   }
 }
 
+pub fn Step.set(edit self, part: Part, is_played: Bool) {
+  claim every other: Part {
+    @has(other) == if other == part { is_played } else { (old self).has(other) }
+  }
+
+  match part {
+    :clack => @clack = is_played
+    :heel => @heel = is_played
+    else => @roll = is_played
+  }
+}
+
 pub fn Step.is_rest(self) -> Bool { self == Step {} }
+
+// Any choice of parts, such as those that sit out, has the same form as a step.
+pub type Parts = Step
 
 // A jig has 12 steps to the bar, a crooked tune 15 and a reel 16. All of their bars last as long.
 pub data Rhythm { steps: List<Step> } where steps.size is 12 | 15 | 16
@@ -99,11 +114,7 @@ pub fn Rhythm.set(edit self, number: Int, part: Part, is_played: Bool) {
   claim is_set(old self, self, number, part, is_played)
 
   place = number.floor_mod(@steps.size)
-  match part {
-    :clack => @steps[place].clack = is_played
-    :heel => @steps[place].heel = is_played
-    else => @steps[place].roll = is_played
-  }
+  @steps[place].set(part, is_played)
 }
 
 pub fn Rhythm.clear(edit self, part: Part) {
@@ -115,6 +126,25 @@ pub fn Rhythm.clear(edit self, part: Part) {
   }
 
   for number in 0..@steps.size { @set(number, part, false) }
+}
+
+pub fn Rhythm.without(self, left_out: Parts) -> Rhythm {
+  claim result.steps.size == @steps.size
+  claim every k in 0..@steps.size {
+    every part: Part {
+      result.steps[k].has(part) == (@steps[k].has(part) and not left_out.has(part))
+    }
+  }
+
+  claim if left_out == Parts {} { result == self }
+
+  Rhythm {
+    steps: @steps.map(step => Step {
+      clack: step.clack and not left_out.clack,
+      heel: step.heel and not left_out.heel,
+      roll: step.roll and not left_out.roll,
+    }),
+  }
 }
 
 // The number of the step that's nearest to a moment `at` in a bar of this `length`. Halfway goes

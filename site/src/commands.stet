@@ -10,7 +10,15 @@ import ./sounds { Cue }
 import ./speaker
 import ./supper
 
-pub type Action = tap(Part) | teach | nudge_flame(Int) | ladle | hush | next_tune | take_back
+pub type Action =
+  | tap(Part)
+  | switch_part(Part)
+  | teach
+  | nudge_flame(Int)
+  | ladle
+  | hush
+  | next_tune
+  | take_back
 
 pub table key_for(part: Part) -> Keys {
   :clack => "j"
@@ -18,10 +26,29 @@ pub table key_for(part: Part) -> Keys {
   else   => "k"
 }
 
+pub table switch_key_for(part: Part) -> Keys {
+  :clack => "1"
+  :heel  => "2"
+  else   => "3"
+}
+
+pub table switch_label(part: Part) -> Str {
+  :clack => "Spoons sit out"
+  :heel  => "Heel sits out"
+  else   => "Roll sits out"
+}
+
+fn switching(part: Part) -> Command<Action> {
+  Command { id: :switch_part(part), label: "{switch_label(part)}", keys: switch_key_for(part) }
+}
+
 pub const all: List<Command<Action>> = [
   Command { id: :tap(:clack), label: "Clack the spoons, for peas", keys: key_for(:clack) },
   Command { id: :tap(:heel), label: "Drop a heel, for carrot", keys: key_for(:heel) },
   Command { id: :tap(:roll), label: "Roll down her fingers, for herbs", keys: key_for(:roll) },
+  switching(:clack),
+  switching(:heel),
+  switching(:roll),
   Command { id: :teach, label: "Teach her a bar, or end it", keys: "t" },
   Command { id: :nudge_flame(1), label: "Turn the flame up", keys: "up" },
   Command { id: :nudge_flame(-1), label: "Turn the flame down", keys: "down" },
@@ -37,6 +64,7 @@ pub fn run(chosen: Action, press: KeyEvent) {
     :nudge_flame(change) => session.set_flame(session.flame + change)
     _ if press.repeat => return
     :tap(part) => tap(part, press.time_stamp)
+    :switch_part(part) => session.switch_part(part)
     :teach => teach(press.time_stamp)
     :ladle => supper.ladle()
     :hush => pantry.hush()

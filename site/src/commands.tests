@@ -36,6 +36,9 @@ test "How to play lists each key" {
     "J: Clack the spoons, for peas",
     "F: Drop a heel, for carrot",
     "K: Roll down her fingers, for herbs",
+    "1: Spoons sit out",
+    "2: Heel sits out",
+    "3: Roll sits out",
     "T: Teach her a bar, or end it",
     "↑: Turn the flame up",
     "↓: Turn the flame down",
@@ -48,7 +51,8 @@ test "How to play lists each key" {
 
 // The tune, the speed, the strokes of each part and the number of full bowls.
 fn summary(tab: BrowserTab) -> Text {
-  strokes = ["clack", "heel", "roll"].map(part => "{tab.count(css("[data-part={part}] :checked"))}")
+  strokes =
+    ["clack", "heel", "roll"].map(part => "{tab.count(css("[data-part={part}] .step:checked"))}")
   speed = tab.texts(css(".speed"))[0].replace(" turns to a bar", "")
   "{tab.texts(css("h1"))[0]}, {speed}, {strokes.join("+")}, {tab.count(css(".bowl"))}"
 }

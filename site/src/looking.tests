@@ -40,7 +40,7 @@ pub fn steps_of(tab: BrowserTab, part: Str) -> List<Int> {
 // The recipe that the page shows, as in "Spoons 1 4, Heel 1, Roll; 0.500 turns to a bar; Seed 6".
 pub fn shown(tab: BrowserTab) -> Text {
   lines = [("clack", "Spoons"), ("heel", "Heel"), ("roll", "Roll")].map(((part, title)) => {
-    var line: Text = title, number = 0, left = tab.count(css("[data-part={part}] :checked"))
+    var line: Text = title, number = 0, left = tab.count(css("[data-part={part}] .step:checked"))
     while left > 0 {
       number += 1
       if tab.is_checked("{title} on step {number}") {
@@ -54,6 +54,13 @@ pub fn shown(tab: BrowserTab) -> Text {
 
   speed = tab.texts(css(".speed"))[0]
   "{lines.join(", ")}; {speed}; {tab.texts(css("button", showing: "Seed"))[0]}"
+}
+
+pub const switches = ["Spoons sit out", "Heel sits out", "Roll sits out"]
+
+// The keys of the switches that are on, as in "13".
+pub fn sitting_out(tab: BrowserTab) -> Text {
+  [1, 2, 3].filter(key => tab.is_checked(switches[key - 1])).map(key => "{key}").join("")
 }
 
 // A pattern that each meter writes differently, as `shown` gives it.

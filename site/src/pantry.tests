@@ -46,6 +46,8 @@ table Deed      | sets_aside: Bool {
   tap_pot       | true
   same_meter    | false
   tick_step     | false
+  sit_out       | false
+  sit_out_key   | false
   slide_flame   | false
   nudge_flame   | false
   slide_tempo   | false
@@ -76,6 +78,8 @@ fn Deed.apply(self, tab: BrowserTab) {
     :tap_pot => click_pot(tab)
     :same_meter => tab.click("16 steps")
     :tick_step => tab.click("Heel on step 9")
+    :sit_out => tab.click("Spoons sit out")
+    :sit_out_key => tab.press("1")
     :slide_flame => tab.type("Flame", "77")
     :slide_tempo => tab.type("Tempo", "133")
     :nudge_flame => tab.press("up")

@@ -1,6 +1,6 @@
-.score { flex: 2 1 17rem; min-width: 0; max-width: 33rem; display: grid; gap: 0.25rem; }
+.score { flex: 2 1 17rem; min-width: 0; max-width: 35rem; display: grid; gap: 0.25rem; }
 
-.line { display: flex; align-items: center; justify-content: space-between; gap: 2px; }
+.line { display: flex; align-items: center; justify-content: space-between; gap: 1px; }
 .line[data-part="clack"] { --ingredient: var(--pea); --corners: 50%; }
 .line[data-part="heel"] { --ingredient: #ff8434; --corners: 20%; }
 .line[data-part="roll"] { --ingredient: #8fd052; --corners: 80% 10%; }
@@ -21,7 +21,7 @@
 .pad :global(kbd) { color: inherit; background: none; }
 .pad:active { filter: brightness(1.3); }
 
-input {
+.step {
   appearance: none;
   flex: 1;
   width: 0;
@@ -36,8 +36,13 @@ input {
   cursor: pointer;
   transition: scale 0.25s, filter 0.25s;
 }
-input::before, input::after { content: none; }
-input.on-beat { background: #4b3627; }
-input:checked { border-color: transparent; background: var(--ingredient); }
-input.now { border-color: var(--cream); transition: none; }
-input.now:checked { scale: 1.12; filter: brightness(1.3); }
+.step::before, .step::after { content: none; }
+.step.on-beat { background: #4b3627; }
+.step:checked { border-color: transparent; background: var(--ingredient); }
+.step.now { border-color: var(--cream); transition: none; }
+.line:not(.out) .step.now:checked { scale: 1.12; filter: brightness(1.3); }
+.out .step:checked { opacity: 0.45; }
+
+/* The label gives a finger the whole height of the line. */
+.sit-out { flex: none; display: flex; align-items: center; align-self: stretch; padding-left: 0.2rem; }
+.sit-out input { margin: 0; }

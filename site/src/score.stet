@@ -1,7 +1,7 @@
-// Her pattern, written out: a pad to tap each part on, and beside it a box for each step of the
-// bar.
+// Her pattern, written out: a pad to tap each part on, a box for each step of the bar, and a switch
+// that has the part sit out.
 import widgets/shortcuts { KeyCaps }
-import ./commands { key_for }
+import ./commands { key_for, switch_key_for, switch_label }
 import ./rhythm { Part, parts }
 import ./session
 import ./timing { Timing }
@@ -21,8 +21,9 @@ pub view Score() {
 
 view Line(part: Part) {
   steps_per_beat = if session.rhythm.steps.size % 3 == 0 { 3 } else { 4 }
+  sits_out = session.sitting_out.has(part)
 
-  <div class="line" data-part={part.name}>
+  <div class="line" class.out={sits_out} data-part={part.name}>
     // A tap counts when the finger lands. A click with no count comes from the keyboard.
     <button
       class="pad"
@@ -41,6 +42,7 @@ view Line(part: Part) {
     for number, step in session.rhythm.steps key number {
       <input
         type="checkbox"
+        class="step"
         aria-label="{title(part)} on step {number + 1}"
         class.on-beat={number % steps_per_beat == 0}
         class.now={number == session.step_now}
@@ -48,5 +50,15 @@ view Line(part: Part) {
         on.change={session.set_step(number, part, checked)}
       />
     }
+    <label class="sit-out" data-tip={switch_label(part)} data-tip-keys={switch_key_for(part)}>
+      <input
+        type="checkbox"
+        role="switch"
+        aria-label={switch_label(part)}
+        checked={sits_out}
+        disabled={session.is_listening}
+        on.change={session.switch_part(part)}
+      />
+    </label>
   </div>
 }

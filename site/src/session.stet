@@ -6,7 +6,7 @@ import ./kitchen { Kitchen, Offset }
 import ./lesson { Lesson, Tap, keeps_up, longest_bar }
 import ./pot { is_knocked }
 import ./recipe { Recipe, highest_flame, lowest_flame, seed_count }
-import ./rhythm { Part, Rhythm, StepCount, Tempo, her_tempo, is_moved, is_set, ticks_per_bar }
+import ./rhythm { Part, Parts, Rhythm, StepCount, Tempo, her_tempo, is_moved, is_set, ticks_per_bar }
 import ./sounds { Cue }
 import ./tunes
 
@@ -17,7 +17,7 @@ pub var original: Rhythm? = none
 
 // It's none unless she's listening for a bar. Until she has learned one, she has no pattern.
 pub var listening: Lesson? = none
-tested claim @listening is none or (@rhythm.is_silent() and not @is_she_cooking)
+tested claim @listening is none or (@rhythm.is_silent() and not @is_she_cooking and @sitting_out == Parts {})
 
 // Her face follows the flower, from 0.0 to 1.0, over half a second.
 pub var delight: F32 = 1
@@ -28,8 +28,9 @@ pub live speed = @kitchen.recipe.speed()
 pub live seed = @kitchen.recipe.seed
 pub live tempo = @kitchen.tempo
 pub live rhythm = @kitchen.recipe.rhythm
+pub live sitting_out = @kitchen.sitting_out
 pub live step_now = @kitchen.pot.tick % ticks_per_bar / @rhythm.ticks_per_step()
-pub live verdict = bloom.judge(@kitchen.pot, @kitchen.recipe)
+pub live verdict = bloom.judge(@kitchen.pot, @kitchen.played())
 pub live is_in_flower = @verdict is :rosette(_)
 pub live is_she_cooking = @kitchen.ticks_alone is not none
 pub live is_listening = @listening is not none
@@ -50,6 +51,7 @@ task notice_a_long_bar {
 pub fn pass_time(seconds: F64) -> List<Cue> {
   claim any ticks: Int { (old @kitchen).comes_to(@kitchen, ticks) }
   claim @kitchen.tempo == old @kitchen.tempo
+  claim @kitchen.sitting_out == old @kitchen.sitting_out
 
   ticks = @kitchen.pass_time(seconds)
   @delight = saturate(@delight + F32(seconds) * (if @is_in_flower { 2 } else { -2 }))
@@ -62,6 +64,7 @@ pub fn let_her_cook(is_allowed: Bool) {
   claim @kitchen.tempo == if is_allowed { her_tempo } else { old @kitchen.tempo }
   claim @original == if is_allowed { none } else { old @original }
   claim @listening == if is_allowed { none } else { old @listening }
+  claim @kitchen.sitting_out == if is_allowed { Parts {} } else { old @kitchen.sitting_out }
 
   if is_allowed {
     @original = none
@@ -82,6 +85,7 @@ fn forget_original_if_changed(before: Rhythm) {
 // Returns whether she struck at once.
 pub fn tap(part: Part, offset: Offset) -> Bool {
   claim (old @kitchen).learns(@kitchen, part, offset)
+  claim (old @kitchen).brings_back(@kitchen, part)
   claim result == (old @kitchen).answers(part, offset)
   claim if result {
     is_knocked(old @kitchen.pot, @kitchen.pot, part, @kitchen.recipe)
@@ -101,9 +105,23 @@ pub fn tap(part: Part, offset: Offset) -> Bool {
   has_struck
 }
 
+// Sits a part out, or brings it back. In a lesson it does nothing.
+pub fn switch_part(part: Part) {
+  claim if old @listening is none {
+    (old @kitchen).switches(@kitchen, part)
+  } else {
+    identical(@kitchen, old @kitchen)
+  }
+
+  claim @original == old @original and @listening == old @listening
+
+  if @listening is none { @kitchen.switch_part(part) }
+}
+
 pub fn cook(recipe: Recipe) {
   claim (old @kitchen).turns_to(@kitchen, recipe) and @listening == old @listening
   claim @original == original_left(old @original, old @kitchen, @kitchen)
+  claim @kitchen.sitting_out == old @kitchen.sitting_out
 
   before = @rhythm
   let_her_cook(false)
@@ -114,8 +132,10 @@ pub fn cook(recipe: Recipe) {
 pub fn cook_at(recipe: Recipe, wanted: Tempo) {
   claim (old @kitchen).turns_to_both(@kitchen, recipe, wanted) and @listening is none
   claim @original == original_left(old @original, old @kitchen, @kitchen)
+  claim @kitchen.sitting_out == Parts {}
 
   @listening = none
+  @kitchen.bring_all_back()
   cook(recipe)
   set_tempo(wanted)
 }
@@ -129,6 +149,7 @@ pub fn set_step(number: Int, part: Part, is_played: Bool) {
   claim is_set(old @kitchen.recipe.rhythm, @kitchen.recipe.rhythm, number, part, is_played)
   claim @original == original_left(old @original, old @kitchen, @kitchen)
   claim @listening is none
+  claim @kitchen.sitting_out == old @kitchen.sitting_out
 
   before = @rhythm
   @listening = none
@@ -147,6 +168,7 @@ pub fn hush() {
   claim @kitchen.recipe.rhythm.steps.size == old @kitchen.recipe.rhythm.steps.size
   claim @original == original_left(old @original, old @kitchen, @kitchen)
   claim @listening is none
+  claim @kitchen.sitting_out == Parts {}
 
   cook_at(Recipe { ..@kitchen.recipe, rhythm: Rhythm.silence(@rhythm.steps.size) }, @tempo)
 }
@@ -163,6 +185,7 @@ pub fn set_meter(count: StepCount) {
     and @original == source
   claim if count == source.steps.size { @kitchen.recipe.rhythm == source }
   claim @listening == old @listening
+  claim @kitchen.sitting_out == old @kitchen.sitting_out
 
   first = @original else @rhythm
   cook(Recipe { ..@kitchen.recipe, rhythm: first.in_meter(count) })
@@ -179,6 +202,7 @@ pub fn set_flame(wanted: Int) {
   claim if wanted < lowest_flame { @kitchen.recipe.flame == lowest_flame }
   claim if wanted > highest_flame { @kitchen.recipe.flame == highest_flame }
   claim @original == old @original and @listening == old @listening
+  claim @kitchen.sitting_out == old @kitchen.sitting_out
 
   cook(Recipe { ..@kitchen.recipe, flame: wanted.clamp(lowest_flame, highest_flame) })
 }
@@ -186,6 +210,7 @@ pub fn set_flame(wanted: Int) {
 pub fn set_tempo(wanted: Tempo) {
   claim (old @kitchen).turns_to_both(@kitchen, old @kitchen.recipe, wanted)
   claim @original == old @original and @listening == old @listening
+  claim @kitchen.sitting_out == old @kitchen.sitting_out
 
   @kitchen.set_tempo(wanted)
 }
@@ -199,6 +224,7 @@ pub fn next_seed() {
   claim @kitchen.recipe.seed != old @kitchen.recipe.seed
   claim @kitchen.recipe.seed == (old @kitchen.recipe.seed + 1) % seed_count
   claim @original == old @original and @listening == old @listening
+  claim @kitchen.sitting_out == old @kitchen.sitting_out
 
   cook(Recipe { ..@kitchen.recipe, seed: (@seed + 1) % seed_count })
 }
@@ -211,6 +237,7 @@ pub fn next_tune() {
 
   claim @original == original_left(old @original, old @kitchen, @kitchen)
   claim @listening is none
+  claim @kitchen.sitting_out == Parts {}
 
   cook_at(Recipe { ..tunes.after(@rhythm), flame: @flame }, @tempo)
 }
@@ -224,6 +251,7 @@ pub fn begin_lesson() {
   claim @kitchen.recipe.rhythm.is_silent()
     and @kitchen.recipe.rhythm.steps.size == old @kitchen.recipe.rhythm.steps.size
   claim @listening == Lesson {}
+  claim @kitchen.sitting_out == Parts {}
 
   hush()
   @listening = Lesson {}
@@ -231,7 +259,7 @@ pub fn begin_lesson() {
 
 // A tap in a lesson. Returns whether she struck at once.
 pub fn hear(part: Part, time: Int) -> Bool {
-  claim result == not (old @kitchen).is_striking(part)
+  claim result == not (old @kitchen).is_striking(part) and (old @kitchen).brings_back(@kitchen, part)
   claim if result {
     is_knocked(old @kitchen.pot, @kitchen.pot, part, @kitchen.recipe)
   } else {

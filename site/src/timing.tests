@@ -52,7 +52,7 @@ test "Next tune and the other controls keep the tempo, and her own cooking is at
 
 // The meter that shows as chosen, which has to be the one that the boxes are in.
 fn meter(tab: BrowserTab) -> Int {
-  boxes = tab.count(css("[data-part=roll] input"))
+  boxes = tab.count(css("[data-part=roll] .step"))
   expect tab.texts(css(".segmented [aria-pressed=true]")) == ["{boxes}"]
   boxes
 }

@@ -1,7 +1,9 @@
 import json
 import shading { vec2 }
 import test_tabs { BrowserTab, css, open_tab, role, wait }
-import ./looking { colors_in, is_white, layout_of, open_kitchen, open_unwatched, skip }
+import ./looking {
+  colors_in, is_white, layout_of, open_kitchen, open_unwatched, shown, sitting_out, skip,
+}
 import ./recipe { Recipe }
 
 with test_tabs
@@ -178,6 +180,29 @@ test "after a long rest, a bowl cooks the new pattern and not the silence" {
   tab.click("Next tune")
   tab.click("Cook bowl 1 again")
   expect tab.is_checked("Spoons on step 1") and tab.count(css(".score :checked")) == 1
+}
+
+test "a bowl cooks what she was playing, without a part that sat out" {
+  set_time_limit(40m)
+  tab = open_unwatched()
+  tab.set_frame_rate(5)
+  for key in ["1", "b"] { tab.press(key) }
+  wait(6400ms)  // No recipe has had more than three of the last six turns.
+  tab.click("Seed 6")
+  wait(200ms)
+  tab.press("b")
+  wait(7s)
+  for key in ["1", "2", "b"] { tab.press(key) }
+
+  rest = "Heel 1 5 9 13, Roll 3 7 11 15; 1.000 turns to a bar"
+  for (bowl, recipe) in [
+    (1, "Spoons 1 3 5 7 9 11 13 15, {rest}; Seed 6"),
+    (2, "Spoons, {rest}; Seed 7"),
+    (3, "Spoons, {rest}; Seed 7"),
+  ] {
+    tab.click("Cook bowl {bowl} again")
+    expect (bowl, shown(tab), sitting_out(tab)) == (bowl, recipe, "")
+  }
 }
 
 test "a bowl keeps the tempo at which it was ladled, which has no say in its recipe" {

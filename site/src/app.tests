@@ -141,6 +141,19 @@ test "at half the flame, the fire shrinks and the petals double" {
   expect not is_blue(color_in(tab, layout_of(tab).pot, flame_tip))
 }
 
+test "when the spoons and the roll sit out, only carrot is left, and only her heel flashes" {
+  set_time_limit(40m)
+  tab = open_kitchen()
+  for key in ["1", "3"] { tab.press(key) }
+  skip(tab, 25_720ms)  // This is twelve bars.
+  scene = layout_of(tab)
+  expect petals(tab, scene.pot, 8) == "c.c.c.c."
+    and not spoke(tab, scene.pot, 0.04, 0.5, 0.7).any(is_pea)
+  (on_knee, by_knee, by_heel) = (vec2(7, 1.8), vec2(12.2, 2.6), vec2(0, 26.6))
+  seen = colors_in(tab, scene.room, [on_knee, by_knee, by_heel])
+  expect not is_white(seen[0]) and not is_pea(seen[1]) and is_carrot(seen[2])
+}
+
 test "the page says how the flame compares with her tempo" {
   tab = open_tab("/")
   expect tab.is_visible("1.000 turns to a bar") and tab.is_visible("A rosette of 8 petals!")

@@ -28,3 +28,8 @@
 .choices header { display: flex; align-items: center; justify-content: space-between; justify-self: stretch; gap: var(--gap); }
 .choices h1 { margin: 0; font: italic 1.2rem/1.3 var(--font-heading); }
 .her-turn { display: flex; align-items: center; gap: 0.35rem; font-size: 0.82rem; white-space: nowrap; }
+
+/* On a phone, the steps need all the width that they can get. */
+@media (max-width: 30rem) {
+  .controls { padding-inline: 0.5rem; }
+}

@@ -30,7 +30,9 @@ spec fn leads_between(history: History, start: Kitchen, end: Kitchen, ticks: Int
 // Once a person has taken over, the time that passes on the page gives the pot just such a history.
 pub proof fn time_leaves_the_pot_alone(start: Kitchen, end: Kitchen, ticks: Int) {
   require start.ticks_alone is none and start.comes_to(end, ticks)
-  claim end.ticks_alone is none and end.recipe == start.recipe and end.sitting_out == start.sitting_out
+  claim end.ticks_alone is none
+    and end.recipe == start.recipe
+    and end.sitting_out == start.sitting_out
   claim any history: History { leads_between(history, start, end, ticks) }
 
   if ticks > 0 {

@@ -39,6 +39,12 @@ pub view HelpButton() {
           "15 or 16 steps to the bar, and each stroke moves to the nearest."
         </p>
         <p>
+          <strong>"Let a part sit out"</strong>
+          " with the switch at the end of its line. She goes on with the others, and keeps its "
+          "steps for when you switch it back. Tapping the part "
+          "also brings it back, but may begin it afresh."
+        </p>
+        <p>
           <strong>"Work the flame"</strong>
           " until the soup turns once to a bar, and wait. Then try half that speed."
         </p>

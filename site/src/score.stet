@@ -50,7 +50,12 @@ view Line(part: Part) {
         on.change={session.set_step(number, part, checked)}
       />
     }
-    <label class="sit-out" data-tip={switch_label(part)} data-tip-keys={switch_key_for(part)}>
+    <label
+      class="sit-out"
+      data-tip={switch_label(part)}
+      data-tip-keys={switch_key_for(part)}
+      data-tip-side="right"
+    >
       <input
         type="checkbox"
         role="switch"

@@ -174,3 +174,28 @@ test "a key that's held switches once" {
   expect sitting_out(tab) == key
   expect tab.count(css(".out")) == 1 and tab.is_checked(css(".out [role=switch]"))
 }
+
+test "How to play explains the switches" {
+  set_time_limit(5m)
+  tab = open_tab("/")
+  tab.click("How to play")
+  expect tab.has_text(css("dialog"), "Let a part sit out with the switch at the end of its line.")
+}
+
+test "on a phone the switches are in view, and overlap no other control" {
+  set_time_limit(5m)
+  (width, height) = each((320, 640), (390, 844))
+  tab = open_tab("/")
+  tab.resize(width, height)
+  for meter in ["16 steps", "12 steps"] {
+    tab.click(meter)
+    others = tab.bounding_boxes(css("button, input:not(.sit-out input), .her-turn"))
+    boxes = tab.bounding_boxes(css(".sit-out"))
+    expect boxes.size == 3 and not tab.overflows_horizontally(css("html"))
+    for k, box in boxes {
+      expect box.width >= 24.0 and box.height >= 24.0 and box.x >= 0.0 and box.y >= 0.0
+      expect box.x + box.width <= F64(width) and box.y + box.height <= F64(height)
+      expect not (others + boxes[..k]).any(other => other.overlaps(box))
+    }
+  }
+}

@@ -6,7 +6,9 @@ import ./kitchen { Kitchen, Offset }
 import ./lesson { Lesson, Tap, keeps_up, longest_bar }
 import ./pot { is_knocked }
 import ./recipe { Recipe, highest_flame, lowest_flame, seed_count }
-import ./rhythm { Part, Parts, Rhythm, StepCount, Tempo, her_tempo, is_moved, is_set, ticks_per_bar }
+import ./rhythm {
+  Part, Parts, Rhythm, StepCount, Tempo, her_tempo, is_moved, is_set, ticks_per_bar,
+}
 import ./sounds { Cue }
 import ./tunes
 
@@ -17,7 +19,9 @@ pub var original: Rhythm? = none
 
 // It's none unless she's listening for a bar. Until she has learned one, she has no pattern.
 pub var listening: Lesson? = none
-tested claim @listening is none or (@rhythm.is_silent() and not @is_she_cooking and @sitting_out == Parts {})
+
+tested claim @listening is none
+  or (@rhythm.is_silent() and not @is_she_cooking and @sitting_out == Parts {})
 
 // Her face follows the flower, from 0.0 to 1.0, over half a second.
 pub var delight: F32 = 1
@@ -259,7 +263,8 @@ pub fn begin_lesson() {
 
 // A tap in a lesson. Returns whether she struck at once.
 pub fn hear(part: Part, time: Int) -> Bool {
-  claim result == not (old @kitchen).is_striking(part) and (old @kitchen).brings_back(@kitchen, part)
+  claim result == not (old @kitchen).is_striking(part)
+    and (old @kitchen).brings_back(@kitchen, part)
   claim if result {
     is_knocked(old @kitchen.pot, @kitchen.pot, part, @kitchen.recipe)
   } else {

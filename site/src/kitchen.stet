@@ -98,6 +98,8 @@ pub spec fn Kitchen.brings_back(self, next: Kitchen, part: Part) -> Bool {
 
 // The recipe as she's playing it, which is the one that the flower comes from.
 pub fn Kitchen.played(self) -> Recipe {
+  claim if @sitting_out == Parts {} { result == @recipe }
+
   Recipe { rhythm: @recipe.rhythm.without(@sitting_out), flame: @recipe.flame, seed: @recipe.seed }
 }
 
@@ -133,11 +135,23 @@ pub spec fn Kitchen.turns_to(self, next: Kitchen, recipe: Recipe) -> Bool {
   @turns_to_both(next, recipe, @tempo)
 }
 
+// No part that sits out has a mark from the last so many ticks.
+pub spec fn Kitchen.keeps_out_for(self, ticks: Int) -> Bool {
+  every part: Part {
+    not @sitting_out.has(part)
+      or every mark in @pot.marks { mark.beat.voice != part or mark.age >= ticks }
+  }
+}
+
 // Returns how many ticks have passed.
 pub fn Kitchen.pass_time(edit self, seconds: F64) -> Int {
   claim (old self).comes_to(self, result) and @frame_ticks >= result
   claim @ticks == old @ticks + result and identical(@last_taps, old @last_taps)
-  claim @tempo == old @tempo
+  claim @tempo == old @tempo and @sitting_out == old @sitting_out
+  claim @keeps_out_for(result)
+
+  // However long a part sits out, it loses none of its steps.
+  claim @sitting_out == Parts {} or @recipe == old @recipe
 
   before = @ticks
   @seconds += seconds
@@ -146,6 +160,7 @@ pub fn Kitchen.pass_time(edit self, seconds: F64) -> Int {
   while @spare >= 1.0 {
     // Only the ticks so far have changed the pot or the recipe.
     invariant (old self).comes_to(self, @ticks - before)
+    invariant @keeps_out_for(@ticks - before)
 
     @tick()
     @spare -= 1.0
@@ -166,6 +181,14 @@ pub fn Kitchen.tick(edit self) {
   claim (old self).ticks_to(self)
   claim @ticks == old @ticks + 1 and identical(@last_taps, old @last_taps)
   claim @tempo == old @tempo
+
+  // She skips the parts that sit out, and plays each of the others on just its own steps.
+  claim every part: Part {
+    @is_striking(part)
+      == (not @sitting_out.has(part)
+        and (old @recipe.rhythm).step_starting(@pot.tick % ticks_per_bar) is some(number)
+        and (old @recipe.rhythm).steps[number].has(part))
+  }
 
   // The broth goes as far as the marks do.
   claim @flowed == (old @flowed + old @recipe.flame) % puffs.loop_length

@@ -57,6 +57,13 @@ pub fn pass_time(seconds: F64) -> List<Cue> {
   claim @kitchen.tempo == old @kitchen.tempo
   claim @kitchen.sitting_out == old @kitchen.sitting_out
 
+  // A part that sits out makes no sound, and loses none of its steps.
+  claim every part: Part {
+    if @kitchen.sitting_out.has(part) {
+      result.all(cue => cue.sound != :stroke(part)) and @kitchen.recipe == old @kitchen.recipe
+    }
+  }
+
   ticks = @kitchen.pass_time(seconds)
   @delight = saturate(@delight + F32(seconds) * (if @is_in_flower { 2 } else { -2 }))
   sounds.cues(@kitchen.pot, ticks, @kitchen.tempo, @is_in_flower)

@@ -25,6 +25,11 @@ const air = [
 // The sounds of the last few ticks. A frame hears of a beat up to two ticks late, so the newer ones
 // wait a little, which keeps them evenly spaced.
 pub fn cues(soup: Pot, ticks: Int, tempo: Tempo, is_humming: Bool) -> List<Cue> {
+  claim every cue in result {
+    cue.sound is not :stroke(voice)
+      or any mark in soup.marks { mark.beat.voice == voice and mark.age < ticks }
+  }
+
   var all = List<Cue>()
   for mark in soup.marks.filter(mark => mark.age < ticks) {
     delay = F64(max(2 - mark.age, 0)) / F64(tempo)

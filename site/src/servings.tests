@@ -5,9 +5,10 @@ import ./tunes
 
 const reel = tunes.all[0].recipe
 const silence = Rhythm.written("............", "............", "............")
+const spoonless = Rhythm.written("................", "x...x...x...x...", "..x...x...x...x.")
 
 // Each differs from the reel in one way, and they're few, so that she often comes back to one.
-type Choice = same | slow | near_miss | reseeded | other_tune | hushed
+type Choice = same | slow | near_miss | reseeded | other_tune | hushed | spoons_out
 
 table recipe_for(choice: Choice) -> Recipe {
   :same       => reel
@@ -16,6 +17,7 @@ table recipe_for(choice: Choice) -> Recipe {
   :reseeded   => Recipe { ..reel, seed: 7 }
   :other_tune => Recipe { ..reel, rhythm: tunes.all[1].recipe.rhythm }
   :hushed     => Recipe { ..reel, rhythm: silence }
+  :spoons_out => Recipe { ..reel, rhythm: spoonless }
 }
 
 // A slow model. `played` has the choice that she played at each tick, from the first to the latest.
@@ -47,7 +49,14 @@ test "a bowl takes what she played for most of the last six turns, however that 
   var played = List.filled(if is_full_at_first { 12 * 240 } else { 0 }, Choice.same)
   for (choice, ticks, tempo) in spells {
     kitchen.set_tempo(tempo)
-    kitchen.recipe = recipe_for(choice)
+    kitchen.bring_all_back()
+    if choice == :spoons_out {
+      kitchen.recipe = reel
+      kitchen.switch_part(:clack)
+    } else {
+      kitchen.recipe = recipe_for(choice)
+    }
+
     for _ in 0..ticks { kitchen.tick() }
     played.grow_by(ticks, choice)
 

@@ -21,6 +21,18 @@ pub fn open_unwatched() -> BrowserTab {
   tab
 }
 
+// The same with a touch screen.
+pub fn open_phone(width: Int, height: Int) -> BrowserTab {
+  tab = open_blank_tab()
+  tab.add_gpu()
+  tab.add_touch_screen()
+  tab.resize(width, height)
+  tab.visit("/")
+  tab.set_gpu_drawing(false)
+  wait(17ms)
+  tab
+}
+
 // Lets time pass without drawing, which is slow here, and then draws the last frames.
 pub fn skip(tab: BrowserTab, time: Duration) {
   tab.set_gpu_drawing(false)
@@ -83,6 +95,24 @@ fn pixel_in(box: BoundingBox, place: Place, point: Vec2) -> (F64, F64) {
   uv = (place.origin + point * place.scale - view.top_left) / view.size
   (F64(uv.x) * box.width, F64(uv.y) * box.height)
 }
+
+// The same point in the window's pixels.
+pub fn in_window(tab: BrowserTab, place: Place, point: Vec2) -> (F64, F64) {
+  box = tab.bounding_box(css("canvas"))
+  (x, y) = pixel_in(box, place, point)
+  (box.x + x, box.y + y)
+}
+
+// Puts a finger on whatever is at a point of the window, and slides it down by `slide` pixels.
+pub fn finger_at(tab: BrowserTab, at: (F64, F64), slide: F64 = 0.0) {
+  page = css("html")
+  tab.finger_down(page, at.0, at.1 + scrolled(tab))
+  if slide != 0.0 { tab.finger_move(page, at.0, at.1 + scrolled(tab) + slide) }
+  tab.finger_up()
+}
+
+// How many pixels of the page are above the window.
+pub fn scrolled(tab: BrowserTab) -> F64 { 0.0 - tab.bounding_box(css("html")).y }
 
 pub fn touch_at(tab: BrowserTab, place: Place, point: Vec2) {
   (x, y) = pixel_in(tab.bounding_box(css("canvas")), place, point)

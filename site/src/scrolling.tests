@@ -1,7 +1,9 @@
 // Small windows, where a finger has to both play her and scroll the page.
 import shading { vec2 }
 import test_tabs { BoundingBox, BrowserTab, css, wait }
-import ./looking { in_window, layout_of, make_q, open_phone, pattern_q, scrolled, shown, steps_of }
+import ./looking {
+  finger_at, in_window, layout_of, make_q, open_phone, pattern_q, scrolled, shown, steps_of,
+}
 
 with test_tabs
 
@@ -48,5 +50,53 @@ test "on a sideways phone, the picture and every control are in view, with nothi
   boxes = tab.bounding_boxes(css("button, input"))
   for k, box in boxes {
     expect is_within(box, width, height) and not boxes[..k].any(other => other.overlaps(box))
+  }
+}
+
+// All that the page shows, and what it has set aside.
+fn everything(tab: BrowserTab) -> (Text, Text?) { (tab.screen(), tab.stored(:local, "shelf")) }
+
+test "wherever a drag begins, it never both scrolls the page and changes anything" {
+  set_time_limit(40m)
+  (width, height) = each((320, 480), (667, 280))
+  tab = open_phone(width, height)
+  tab.press("b")
+  scroll_to_top(tab)
+
+  var starts = List<(F64, F64)>()
+  for x in 3..width by width / 7 {
+    for y in 25..height by 50 { starts.push((F64(x), F64(y))) }
+  }
+
+  for box in tab.bounding_boxes(css("button, input:not(.step), .step.now")) {
+    middle = (box.x + box.width / 2.0, box.y + box.height / 2.0)
+    if middle.1 < F64(height) { starts.push(middle) }
+  }
+
+  var scrolls = 0, changes = 0
+  for start in starts {
+    tab.press("h")  // Any tap would now show.
+    scroll_to_top(tab)
+    before = everything(tab)
+    finger_at(tab, start, slide: -24.0)
+    (has_scrolled, has_changed) = (scrolled(tab) > 0.0, everything(tab) != before)
+    expect (start, has_scrolled and has_changed) == (start, false)
+    if has_scrolled { scrolls += 1 }
+    if has_changed { changes += 1 }
+  }
+
+  expect scrolls >= 10 and changes >= 10
+}
+
+// A browser hands such a touch to the button, but a busy one has begun to scroll by then.
+test "a touch that lands beside a pad or Teach her, where the page can scroll, plays nothing" {
+  set_time_limit(40m)
+  tab = open_phone(320, 480)
+  make_q(tab)
+  scroll_to_top(tab)
+  before = everything(tab)
+  for box in tab.bounding_boxes(css(".pad, .teach")) {
+    finger_at(tab, (box.x - 4.0, box.y + box.height / 2.0))
+    expect everything(tab) == before
   }
 }

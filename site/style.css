@@ -10,10 +10,11 @@
 
 html, body { margin: 0; background: var(--panel); }
 
-main { display: grid; grid-template: minmax(15rem, 1fr) auto / minmax(0, 1fr); height: 100dvh; color: var(--cream); background: var(--panel); }
+/* A finger can't scroll the page from the picture, so that never fills the window. */
+main { display: grid; grid-template: minmax(min(15rem, 60dvh), 1fr) auto / minmax(0, 1fr); min-height: 100dvh; color: var(--cream); background: var(--panel); }
 
 .scene { position: relative; overflow: hidden; }
-.scene canvas { position: absolute; inset: 0; width: 100%; height: 100%; touch-action: manipulation; }
+.scene canvas { position: absolute; inset: 0; width: 100%; height: 100%; }
 .scene > p {
   position: absolute;
   inset: 0.5rem auto auto 0.7rem;
@@ -21,5 +22,12 @@ main { display: grid; grid-template: minmax(15rem, 1fr) auto / minmax(0, 1fr); h
   font: italic clamp(0.7rem, 2.1vmin, 1.3rem)/1.25 var(--font-heading);
   pointer-events: none;
 }
+
+/* These act as a finger lands, before anyone can know that it will slide, so they never scroll. */
+canvas, .instant, input[type="range"] { touch-action: none; }
+
+/* This reaches as far as commands.stet's `near_miss`. */
+.instant { position: relative; }
+.instant::before { content: ""; position: absolute; inset: -2px; }
 
 .toasts { --toasts-inset: 1rem 1rem auto auto; }

@@ -86,6 +86,16 @@ pub fn teach(time: F64) {
 
 fn sound_stroke(part: Part) { speaker.play(Cue { sound: :stroke(part) }) }
 
+// A finger may miss a button by this many pixels, which is half the gap between two pads.
+const near_miss = 2.0
+
+// A browser also hands a button the touches that land farther off, where they may scroll the page.
+pub fn lands_on_button(press: PointerEvent) -> Bool {
+  press.button == 0
+    and -near_miss <= press.x <= press.width + near_miss
+    and -near_miss <= press.y <= press.height + near_miss
+}
+
 // A button clicks only when Space is let go, which is too late for a lesson. So this takes over the
 // keys that would click one, and says whether one has just landed.
 pub fn takes_as_click(press: KeyEvent) -> Bool {

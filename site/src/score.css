@@ -16,7 +16,6 @@
   font-weight: 600;
   color: var(--panel);
   background: var(--ingredient);
-  touch-action: none;
 }
 .pad :global(kbd) { color: inherit; background: none; }
 .pad:active { filter: brightness(1.3); }

@@ -26,9 +26,9 @@ view Line(part: Part) {
   <div class="line" class.out={sits_out} data-part={part.name}>
     // A tap counts when the finger lands. A click with no count comes from the keyboard.
     <button
-      class="pad"
+      class="pad instant"
       aria-label="Tap: {title(part)}"
-      on.pointerdown={if event.button == 0 { commands.tap(part, event.time_stamp) }}
+      on.pointerdown={if commands.lands_on_button(event) { commands.tap(part, event.time_stamp) }}
       on.keydown={
         if session.is_listening and commands.takes_as_click(event) {
           commands.tap(part, event.time_stamp)

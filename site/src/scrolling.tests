@@ -100,3 +100,29 @@ test "a touch that lands beside a pad or Teach her, where the page can scroll, p
     expect everything(tab) == before
   }
 }
+
+test "however small the window, a finger can scroll to every control and back, and keep Q" {
+  set_time_limit(40m)
+  (width, height) = each((320, 480), (320, 200), (568, 240), (667, 280))
+  tab = open_phone(width, height)
+  make_q(tab)
+  scroll_to_top(tab)
+  controls = css(".controls button, .controls input")
+  var unseen = List.filled_by(tab.count(controls), k => k)
+  panel_edge = (F64(width - 2), F64(height - 66))
+  for slide in [-64.0, 64.0] {
+    loop {
+      boxes = tab.bounding_boxes(controls)
+      unseen.retain(k => not is_within(boxes[k], width, height))
+      before = scrolled(tab)
+      finger_at(tab, panel_edge, slide: slide)
+      if scrolled(tab) == before { break }
+    }
+
+    expect unseen.is_empty()
+    tab.set_frame_rate(5)
+    wait(5s)
+  }
+
+  expect scrolled(tab) == 0.0 and shown(tab) == pattern_q and tab.is_disabled("Take it back")
+}

@@ -8,9 +8,9 @@ pub view Timing() {
   <div class="timing">
     // As on a pad, a press counts when it lands. A click with no count comes from a screen reader.
     <button
-      class="small teach"
+      class="small teach instant"
       class.primary={session.is_listening}
-      on.pointerdown={if event.button == 0 { commands.teach(event.time_stamp) }}
+      on.pointerdown={if commands.lands_on_button(event) { commands.teach(event.time_stamp) }}
       on.keydown={if commands.takes_as_click(event) { commands.teach(event.time_stamp) }}
       on.click={if event.click_count == 0 { commands.teach(event.time_stamp) }}
     >

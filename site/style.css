@@ -31,3 +31,10 @@ canvas, .instant, input[type="range"] { touch-action: none; }
 .instant::before { content: ""; position: absolute; inset: -2px; }
 
 .toasts { --toasts-inset: 1rem 1rem auto auto; }
+
+/* On a sideways phone the panel stands beside the picture. controls.css and score.css follow suit. */
+@media (min-width: 40rem) and (max-height: 30rem) {
+  main { grid-template: auto / minmax(0, 1fr) 23rem; }
+  .scene { position: sticky; top: 0; height: 100dvh; }
+  .toasts { --toasts-inset: 1rem auto auto 1rem; max-width: calc(100vw - 25rem); }
+}

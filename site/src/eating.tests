@@ -1,6 +1,6 @@
 // Eating a bowl on purpose, and never by accident.
 import shading { vec2 }
-import test_tabs { BrowserTab, css, wait }
+import test_tabs { BoundingBox, BrowserTab, css, wait }
 import ./looking {
   finger_at, in_window, layout_of, make_q, open_kitchen, open_phone, pattern_q, scrolled, shown,
   steps_of,
@@ -41,4 +41,63 @@ test "in a short window, a click on the middle of a bowl has her cook it again" 
   tab.pointer_down()
   tab.pointer_up()
   expect tab.count(css(".bowl")) == 1 and shown(tab) == pattern_q
+}
+
+// How far a point is from the nearest part of a box.
+fn distance(from: (F64, F64), box: BoundingBox) -> F64 {
+  across = from.0 - from.0.clamp(box.x, box.x + box.width)
+  down = from.1 - from.1.clamp(box.y, box.y + box.height)
+  (across * across + down * down).sqrt()
+}
+
+// Her chair, her board and all of her lie between these, in the room's units.
+const her_top_left = vec2(-23, -43)
+const her_bottom_right = vec2(23, 30)
+
+test "at any size, each Eat button is easy to hit, and clear of her, the pot and every bowl's middle" {
+  set_time_limit(40m)
+  tab = open_phone(390, 844)
+  ladle_six(tab)
+  for width in [320, 360, 480, 640, 700, 800, 1024, 1400] {
+    for height in [240, 360, 480, 490, 568, 660, 740, 1000] {
+      tab.resize(width, height)
+      wait(34ms)
+      (scene, picture) = (layout_of(tab), tab.bounding_box(css("canvas")))
+      pixels = picture.width / F64(scene.view.size.x)
+      (left, top) = in_window(tab, scene.room, her_top_left)
+      (right, bottom) = in_window(tab, scene.room, her_bottom_right)
+      her = BoundingBox { x: left, y: top, width: right - left, height: bottom - top }
+      pot = in_window(tab, scene.pot, vec2(0, 0))
+      (buttons, bowls) = (tab.bounding_boxes(css(".eat")), tab.bounding_boxes(css(".again")))
+
+      expect buttons.size == 6
+      for k, button in buttons {
+        is_clear = not button.overlaps(her)
+          and distance(pot, button) > F64(scene.pot.scale) * 1.1 * pixels
+          and bowls.all(bowl => {
+            middle = (bowl.x + bowl.width / 2.0, bowl.y + bowl.height / 2.0)
+            distance(middle, button) > max(bowl.width / 5.0, 10.0)
+          })
+
+        is_easy = min(button.width, button.height) > 23.9
+          and button.y + button.height <= picture.y + picture.height
+          and not buttons[..k].any(other => other.overlaps(button))
+        expect (width, height, k, is_clear, is_easy) == (width, height, k, true, true)
+      }
+    }
+  }
+}
+
+// A browser moves a finger to a button nearby, unless it knows that the picture wanted it.
+test "a finger on the edge of her that's nearest the bowls plays her, and touches no bowl" {
+  set_time_limit(40m)
+  (width, height) = each((320, 480), (360, 740), (667, 375))
+  tab = open_phone(width, height)
+  ladle_six(tab)
+  for x in -20..=20 by 8 {
+    tab.press("h")
+    finger_at(tab, in_window(tab, layout_of(tab).room, vec2(F32(x), her_bottom_right.y)))
+    expect (x, tab.count(css(".bowl")), tab.count(css(".step:checked"))) == (x, 6, 1)
+    expect tab.is_checked("Heel on step 1")
+  }
 }

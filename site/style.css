@@ -11,10 +11,15 @@
 html, body { margin: 0; background: var(--panel); }
 
 /* A finger can't scroll the page from the picture, so that never fills the window. */
-main { display: grid; grid-template: minmax(min(15rem, 60dvh), 1fr) auto / minmax(0, 1fr); min-height: 100dvh; color: var(--cream); background: var(--panel); }
+main { display: grid; grid-template: minmax(min(15rem, 75dvh), 1fr) auto / minmax(0, 1fr); min-height: 100dvh; color: var(--cream); background: var(--panel); }
 
 .scene { position: relative; overflow: hidden; }
 .scene canvas { position: absolute; inset: 0; width: 100%; height: 100%; }
+
+/* A browser hands a finger to any button nearby, unless what's under it looks pressable too. Any
+   rule for :active tells it that. */
+.scene canvas:active { outline: none; }
+
 .scene > p {
   position: absolute;
   inset: 0.5rem auto auto 0.7rem;

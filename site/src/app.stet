@@ -64,8 +64,8 @@ with Loudspeaker = WebAudio {}
 
 var screen: HTMLCanvasElement? = none
 var has_gpu: Bool? = none
-var aspect: F32 = 1.9
-live layout = Layout(@aspect)
+var picture_size = vec2(950, 500)
+live layout = Layout(@picture_size)
 
 // A browser may take its GPU away, as after a long sleep, and then have none for a while.
 task find_gpu {
@@ -91,7 +91,7 @@ task play {
     supper.pass_time(seconds)
 
     graphics.resize_to_display(canvas)
-    @aspect = F32(max(canvas.width, 1)) / F32(max(canvas.height, 1))
+    @picture_size = vec2(F32(max(canvas.client_width, 1)), F32(max(canvas.client_height, 1)))
     painter.draw(canvas, @layout, session.kitchen, supper.setting, session.delight)
   }
 }
@@ -137,6 +137,6 @@ view Page() {
     </div>
     <Controls/>
     <toasts.ToastList/>
-    <tooltips.Tooltips/>
+    <tooltips.Tooltips placement={supper.tip_placement(@layout)}/>
   </main>
 }

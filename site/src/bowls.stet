@@ -5,12 +5,10 @@ import shading {
   Camera2d, Quad, Rgb, Rgba, Vec2, abs, black, cos, mix, saturate, sin, smoothstep, srgb,
   transparent, vec2,
 }
-import ./layout { Layout, Place }
+import ./layout { Layout, Place, bowl_rim }
 import ./servings { BowlNumber, Row, Serving, bowl_count }
 import ./soup
 import ./specks { Soup, Speck }
-
-pub const rim: F32 = 1.2
 
 const portrait_pixels = 640
 const china = srgb(0xfff8ea)
@@ -116,7 +114,7 @@ fn china_at(at: Vec2, blur: F32) -> Rgba {
   pattern = min(min(dots, abs(radius - 1.18) - 0.025), min(flower, radius - 0.06))
   glazed = china.mix(glaze_red, smoothstep(blur, -blur, pattern)) * hollow(at)
   shadow = black.with_alpha(0.65 * smoothstep(1.4, 1.05, (at - vec2(0.1, 0.14)).length()))
-  shadow.mix(glazed.opaque(), smoothstep(blur, -blur, radius - rim))
+  shadow.mix(glazed.opaque(), smoothstep(blur, -blur, radius - bowl_rim))
 }
 
 fn ladle_at(at: Vec2, presence: F32) -> Rgba {

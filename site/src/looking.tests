@@ -1,6 +1,6 @@
 // Helpers for the tests that look at the picture.
 import math { tau }
-import shading { Vec2, direction, mix }
+import shading { Vec2, direction, mix, vec2 }
 import test_tabs { BoundingBox, BrowserTab, TestColor, css, open_blank_tab, wait }
 import ./layout { Layout, Place }
 
@@ -87,7 +87,9 @@ pub fn make_q(tab: BrowserTab) {
 
 pub fn layout_of(tab: BrowserTab) -> Layout { layout_in(tab.bounding_box(css("canvas"))) }
 
-fn layout_in(box: BoundingBox) -> Layout { Layout(F32(box.width / box.height)) }
+fn layout_in(box: BoundingBox) -> Layout {
+  Layout(vec2(F32(box.width.round()), F32(box.height.round())))
+}
 
 // The canvas's pixel for a point that's given in a place's own units.
 fn pixel_in(box: BoundingBox, place: Place, point: Vec2) -> (F64, F64) {

@@ -109,13 +109,21 @@ test "however small the window, a finger can scroll to every control and back, a
   scroll_to_top(tab)
   controls = css(".controls button, .controls input")
   var unseen = List.filled_by(tab.count(controls), k => k)
-  panel_edge = (F64(width - 2), F64(height - 66))
-  for slide in [-64.0, 64.0] {
+  for is_going_back in [false, true] {
     loop {
       boxes = tab.bounding_boxes(controls)
       unseen.retain(k => not is_within(boxes[k], width, height))
       before = scrolled(tab)
-      finger_at(tab, panel_edge, slide: slide)
+
+      // A finger that overlaps the picture is handed to it, and so doesn't scroll.
+      panel_top = max(tab.bounding_box(css(".controls")).y, 0.0) + 20.0
+      (from, to) = if is_going_back {
+        (panel_top, F64(height - 2))
+      } else {
+        (F64(height - 8), F64(height - 108))
+      }
+
+      finger_at(tab, (F64(width - 2), from), slide: to - from)
       if scrolled(tab) == before { break }
     }
 

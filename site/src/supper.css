@@ -3,22 +3,18 @@
 
 .eat {
   position: absolute;
-  right: -2%;
-  bottom: -2%;
-  width: 1.5rem;
-  height: 1.5rem;
+  translate: -50% -50%;
+  aspect-ratio: 1;
+  height: auto;
+  min-width: 0;
   min-height: 0;
-  padding: 0.25rem;
+  padding: 0;
+  overflow: hidden;
   border-radius: 50%;
   color: var(--cream);
   background: var(--panel);
 }
 
 @media (hover: hover) {
-  .bowl:not(:hover, :focus-within) .eat { opacity: 0; }
-}
-
-/* A phone's bowls are too small to share with a button. */
-@media (max-width: 40rem), (max-height: 30rem) {
-  .eat { right: calc(50% - 0.75rem); bottom: 92%; }
+  .bowl:not(:hover, :focus-within) .on-rim { opacity: 0; }
 }

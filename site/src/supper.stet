@@ -2,9 +2,10 @@
 import browser
 import icons { Icon }
 import storage
+import widgets/floating { Placement }
 import widgets/toasts
 import ./bowls { Ladling, Setting }
-import ./layout { Layout }
+import ./layout { Layout, bowl_rim, strip_height }
 import ./pantry
 import ./pot { Pot }
 import ./servings { BowlNumber, Row, Serving, bowl_count }
@@ -73,17 +74,30 @@ fn put_down_if_empty() {
 // A finger leaves the focus on a button too, but only the keyboard's is visible.
 fn is_focus_visible() -> Bool { document.active_element?.matches(":focus-visible") == true }
 
+// A bowl's tooltip leaves room for an Eat button that's beneath it.
+pub fn tip_placement(layout: Layout) -> Placement {
+  usual = Placement { align: :center }
+  if layout.has_strip and @admired is not none {
+    Placement { ..usual, gap: strip_height }
+  } else {
+    usual
+  }
+}
+
 pub view BowlButtons(layout: Layout) {
   for number in 0..bowl_count {
     serving = @row.value.bowls[number] else continue
     place = layout.bowl(number)
     percent = (place.origin - layout.view.top_left) / layout.view.size * 100
+    width = place.scale * bowl_rim * 2
+    button = layout.eat_button(number)
+    button_offset = (button.origin - place.origin) / width * 100
 
     <div
       class="bowl"
       style.left="{percent.x}%"
       style.top="{percent.y}%"
-      style.width="{place.scale * 2 * bowls.rim / layout.view.size.x * 100}%"
+      style.width="{width / layout.view.size.x * 100}%"
     >
       <button
         class="plain again"
@@ -98,6 +112,10 @@ pub view BowlButtons(layout: Layout) {
       ></button>
       <button
         class="eat"
+        class.on-rim={not layout.has_strip}
+        style.left="{50 + button_offset.x}%"
+        style.top="{50 + button_offset.y}%"
+        style.width="{button.scale * 2 / width * 100}%"
         aria-label="Eat bowl {number + 1}"
         data-tip="Eat it"
         on.click={eat(number)}

@@ -31,9 +31,9 @@ main { display: grid; grid-template: minmax(min(15rem, 75dvh), 1fr) auto / minma
 /* These act as a finger lands, before anyone can know that it will slide, so they never scroll. */
 canvas, .instant, input[type="range"] { touch-action: none; }
 
-/* This reaches as far as commands.stet's `near_miss`. */
+/* This reaches a pixel past commands.stet's `near_miss`, since a browser rounds its edges. */
 .instant { position: relative; }
-.instant::before { content: ""; position: absolute; inset: -2px; }
+.instant::before { content: ""; position: absolute; inset: -4px; }
 
 .toasts { --toasts-inset: 1rem 1rem auto auto; }
 

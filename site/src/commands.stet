@@ -86,8 +86,8 @@ pub fn teach(time: F64) {
 
 fn sound_stroke(part: Part) { speaker.play(Cue { sound: :stroke(part) }) }
 
-// A finger may miss a button by this many pixels, which is half the gap between two pads.
-const near_miss = 2.0
+// A finger may miss a button by this many pixels, so that one between two pads still plays.
+const near_miss = 3.0
 
 // A browser also hands a button the touches that land farther off, where they may scroll the page.
 pub fn lands_on_button(press: PointerEvent) -> Bool {

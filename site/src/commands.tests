@@ -1,6 +1,6 @@
 import shading { vec2 }
 import test_tabs { BrowserTab, css, open_tab, wait }
-import ./looking { open_kitchen, steps_of, touch_at, layout_of }
+import ./looking { open_kitchen, open_unwatched, steps_of, touch_at, layout_of }
 
 with test_tabs
 
@@ -123,4 +123,29 @@ test "holding J for a bar teaches her one step, and holding B fills one more bow
   }
 
   expect steps_of(tab, "Spoons") == [1] and tab.count(css(".bowl")) == 2
+}
+
+test "Space or Enter on a pad teaches the step where it landed, however long it's held" {
+  set_time_limit(40m)
+  key = each("space", "enter")
+  tab = open_unwatched()
+  tab.set_frame_rate(10)
+  for part in ["Spoons", "Heel", "Roll"] {
+    tab.click("Hush")
+    tab.focus("Tap: {part}")
+    wait(536ms)  // This is a quarter of a bar.
+    tab.key_down(key)
+    wait(110ms)
+    tab.key_up(key)
+    wait(426ms)
+    tab.key_down(key)
+    for _ in 0..4 {
+      wait(175ms)
+      tab.key_repeat(key)
+    }
+
+    tab.key_up(key)
+    expect (part, steps_of(tab, part)) == (part, [5, 9])
+    wait(371ms)  // This ends the bar.
+  }
 }

@@ -1,6 +1,6 @@
 import shading { vec2 }
 import test_tabs { BrowserTab, css, open_tab, wait }
-import ./looking { open_kitchen, open_unwatched, steps_of, touch_at, layout_of }
+import ./looking { open_kitchen, open_unwatched, steps_of, touch_at, layout_of, in_window }
 
 with test_tabs
 
@@ -147,5 +147,58 @@ test "Space or Enter on a pad teaches the step where it landed, however long it'
     tab.key_up(key)
     expect (part, steps_of(tab, part)) == (part, [5, 9])
     wait(371ms)  // This ends the bar.
+  }
+}
+
+type Press = key(Text) | pointer | finger
+
+// `target` has the focus for a key, and `at` is a point of it for the pointer or a finger.
+fn Press.land(self, tab: BrowserTab, target: Str, at: (F64, F64)) {
+  match self {
+    :key(key) => {
+      tab.focus(target)
+      tab.key_down(key)
+    }
+    :pointer => {
+      tab.point_at(target, at.0, at.1)
+      tab.pointer_down()
+    }
+    :finger => tab.finger_down(target, at.0, at.1)
+  }
+}
+
+fn Press.lift(self, tab: BrowserTab) {
+  match self {
+    :key(key) => tab.key_up(key)
+    :pointer => tab.pointer_up()
+    :finger => tab.finger_up()
+  }
+}
+
+test "every way of tapping counts as it lands, and holding it or letting go adds nothing" {
+  set_time_limit(40m)
+  tab = open_unwatched()
+  tab.set_frame_rate(10)
+  pad = "Tap: Heel"
+  on_pad = (10.0, 10.0)
+  on_shoe = in_window(tab, layout_of(tab).room, vec2(8, 24))
+  ways: List<(Press, Text, (F64, F64))> = [
+    (:key("f"), pad, on_pad),
+    (:key("space"), pad, on_pad),
+    (:key("enter"), pad, on_pad),
+    (:pointer, pad, on_pad),
+    (:finger, pad, on_pad),
+    (:pointer, css("canvas"), on_shoe),
+    (:finger, css("canvas"), on_shoe),
+  ]
+
+  for k, (press, target, at) in ways {
+    tab.press("h")
+    press.land(tab, target, at)
+    expect (press, steps_of(tab, "Heel")) == (press, [2 * k + 1])
+    wait(268ms)  // This is two steps.
+    if press is :key(key) { tab.key_repeat(key) }
+    press.lift(tab)
+    expect (press, steps_of(tab, "Heel")) == (press, [2 * k + 1])
   }
 }

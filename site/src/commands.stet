@@ -96,8 +96,8 @@ pub fn lands_on_button(press: PointerEvent) -> Bool {
     and -near_miss <= press.y <= press.height + near_miss
 }
 
-// A button clicks only when Space is let go, which is too late for a lesson. So this takes over the
-// keys that would click one, and says whether one has just landed.
+// A button clicks only when Space is let go, which is too late for a beat, and it clicks again as
+// Enter repeats. So this takes over both keys, and says whether one has just landed.
 pub fn takes_as_click(press: KeyEvent) -> Bool {
   if press.key is not " " | "Enter" { return false }
   press.prevent_default()

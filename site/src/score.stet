@@ -24,16 +24,12 @@ view Line(part: Part) {
   sits_out = session.sitting_out.has(part)
 
   <div class="line" class.out={sits_out} data-part={part.name}>
-    // A tap counts when the finger lands. A click with no count comes from the keyboard.
+    // A tap counts when the finger or key lands. A click with no count comes from a screen reader.
     <button
       class="pad instant"
       aria-label="Tap: {title(part)}"
       on.pointerdown={if commands.lands_on_button(event) { commands.tap(part, event.time_stamp) }}
-      on.keydown={
-        if session.is_listening and commands.takes_as_click(event) {
-          commands.tap(part, event.time_stamp)
-        }
-      }
+      on.keydown={if commands.takes_as_click(event) { commands.tap(part, event.time_stamp) }}
       on.click={if event.click_count == 0 { commands.tap(part, event.time_stamp) }}
     >
       {title(part)}

@@ -6,7 +6,7 @@ import ./session
 
 pub view Timing() {
   <div class="timing">
-    // As on a pad, a press counts when it lands. A click with no count comes from a screen reader.
+    // As on a pad, a press counts when it lands.
     <button
       class="small teach instant"
       class.primary={session.is_listening}

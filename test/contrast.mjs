@@ -49,6 +49,38 @@ async function press({ send }, key) {
   for (const type of ["keyDown", "keyUp"]) await send("Input.dispatchKeyEvent", { type, key });
 }
 
+// Every part's steps, in each state: the one that she's on, one on a beat, and one between beats.
+async function compareEveryState(tab, where) {
+  const numbers = [1, 5, 6];
+  const lookAtAll = async (part) => {
+    const pictures = [];
+    for (const number of numbers) pictures.push(await look(tab, part, number));
+    return pictures;
+  };
+
+  await press(tab, "h");
+  for (const [part, switchKey] of [["Spoons", "1"], ["Heel", "2"], ["Roll", "3"]]) {
+    const empty = await lookAtAll(part);
+    for (const number of numbers) {
+      await tab.run((label) => document.querySelector(`[aria-label="${label}"]`).click(), `${part} on step ${number}`);
+    }
+
+    const ticked = await lookAtAll(part);
+    await press(tab, switchKey);
+    const states = Object.entries({ empty, ticked, dimmed: await lookAtAll(part) });
+
+    for (const [k, [state, pictures]] of states.entries()) {
+      const [now, onBeat] = pictures;
+      expectToDiffer(`${where}: ${part}, ${state}, with her on it and not,`, now.whole, onBeat.whole);
+      for (const [otherState, others] of states.slice(0, k)) {
+        for (const [one, other] of pictures.flatMap((one) => others.map((other) => [one, other]))) {
+          expectToDiffer(`${where}: ${part}, ${state} and ${otherState},`, one.middle, other.middle);
+        }
+      }
+    }
+  }
+}
+
 for (const theme of ["light", "dark"]) {
   const media = { "forced-colors": "active", "prefers-color-scheme": theme };
 
@@ -64,4 +96,8 @@ for (const theme of ["light", "dark"]) {
     expectToDiffer(`${theme}: Heel 1, playing and sitting out,`, heelPlaying.middle, heelOut.middle);
     expectToDiffer(`${theme}: Roll 1, which she's on, and Roll 5`, now.whole, later.whole);
   });
+
+  for (const [width, height] of [[1280, 720], [740, 360]]) {
+    await withPage({ width, height, media }, (tab) => compareEveryState(tab, `${theme}, ${width} wide`));
+  }
 }

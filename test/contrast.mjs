@@ -1,5 +1,6 @@
 #!/usr/bin/env node
 // With forced colors, as a high-contrast theme sets them, the pattern can still be read.
+import assert from "node:assert/strict";
 import { withPage } from "./support/chromium.mjs";
 
 // Two pictures plainly differ if this share of their pixels have a contrast of 3 to 1 or more.
@@ -101,3 +102,20 @@ for (const theme of ["light", "dark"]) {
     await withPage({ width, height, media }, (tab) => compareEveryState(tab, `${theme}, ${width} wide`));
   }
 }
+
+// Without such a theme, the steps keep the colors of what they bring up, and have no ring.
+await withPage({ width: 1280, height: 720, media: {} }, async (tab) => {
+  await press(tab, "2");
+  const looks = await tab.run((labels) => labels.map((label) => {
+    for (const animation of document.getAnimations()) animation.finish();
+    const style = getComputedStyle(document.querySelector(`[aria-label="${label}"]`));
+    return [style.backgroundColor, style.opacity, style.scale, style.boxShadow];
+  }), ["Spoons on step 1", "Spoons on step 2", "Heel on step 5", "Roll on step 5"]);
+
+  assert.deepEqual(looks, [
+    ["rgb(255, 216, 74)", "1", "1.12", "none"],
+    ["rgba(0, 0, 0, 0)", "1", "0.86", "none"],
+    ["rgb(255, 132, 52)", "0.45", "0.86", "none"],
+    ["rgb(75, 54, 39)", "1", "0.86", "none"],
+  ]);
+});

@@ -42,6 +42,17 @@
 .line:not(.out) .step.now:checked { scale: 1.12; filter: brightness(1.3); }
 .out .step:checked { opacity: 0.45; }
 
+/* A contrast theme has too few colors, so a ticked step is full, a dimmed one is half full, and the
+   one that she's on has a ring. */
+@media (forced-colors: active) {
+  .line .step { forced-color-adjust: none; border-color: CanvasText; background: Canvas; }
+  .line .step:checked { background: CanvasText; }
+  .line.out .step:checked { background: linear-gradient(Canvas 50%, CanvasText 50%); opacity: 1; }
+  .line .step.now { border-color: CanvasText; box-shadow: 0 0 0 1px Canvas, 0 0 0 4px Highlight; }
+  .line:not(.out) .step.now:checked { scale: 0.86; filter: none; }
+  .line .step:focus-visible { outline: 2px dashed CanvasText; outline-offset: 4px; }
+}
+
 /* The label gives a finger the whole height of the line. */
 .sit-out { flex: none; display: flex; align-items: center; align-self: stretch; padding-left: 0.2rem; }
 .sit-out input { margin: 0; }

@@ -1,4 +1,5 @@
 # Reviews
+The five bugs below have all been fixed since. The owner chose to change nothing for the seven questions.
 
 ## 2027-01-08, of c470281
 One bug was found.

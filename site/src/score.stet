@@ -25,16 +25,18 @@ view Line(part: Part) {
 
   <div class="line" class.out={sits_out} data-part={part.name}>
     // A tap counts when the finger or key lands. A click with no count comes from a screen reader.
-    <button
-      class="pad instant"
-      aria-label="Tap: {title(part)}"
-      on.pointerdown={if commands.lands_on_button(event) { commands.tap(part, event.time_stamp) }}
-      on.keydown={if commands.takes_as_click(event) { commands.tap(part, event.time_stamp) }}
-      on.click={if event.click_count == 0 { commands.tap(part, event.time_stamp) }}
-    >
-      {title(part)}
-      <span class="wide-only"><KeyCaps keys={key_for(part)}/></span>
-    </button>
+    <div class="instant">
+      <button
+        class="pad"
+        aria-label="Tap: {title(part)}"
+        on.pointerdown={if commands.lands_on_button(event) { commands.tap(part, event.time_stamp) }}
+        on.keydown={if commands.takes_as_click(event) { commands.tap(part, event.time_stamp) }}
+        on.click={if event.click_count == 0 { commands.tap(part, event.time_stamp) }}
+      >
+        {title(part)}
+        <span class="wide-only"><KeyCaps keys={key_for(part)}/></span>
+      </button>
+    </div>
     for number, step in session.rhythm.steps key number {
       <input
         type="checkbox"

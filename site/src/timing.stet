@@ -7,15 +7,17 @@ import ./session
 pub view Timing() {
   <div class="timing">
     // As on a pad, a press counts when it lands.
-    <button
-      class="small teach instant"
-      class.primary={session.is_listening}
-      on.pointerdown={if commands.lands_on_button(event) { commands.teach(event.time_stamp) }}
-      on.keydown={if commands.takes_as_click(event) { commands.teach(event.time_stamp) }}
-      on.click={if event.click_count == 0 { commands.teach(event.time_stamp) }}
-    >
-      if session.is_listening { "That’s my bar" } else { "Teach her" }
-    </button>
+    <div class="instant">
+      <button
+        class="small teach"
+        class.primary={session.is_listening}
+        on.pointerdown={if commands.lands_on_button(event) { commands.teach(event.time_stamp) }}
+        on.keydown={if commands.takes_as_click(event) { commands.teach(event.time_stamp) }}
+        on.click={if event.click_count == 0 { commands.teach(event.time_stamp) }}
+      >
+        if session.is_listening { "That’s my bar" } else { "Teach her" }
+      </button>
+    </div>
     <div class="segmented" role="group" aria-label="Meter" data-tip="Steps to the bar">
       for count in step_counts {
         <button

@@ -87,9 +87,7 @@ pub fn make_q(tab: BrowserTab) {
 
 pub fn layout_of(tab: BrowserTab) -> Layout { layout_in(tab.bounding_box(css("canvas"))) }
 
-fn layout_in(box: BoundingBox) -> Layout {
-  Layout(vec2(F32(box.width.round()), F32(box.height.round())))
-}
+fn layout_in(box: BoundingBox) -> Layout { Layout(vec2(F32(box.width), F32(box.height))) }
 
 // The canvas's pixel for a point that's given in a place's own units.
 fn pixel_in(box: BoundingBox, place: Place, point: Vec2) -> (F64, F64) {

@@ -78,7 +78,7 @@ test "wherever a drag begins, it never both scrolls the page and changes anythin
     tab.press("h")  // Any tap would now show.
     scroll_to_top(tab)
     before = everything(tab)
-    finger_at(tab, start, slide: -24.0)
+    finger_at(tab, start, slide: max(-24.0, 0.0 - start.1))  // It can't leave the screen.
     (has_scrolled, has_changed) = (scrolled(tab) > 0.0, everything(tab) != before)
     expect (start, has_scrolled and has_changed) == (start, false)
     if has_scrolled { scrolls += 1 }

@@ -46,10 +46,6 @@ function expectToDiffer(what, one, other) {
   process.exitCode = 1;
 }
 
-async function press({ send }, key) {
-  for (const type of ["keyDown", "keyUp"]) await send("Input.dispatchKeyEvent", { type, key });
-}
-
 // Every part's steps, in each state: the one that she's on, one on a beat, and one between beats.
 async function compareEveryState(tab, where) {
   const numbers = [1, 5, 6];
@@ -59,7 +55,7 @@ async function compareEveryState(tab, where) {
     return pictures;
   };
 
-  await press(tab, "h");
+  await tab.press("h");
   for (const [part, switchKey] of [["Spoons", "1"], ["Heel", "2"], ["Roll", "3"]]) {
     const empty = await lookAtAll(part);
     for (const number of numbers) {
@@ -67,7 +63,7 @@ async function compareEveryState(tab, where) {
     }
 
     const ticked = await lookAtAll(part);
-    await press(tab, switchKey);
+    await tab.press(switchKey);
     const states = Object.entries({ empty, ticked, dimmed: await lookAtAll(part) });
 
     for (const [k, [state, pictures]] of states.entries()) {
@@ -87,7 +83,7 @@ for (const theme of ["light", "dark"]) {
 
   await withPage({ width: 1280, height: 720, media }, async (tab) => {
     const heelPlaying = await look(tab, "Heel", 1);
-    await press(tab, "2");
+    await tab.press("2");
     const heelOut = await look(tab, "Heel", 1);
     const [ticked, empty] = [await look(tab, "Spoons", 1), await look(tab, "Spoons", 2)];
     const heelEmpty = await look(tab, "Heel", 2);
@@ -104,8 +100,8 @@ for (const theme of ["light", "dark"]) {
 }
 
 // Without such a theme, the steps keep the colors of what they bring up, and have no ring.
-await withPage({ width: 1280, height: 720, media: {} }, async (tab) => {
-  await press(tab, "2");
+await withPage({ width: 1280, height: 720 }, async (tab) => {
+  await tab.press("2");
   const looks = await tab.run((labels) => labels.map((label) => {
     for (const animation of document.getAnimations()) animation.finish();
     const style = getComputedStyle(document.querySelector(`[aria-label="${label}"]`));

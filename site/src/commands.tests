@@ -1,6 +1,9 @@
 import shading { vec2 }
 import test_tabs { BrowserTab, css, open_tab, wait }
-import ./looking { open_kitchen, open_unwatched, steps_of, touch_at, layout_of, in_window }
+import ./looking {
+  open_kitchen, open_unwatched, steps_of, touch_at, layout_of, in_window, finger_at, open_phone,
+  shown,
+}
 
 with test_tabs
 
@@ -201,4 +204,51 @@ test "every way of tapping counts as it lands, and holding it or letting go adds
     press.lift(tab)
     expect (press, steps_of(tab, "Heel")) == (press, [2 * k + 1])
   }
+}
+
+test "a click on the scenery, or a right-click on what plays her, does nothing" {
+  set_time_limit(40m)
+  tab = open_kitchen(1280, 720)
+  tab.set_gpu_drawing(false)
+  scene = layout_of(tab)
+  (clock, night_window, cat) = (vec2(-31, -32), vec2(31, -27), vec2(29.5, 21))
+  for point in [clock, night_window, cat] { touch_at(tab, scene.room, point) }
+  touch_at(tab, scene.bowl(2), vec2(0, 0))
+  touch_at(tab, scene.pot, vec2(1.15, 1.15))  // This is the stove's corner.
+
+  (x, y) = in_window(tab, scene.pot, vec2(0, 0))
+  tab.point_at(css("canvas"), x, y)
+  for target in [css("canvas"), "Tap: Spoons", "Teach her"] { tab.right_click(target) }
+
+  expect shown(tab)
+    == "Spoons 1 3 5 7 9 11 13 15, Heel 1 5 9 13, Roll 3 7 11 15; 1.000 turns to a bar; Seed 6"
+  expect tab.is_visible("Le Reel de la soupe") and tab.is_checked("Let her cook")
+  expect tab.is_visible("Teach her")
+}
+
+// It comes with no key or pointer press, and so has a count of 0.
+fn click_as_screen_reader(tab: BrowserTab, target: Str) {
+  tab.fire_event(target, "click", detail: "0")
+}
+
+test "a screen reader's click taps a pad, and presses Teach her" {
+  set_time_limit(40m)
+  tab = open_unwatched()
+  tab.click("Hush")
+  wait(536ms)  // This is a quarter of a bar.
+  click_as_screen_reader(tab, "Tap: Heel")
+  expect shown(tab) == "Spoons, Heel 5, Roll; 1.000 turns to a bar; Seed 6"
+  click_as_screen_reader(tab, "Teach her")
+  expect tab.is_visible("That’s my bar") and tab.count(css(".step:checked")) == 0
+}
+
+test "a finger that misses a pad or Teach her by two pixels still presses it" {
+  set_time_limit(40m)
+  tab = open_phone(390, 844)
+  tab.click("Hush")
+  (pad, teach) = (tab.bounding_box("Tap: Roll"), tab.bounding_box("Teach her"))
+  finger_at(tab, (pad.x - 2.0, pad.y + pad.height / 2.0))
+  expect shown(tab) == "Spoons, Heel, Roll 1; 1.000 turns to a bar; Seed 6"
+  finger_at(tab, (teach.x - 2.0, teach.y + teach.height / 2.0))
+  expect tab.is_visible("That’s my bar")
 }

@@ -1,4 +1,7 @@
+import json
 import test_tabs { css, open_tab }
+import ./recipe { Recipe }
+import ./servings { Row, Serving }
 
 with test_tabs
 
@@ -17,4 +20,25 @@ test "each notch sets the speed that it names" {
     expect tab.name_of(notch) == label and tab.is_visible("{speed} turns to a bar")
     expect tab.texts(css(".notches [aria-pressed=true]")) == [symbol]
   }
+}
+
+test "the arrows take the flame no farther than its ends" {
+  set_time_limit(5m)
+  tab = open_tab("/")
+  for (flame, key, speed) in [("150", "up", "1.250"), ("30", "down", "0.250")] {
+    tab.type("Flame", flame)
+    tab.press(key)
+    expect tab.is_visible("{speed} turns to a bar")
+  }
+}
+
+test "the seed after 999 is 0" {
+  set_time_limit(5m)
+  var row = Row()
+  _ = row.serve(Serving { recipe: Recipe { ..tunes.all[0].recipe, seed: 999 }, marks: [] }, 0)
+  tab = open_tab("/")
+  tab.store(:local, "bowls", json.encode(row))
+  tab.click("Cook bowl 1 again")
+  tab.click("Seed 999")
+  expect tab.is_visible("Seed 0")
 }

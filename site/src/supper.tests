@@ -236,3 +236,30 @@ test "a bowl or a pattern that was saved before there was a tempo has 112" {
   tab.click(each("Cook bowl 1 again", "Take it back"))
   expect tab.value("Tempo") == "112" and tab.is_visible("Seed 41")
 }
+
+test "a bowl that's ladled long after every part has sat out cooks silence" {
+  set_time_limit(40m)
+  tab = open_unwatched()
+  tab.set_frame_rate(5)
+  for key in ["1", "2", "3"] { tab.press(key) }
+  wait(8s)
+  tab.click("Ladle a bowl")
+  expect recipe_in(tab, 1) == "A tune of your own, 1.000 turns to a bar, seed 6, tempo 112"
+  tab.click("Cook bowl 1 again")
+  expect tab.count(css(".step:checked")) == 0 and sitting_out(tab) == ""
+  expect tab.is_visible("She’s resting. Tap her a pattern.") and tab.is_disabled("Take it back")
+}
+
+test "a row that can't be read leaves the table empty, and the next save keeps its text" {
+  set_time_limit(5m)
+  tab = open_tab("/")
+  for _ in 0..2 { tab.click("Ladle a bowl") }
+  whole = tab.stored(:local, "bowls") else panic("nothing is saved")
+  cut = whole.first_bytes(whole.size - 10)
+  tab.store(:local, "bowls", cut, is_heard: false)
+  tab.reload()
+  expect tab.count(css(".bowl")) == 0 and tab.screen() == open_tab("/", browser: "new").screen()
+  tab.click("Ladle a bowl")
+  expect saved_seeds(tab) == [6, none, none, none, none, none]
+  expect tab.stored(:local, "bowls.unread") == cut
+}

@@ -1,5 +1,5 @@
 import test_tabs { BrowserTab, css, open_tab, wait }
-import ./looking { make_q, open_unwatched, pattern_q, shown }
+import ./looking { make_q, open_unwatched, pattern_q, shown, sitting_out }
 
 with test_tabs
 
@@ -150,4 +150,22 @@ test "on a phone the controls fit, and stay where they are through a lesson" {
     expect tab.bounding_boxes(controls) == boxes
     for part in ["html", ".verdict", ".teach"] { expect not tab.overflows_horizontally(css(part)) }
   }
+}
+
+test "her tune in a new meter is mine, and comes back whole as the original for the next" {
+  set_time_limit(5m)
+  tab = open_tab("/")
+  tab.press("n")
+  tab.click("12 steps")
+  tab.press("2")
+  jig = "Spoons 1 3 4 6 7 9 10 12, Heel 1 3 4 6 7 9 10 12, Roll; 1.000 turns to a bar; Seed 3"
+  expect tab.is_visible("A tune of your own") and shown(tab) == jig
+  tab.press("n")
+  expect tab.is_visible("Le Reel de la soupe") and tab.is_visible("Seed 6")
+  expect sitting_out(tab) == ""
+  tab.press("z")
+  expect meter(tab) == 12 and shown(tab) == jig
+  tab.click("16 steps")
+  expect shown(tab)
+    == "Spoons 1 4 5 8 9 12 13 16, Heel 1 4 5 8 9 12 13 16, Roll; 1.000 turns to a bar; Seed 3"
 }

@@ -35,12 +35,22 @@ function connect(browser) {
   });
 }
 
-// Calls `use` with a tab on the page. It has no WebGPU, so no time passes and she stays on step 1.
-export async function withPage({ width, height, media }, use) {
+// Without WebGPU no time passes, so she stays on step 1, and the picture is never measured.
+const withoutGpu = "delete Navigator.prototype.gpu";
+
+// A GPU that's drawn in software is slow, so this one is handed no work.
+const withIdleGpu = "GPUQueue.prototype.submit = () => {}";
+
+// Calls `use` with a tab on the page.
+export async function withPage({ width, height, media = {}, hasGpu = false }, use) {
   const server = await serve(process.env.SITE);
   const profile = fs.mkdtempSync(path.join(os.tmpdir(), "pea-soup-"));
   const flags = ["--headless", "--remote-debugging-pipe", `--user-data-dir=${profile}`];
   if (process.getuid?.() === 0) flags.push("--no-sandbox"); // Root can't have one.
+  if (hasGpu) flags.push("--enable-unsafe-webgpu", "--use-webgpu-adapter=swiftshader");
+
+  // A headless browser otherwise says that it has no mouse.
+  flags.push("--blink-settings=primaryHoverType=2,availableHoverTypes=2");
   const browser = spawn(process.env.CHROME_PATH ?? "chromium", flags, {
     stdio: ["ignore", "ignore", "ignore", "pipe", "pipe"],
   });
@@ -60,18 +70,23 @@ export async function withPage({ width, height, media }, use) {
       return answer.result.value;
     };
 
+    const until = async (condition) => {
+      while (!await run(condition)) await new Promise((resolve) => setTimeout(resolve, 50));
+    };
+
+    const press = async (key) => {
+      for (const type of ["keyDown", "keyUp"]) await send("Input.dispatchKeyEvent", { type, key });
+    };
+
     await send("Page.enable");
-    await send("Page.addScriptToEvaluateOnNewDocument", { source: "delete Navigator.prototype.gpu" });
+    await send("Page.addScriptToEvaluateOnNewDocument", { source: hasGpu ? withIdleGpu : withoutGpu });
     await send("Emulation.setDeviceMetricsOverride", { width, height, deviceScaleFactor: 3, mobile: false });
     await send("Emulation.setEmulatedMedia", {
       features: Object.entries(media).map(([name, value]) => ({ name, value })),
     });
     await send("Page.navigate", { url: `http://127.0.0.1:${server.address().port}/` });
-    while (!await run(() => document.querySelector(".step") !== null)) {
-      await new Promise((resolve) => setTimeout(resolve, 50));
-    }
-
-    await use({ send, run });
+    await until(() => document.querySelector(".step") !== null);
+    await use({ send, run, until, press });
   } finally {
     command("Browser.close");
     await exited;

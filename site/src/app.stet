@@ -6,6 +6,7 @@ import shading { vec2 }
 import widgets/shortcuts
 import widgets/toasts
 import widgets/tooltips
+import ./changes { State }
 import ./commands
 import ./controls { Controls }
 import ./frames
@@ -35,26 +36,21 @@ claim never uses session.begin_lesson except [pantry.begin_lesson]
 claim never uses session.next_tune except [pantry.next_tune]
 claim never uses session.set_meter except [pantry.set_meter]
 claim never uses session.tap except [pantry.tap]
+claim never uses session.let_her_cook except [pantry.let_her_cook]
+claim never uses State.by_hand except [session.tap, session.set_recipe, session.set_step]
 
-claim never uses session.cook_at except [
+claim never uses session.start_over except [
   pantry.cook_again,
   pantry.take_back,
   session.hush,
   session.next_tune,
 ]
 
-claim never uses session.cook except [
-  session.cook_at,
+claim never uses session.set_recipe except [
+  session.start_over,
   session.set_meter,
   session.set_flame,
   session.next_seed,
-]
-
-claim never uses session.let_her_cook except [
-  pantry.let_her_cook,
-  session.tap,
-  session.cook,
-  session.set_step,
 ]
 
 // No sound gets round the sound switch.
@@ -92,7 +88,7 @@ task play {
 
     graphics.resize_to_display(canvas)
     @picture_size = vec2(F32(max(canvas.client_width, 1)), F32(max(canvas.client_height, 1)))
-    painter.draw(canvas, @layout, session.kitchen, supper.setting, session.delight)
+    painter.draw(canvas, @layout, session.state.kitchen, supper.setting, session.delight)
   }
 }
 
@@ -108,7 +104,7 @@ view Page() {
   claim never uses Kitchen.pass_time
 
   // Nor does one swap the pot or the row of bowls for a new one.
-  claim never uses Pot.new except [session.kitchen]
+  claim never uses Pot.new except [session.state]
   claim never uses Row.new except [supper.row]
 
   var keys = shortcuts.Listener()

@@ -91,7 +91,7 @@ view Choices() {
           type="checkbox"
           role="switch"
           checked={session.is_she_cooking}
-          on.change={pantry.let_her_cook(checked)}
+          on.change={if checked { pantry.let_her_cook() } else { session.take_over() }}
         />
         "Let her cook"
       </label>

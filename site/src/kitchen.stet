@@ -54,21 +54,21 @@ pub fn Kitchen.new(recipe: Recipe) -> Kitchen {
 
 pub fn Kitchen.left_to_her() -> Kitchen {
   var kitchen = Kitchen(habits.recipe_after(0))
-  kitchen.let_her_cook(true)
+  kitchen.let_her_cook()
   kitchen
 }
 
-pub fn Kitchen.let_her_cook(edit self, is_allowed: Bool) {
-  if is_allowed {
-    @tempo = her_tempo
-    @bring_all_back()
-  }
-
-  @ticks_alone = if is_allowed { 0 } else { none }
+pub fn Kitchen.let_her_cook(edit self) {
+  @tempo = her_tempo
+  @bring_all_back()
+  @ticks_alone = 0
 }
 
+// She stops cooking by herself, and keeps to whatever recipe she has.
+pub fn Kitchen.take_over(edit self) { @ticks_alone = none }
+
 pub fn Kitchen.set_tempo(edit self, tempo: Tempo) {
-  @ticks_alone = none
+  @take_over()
   @tempo = tempo
 }
 
@@ -83,7 +83,7 @@ pub spec fn Kitchen.switches(self, next: Kitchen, part: Part) -> Bool {
 pub fn Kitchen.switch_part(edit self, part: Part) {
   claim (old self).switches(self, part)
 
-  @ticks_alone = none
+  @take_over()
   @sitting_out.set(part, not @sitting_out.has(part))
 }
 
@@ -124,15 +124,6 @@ pub spec fn Kitchen.comes_to(self, later: Kitchen, ticks: Int) -> Bool {
 pub spec fn Kitchen.is_like(self, other: Kitchen) -> Bool {
   (@pot == other.pot and @recipe == other.recipe)
     and (@sitting_out == other.sitting_out and @ticks_alone == other.ticks_alone)
-}
-
-// A person gives her this recipe and tempo, which touches nothing that's in the pot.
-pub spec fn Kitchen.turns_to_both(self, next: Kitchen, recipe: Recipe, tempo: Tempo) -> Bool {
-  next.pot == @pot and next.recipe == recipe and next.tempo == tempo and next.ticks_alone is none
-}
-
-pub spec fn Kitchen.turns_to(self, next: Kitchen, recipe: Recipe) -> Bool {
-  @turns_to_both(next, recipe, @tempo)
 }
 
 // No part that sits out has a mark from the last so many ticks.
@@ -248,7 +239,7 @@ pub spec fn Kitchen.answers(self, part: Part, offset: Offset) -> Bool {
 pub fn Kitchen.tap(edit self, part: Part, offset: Offset = 0) -> Bool {
   claim (old self).learns(self, part, offset) and (old self).brings_back(self, part)
   claim result == (old self).answers(part, offset)
-  claim if result { pot.is_knocked(old @pot, @pot, part, @recipe) } else { @pot == old @pot }
+  claim (old self).strikes_if(result, self, part)
   claim @ticks_alone == old @ticks_alone and @flowed == old @flowed and @ticks == old @ticks
   claim @tempo == old @tempo
   claim every other: Part {
@@ -276,11 +267,16 @@ pub spec fn Kitchen.is_striking(self, part: Part) -> Bool {
   @pot.marks.any(mark => mark.beat.voice == part and mark.age == 0)
 }
 
+// The pot gains one mark of this part if she `has_struck`, and is otherwise as it was.
+pub spec fn Kitchen.strikes_if(self, has_struck: Bool, next: Kitchen, part: Part) -> Bool {
+  if has_struck { pot.is_knocked(@pot, next.pot, part, next.recipe) } else { next.pot == @pot }
+}
+
 // She plays a stroke there and then, unless this tick has one already. Returns whether she did.
 // Either way, the part is back.
 pub fn Kitchen.strike(edit self, part: Part) -> Bool {
   claim result == not (old self).is_striking(part) and (old self).brings_back(self, part)
-  claim if result { pot.is_knocked(old @pot, @pot, part, @recipe) } else { @pot == old @pot }
+  claim (old self).strikes_if(result, self, part)
   claim identical(self, Kitchen {
     ..old self,
     pot: @pot,

@@ -23,12 +23,12 @@ task set_aside_on_leaving {
 }
 
 fn set_aside() {
-  spec had = old session.kitchen.recipe
+  spec had = old session.state.kitchen.recipe
   claim (save called) == is_mine(had.rhythm, old supper.setting.row)
-  claim before save(recipe, tempo) { recipe == had and tempo == old session.kitchen.tempo }
+  claim before save(recipe, tempo) { recipe == had and tempo == old session.state.kitchen.tempo }
 
-  if is_mine(session.kitchen.recipe.rhythm, supper.setting.row) {
-    save(session.kitchen.recipe, session.kitchen.tempo)
+  if is_mine(session.state.kitchen.recipe.rhythm, supper.setting.row) {
+    save(session.state.kitchen.recipe, session.state.kitchen.tempo)
   }
 }
 
@@ -41,15 +41,15 @@ pub fn take_back() {
   claim never uses session.pass_time
 
   if @is_empty { return }
-  (present, present_tempo, row) = (session.kitchen.recipe, session.tempo, supper.setting.row)
+  (present, present_tempo, row) = (session.state.kitchen.recipe, session.tempo, supper.setting.row)
   (recipe, tempo) = @saved.change(it => it.take_back(present, present_tempo, row)) else return
   @has_taken_back = true
-  session.cook_at(recipe, tempo)
+  session.start_over(recipe, tempo)
 }
 
 pub fn cook_again(recipe: Recipe, tempo: Tempo) {
   set_aside()
-  session.cook_at(recipe, tempo)
+  session.start_over(recipe, tempo)
 }
 
 pub fn hush() {
@@ -69,19 +69,19 @@ pub fn next_tune() {
 
 pub fn set_meter(count: StepCount) {
   if count == session.rhythm.steps.size { return }
-  if session.original is none { set_aside() }
+  if session.state.original is none { set_aside() }
   session.set_meter(count)
 }
 
-pub fn let_her_cook(is_allowed: Bool) {
-  if is_allowed { set_aside() }
-  session.let_her_cook(is_allowed)
+pub fn let_her_cook() {
+  set_aside()
+  session.let_her_cook()
 }
 
 // Returns whether she struck at once.
 pub fn tap(part: Part, time: Int, offset: Offset) -> Bool {
   is_first_since_taking_back = replace(edit @has_taken_back, false)
   if session.is_listening { return session.hear(part, time) }
-  if is_first_since_taking_back or session.kitchen.has_paused(offset) { set_aside() }
+  if is_first_since_taking_back or session.state.kitchen.has_paused(offset) { set_aside() }
   session.tap(part, offset)
 }

@@ -1,10 +1,12 @@
 // The page's state, and all that a person can do to it. Sounds are left to the callers, since a
 // proof knows nothing of a var after a call to the browser.
+//
+// A control's first claim lists all that it may change, in the words of changes.stet.
 import shading { saturate }
 import ./bloom
+import ./changes { State, changes_only, starts_over, takes_over }
 import ./kitchen { Kitchen, Offset }
 import ./lesson { Lesson, Tap, keeps_up, longest_bar }
-import ./pot { is_knocked }
 import ./recipe { Recipe, highest_flame, lowest_flame, seed_count }
 import ./rhythm {
   Part, Parts, Rhythm, StepCount, Tempo, her_tempo, is_moved, is_set, ticks_per_bar,
@@ -12,35 +14,29 @@ import ./rhythm {
 import ./sounds { Cue }
 import ./tunes
 
-pub var kitchen = Kitchen.left_to_her()
+pub var state = State { kitchen: Kitchen.left_to_her() }
 
-// The rhythm as it was before a run of new meters, until something else changes it.
-pub var original: Rhythm? = none
-
-// It's none unless she's listening for a bar. Until she has learned one, she has no pattern.
-pub var listening: Lesson? = none
-
-tested claim @listening is none
+tested claim @state.lesson is none
   or (@rhythm.is_silent() and not @is_she_cooking and @sitting_out == Parts {})
 
 // Her face follows the flower, from 0.0 to 1.0, over half a second.
 pub var delight: F32 = 1
 
 // The kitchen changes at every frame, so the controls follow these instead.
-pub live flame = @kitchen.recipe.flame
-pub live speed = @kitchen.recipe.speed()
-pub live seed = @kitchen.recipe.seed
-pub live tempo = @kitchen.tempo
-pub live rhythm = @kitchen.recipe.rhythm
-pub live sitting_out = @kitchen.sitting_out
-pub live step_now = @kitchen.pot.tick % ticks_per_bar / @rhythm.ticks_per_step()
-pub live verdict = bloom.judge(@kitchen.pot, @kitchen.played())
+pub live flame = @state.kitchen.recipe.flame
+pub live speed = @state.kitchen.recipe.speed()
+pub live seed = @state.kitchen.recipe.seed
+pub live tempo = @state.kitchen.tempo
+pub live rhythm = @state.kitchen.recipe.rhythm
+pub live sitting_out = @state.kitchen.sitting_out
+pub live step_now = @state.kitchen.pot.tick % ticks_per_bar / @rhythm.ticks_per_step()
+pub live verdict = bloom.judge(@state.kitchen.pot, @state.kitchen.played())
 pub live is_in_flower = @verdict is :rosette(_)
-pub live is_she_cooking = @kitchen.ticks_alone is not none
-pub live is_listening = @listening is not none
-pub live status: Text = @listening?.describe() else @verdict.describe()
+pub live is_she_cooking = @state.kitchen.ticks_alone is not none
+pub live is_listening = @state.lesson is not none
+pub live status: Text = @state.lesson?.describe() else @verdict.describe()
 
-live bar_start = @listening?.taps.first()?.time
+live bar_start = @state.lesson?.taps.first()?.time
 
 // This only tells the person. Which taps count is decided by when they landed.
 task notice_a_long_bar {
@@ -48,267 +44,198 @@ task notice_a_long_bar {
   restart on @bar_start
 
   await sleep(Duration.from_ms(longest_bar))
-  if edit @listening is some(heard) { heard.has_missed = true }
+  if edit @state.lesson is some(heard) { heard.has_missed = true }
 }
 
 // Returns the sounds that she has made meanwhile.
 pub fn pass_time(seconds: F64) -> List<Cue> {
-  claim any ticks: Int { (old @kitchen).comes_to(@kitchen, ticks) }
-  claim @kitchen.tempo == old @kitchen.tempo
-  claim @kitchen.sitting_out == old @kitchen.sitting_out
+  claim any ticks: Int { (old @state.kitchen).comes_to(@state.kitchen, ticks) }
+  claim @state.tempo() == old @state.tempo()
+  claim @state.sitting_out() == old @state.sitting_out()
 
   // A part that sits out makes no sound, and loses none of its steps.
   claim every part: Part {
-    if @kitchen.sitting_out.has(part) {
-      result.all(cue => cue.sound != :stroke(part)) and @kitchen.recipe == old @kitchen.recipe
+    if @state.sitting_out().has(part) {
+      result.all(cue => cue.sound != :stroke(part))
+        and @state.kitchen.recipe == old @state.kitchen.recipe
     }
   }
 
-  ticks = @kitchen.pass_time(seconds)
+  ticks = @state.kitchen.pass_time(seconds)
   @delight = saturate(@delight + F32(seconds) * (if @is_in_flower { 2 } else { -2 }))
-  sounds.cues(@kitchen.pot, ticks, @kitchen.tempo, @is_in_flower)
+  sounds.cues(@state.kitchen.pot, ticks, @state.kitchen.tempo, @is_in_flower)
 }
 
-pub fn let_her_cook(is_allowed: Bool) {
-  claim @kitchen.pot == old @kitchen.pot and @kitchen.recipe == old @kitchen.recipe
-  claim (@kitchen.ticks_alone is not none) == is_allowed
-  claim @kitchen.tempo == if is_allowed { her_tempo } else { old @kitchen.tempo }
-  claim @original == if is_allowed { none } else { old @original }
-  claim @listening == if is_allowed { none } else { old @listening }
-  claim @kitchen.sitting_out == if is_allowed { Parts {} } else { old @kitchen.sitting_out }
+// ## Who is cooking
 
-  if is_allowed {
-    @original = none
-    @listening = none
-  }
+pub fn let_her_cook() {
+  claim changes_only([:who_cooks, :tempo, :sitting_out, :lesson, :original], old @state, @state)
+  claim @state.kitchen.ticks_alone is not none and @state.tempo() == her_tempo
+  claim @state.sitting_out() == Parts {} and @state.lesson is none and @state.original is none
 
-  @kitchen.let_her_cook(is_allowed)
+  @state.original = none
+  @state.lesson = none
+  @state.kitchen.let_her_cook()
 }
 
-spec fn original_left(kept: Rhythm?, before: Kitchen, after: Kitchen) -> Rhythm? {
-  if after.recipe.rhythm == before.recipe.rhythm { kept } else { none }
+pub fn take_over() {
+  claim takes_over([], old @state, @state)
+
+  @state.kitchen.take_over()
 }
 
-fn forget_original_if_changed(before: Rhythm) {
-  if @kitchen.recipe.rhythm != before { @original = none }
+// ## Adjusting what she plays
+
+pub fn set_recipe(recipe: Recipe) {
+  claim takes_over([:rhythm, :flame, :seed], old @state, @state)
+  claim @state.kitchen.recipe == recipe
+
+  @state.by_hand((edit it) => { it.recipe = recipe })
 }
 
 // Returns whether she struck at once.
 pub fn tap(part: Part, offset: Offset) -> Bool {
-  claim (old @kitchen).learns(@kitchen, part, offset)
-  claim (old @kitchen).brings_back(@kitchen, part)
-  claim result == (old @kitchen).answers(part, offset)
-  claim if result {
-    is_knocked(old @kitchen.pot, @kitchen.pot, part, @kitchen.recipe)
-  } else {
-    @kitchen.pot == old @kitchen.pot
-  }
+  claim takes_over([:rhythm, :sitting_out, :pot], old @state, @state)
+  claim (old @state.kitchen).learns(@state.kitchen, part, offset)
+  claim @state.rhythm().steps.any(step => step.has(part))
+  claim (old @state.kitchen).brings_back(@state.kitchen, part)
+  claim result == (old @state.kitchen).answers(part, offset)
+  claim (old @state.kitchen).strikes_if(result, @state.kitchen, part)
 
-  claim @kitchen.recipe == Recipe { ..old @kitchen.recipe, rhythm: @kitchen.recipe.rhythm }
-  claim @kitchen.recipe.rhythm.steps.any(step => step.has(part)) and @kitchen.ticks_alone is none
-  claim @kitchen.tempo == old @kitchen.tempo
-  claim @original == original_left(old @original, old @kitchen, @kitchen)
+  @state.by_hand((edit it) => it.tap(part, offset: offset))
+}
 
-  before = @rhythm
-  let_her_cook(false)
-  has_struck = @kitchen.tap(part, offset: offset)
-  forget_original_if_changed(before)
-  has_struck
+pub fn set_step(number: Int, part: Part, is_played: Bool) {
+  claim takes_over([:rhythm, :lesson], old @state, @state)
+  claim is_set(old @state.rhythm(), @state.rhythm(), number, part, is_played)
+  claim @state.lesson is none
+
+  @state.lesson = none
+  @state.by_hand((edit it) => it.recipe.rhythm.set(number, part, is_played))
+}
+
+pub fn set_meter(count: StepCount) {
+  spec source = old @state.original else old @state.rhythm()
+  claim takes_over([:rhythm, :original], old @state, @state)
+  claim @state.step_count() == count and is_moved(source, @state.rhythm())
+  claim @state.original == source
+  claim if count == source.steps.size { @state.rhythm() == source }
+
+  first = @state.original else @rhythm
+  set_recipe(Recipe { ..@state.kitchen.recipe, rhythm: first.in_meter(count) })
+  @state.original = first
+}
+
+pub fn set_flame(wanted: Int) {
+  claim takes_over([:flame], old @state, @state)
+  claim if lowest_flame <= wanted <= highest_flame { @state.flame() == wanted }
+  claim if wanted < lowest_flame { @state.flame() == lowest_flame }
+  claim if wanted > highest_flame { @state.flame() == highest_flame }
+
+  set_recipe(Recipe { ..@state.kitchen.recipe, flame: wanted.clamp(lowest_flame, highest_flame) })
+}
+
+pub fn next_seed() {
+  claim takes_over([:seed], old @state, @state)
+  claim @state.seed() != old @state.seed() and @state.seed() == (old @state.seed() + 1) % seed_count
+
+  set_recipe(Recipe { ..@state.kitchen.recipe, seed: (@seed + 1) % seed_count })
+}
+
+pub fn set_tempo(wanted: Tempo) {
+  claim takes_over([:tempo], old @state, @state)
+  claim @state.tempo() == wanted
+
+  @state.kitchen.set_tempo(wanted)
 }
 
 // Sits a part out, or brings it back. In a lesson it does nothing.
 pub fn switch_part(part: Part) {
-  claim if old @listening is none {
-    (old @kitchen).switches(@kitchen, part)
+  claim changes_only([:sitting_out, :who_cooks], old @state, @state)
+  claim if @state.lesson is none {
+    (old @state.kitchen).switches(@state.kitchen, part)
   } else {
-    identical(@kitchen, old @kitchen)
+    identical(@state.kitchen, old @state.kitchen)
   }
 
-  claim @original == old @original and @listening == old @listening
-
-  if @listening is none { @kitchen.switch_part(part) }
+  if not @is_listening { @state.kitchen.switch_part(part) }
 }
 
-pub fn cook(recipe: Recipe) {
-  claim (old @kitchen).turns_to(@kitchen, recipe) and @listening == old @listening
-  claim @original == original_left(old @original, old @kitchen, @kitchen)
-  claim @kitchen.sitting_out == old @kitchen.sitting_out
+// ## Starting over
 
-  before = @rhythm
-  let_her_cook(false)
-  @kitchen.recipe = recipe
-  forget_original_if_changed(before)
-}
+// Ends any lesson, brings every part back, and gives her this recipe and tempo.
+pub fn start_over(recipe: Recipe, wanted: Tempo) {
+  claim starts_over([:rhythm, :flame, :seed, :tempo], old @state, @state)
+  claim @state.kitchen.recipe == recipe and @state.tempo() == wanted
 
-pub fn cook_at(recipe: Recipe, wanted: Tempo) {
-  claim (old @kitchen).turns_to_both(@kitchen, recipe, wanted) and @listening is none
-  claim @original == original_left(old @original, old @kitchen, @kitchen)
-  claim @kitchen.sitting_out == Parts {}
-
-  @listening = none
-  @kitchen.bring_all_back()
-  cook(recipe)
+  @state.lesson = none
+  @state.kitchen.bring_all_back()
+  set_recipe(recipe)
   set_tempo(wanted)
 }
 
-pub fn set_step(number: Int, part: Part, is_played: Bool) {
-  claim (old @kitchen).turns_to(@kitchen, Recipe {
-    ..old @kitchen.recipe,
-    rhythm: @kitchen.recipe.rhythm,
-  })
-
-  claim is_set(old @kitchen.recipe.rhythm, @kitchen.recipe.rhythm, number, part, is_played)
-  claim @original == original_left(old @original, old @kitchen, @kitchen)
-  claim @listening is none
-  claim @kitchen.sitting_out == old @kitchen.sitting_out
-
-  before = @rhythm
-  @listening = none
-  let_her_cook(false)
-  @kitchen.recipe.rhythm.set(number, part, is_played)
-  forget_original_if_changed(before)
-}
-
 pub fn hush() {
-  claim (old @kitchen).turns_to(@kitchen, Recipe {
-    ..old @kitchen.recipe,
-    rhythm: @kitchen.recipe.rhythm,
-  })
+  claim starts_over([:rhythm], old @state, @state)
+  claim @state.rhythm().is_silent() and @state.step_count() == old @state.step_count()
 
-  claim @kitchen.recipe.rhythm.is_silent()
-  claim @kitchen.recipe.rhythm.steps.size == old @kitchen.recipe.rhythm.steps.size
-  claim @original == original_left(old @original, old @kitchen, @kitchen)
-  claim @listening is none
-  claim @kitchen.sitting_out == Parts {}
-
-  cook_at(Recipe { ..@kitchen.recipe, rhythm: Rhythm.silence(@rhythm.steps.size) }, @tempo)
-}
-
-pub fn set_meter(count: StepCount) {
-  spec source = old @original else old @kitchen.recipe.rhythm
-  claim (old @kitchen).turns_to(@kitchen, Recipe {
-    ..old @kitchen.recipe,
-    rhythm: @kitchen.recipe.rhythm,
-  })
-
-  claim @kitchen.recipe.rhythm.steps.size == count
-    and is_moved(source, @kitchen.recipe.rhythm)
-    and @original == source
-  claim if count == source.steps.size { @kitchen.recipe.rhythm == source }
-  claim @listening == old @listening
-  claim @kitchen.sitting_out == old @kitchen.sitting_out
-
-  first = @original else @rhythm
-  cook(Recipe { ..@kitchen.recipe, rhythm: first.in_meter(count) })
-  @original = first
-}
-
-pub fn set_flame(wanted: Int) {
-  claim (old @kitchen).turns_to(@kitchen, Recipe {
-    ..old @kitchen.recipe,
-    flame: @kitchen.recipe.flame,
-  })
-
-  claim if lowest_flame <= wanted <= highest_flame { @kitchen.recipe.flame == wanted }
-  claim if wanted < lowest_flame { @kitchen.recipe.flame == lowest_flame }
-  claim if wanted > highest_flame { @kitchen.recipe.flame == highest_flame }
-  claim @original == old @original and @listening == old @listening
-  claim @kitchen.sitting_out == old @kitchen.sitting_out
-
-  cook(Recipe { ..@kitchen.recipe, flame: wanted.clamp(lowest_flame, highest_flame) })
-}
-
-pub fn set_tempo(wanted: Tempo) {
-  claim (old @kitchen).turns_to_both(@kitchen, old @kitchen.recipe, wanted)
-  claim @original == old @original and @listening == old @listening
-  claim @kitchen.sitting_out == old @kitchen.sitting_out
-
-  @kitchen.set_tempo(wanted)
-}
-
-pub fn next_seed() {
-  claim (old @kitchen).turns_to(@kitchen, Recipe {
-    ..old @kitchen.recipe,
-    seed: @kitchen.recipe.seed,
-  })
-
-  claim @kitchen.recipe.seed != old @kitchen.recipe.seed
-  claim @kitchen.recipe.seed == (old @kitchen.recipe.seed + 1) % seed_count
-  claim @original == old @original and @listening == old @listening
-  claim @kitchen.sitting_out == old @kitchen.sitting_out
-
-  cook(Recipe { ..@kitchen.recipe, seed: (@seed + 1) % seed_count })
+  start_over(Recipe { ..@state.kitchen.recipe, rhythm: Rhythm.silence(@rhythm.steps.size) }, @tempo)
 }
 
 pub fn next_tune() {
-  claim (old @kitchen).turns_to(@kitchen, Recipe {
-    ..tunes.after(old @kitchen.recipe.rhythm),
-    flame: old @kitchen.recipe.flame,
-  })
+  spec tune = tunes.after(old @state.rhythm())
+  claim starts_over([:rhythm, :seed], old @state, @state)
+  claim @state.rhythm() == tune.rhythm and @state.seed() == tune.seed
 
-  claim @original == original_left(old @original, old @kitchen, @kitchen)
-  claim @listening is none
-  claim @kitchen.sitting_out == Parts {}
-
-  cook_at(Recipe { ..tunes.after(@rhythm), flame: @flame }, @tempo)
+  start_over(Recipe { ..tunes.after(@rhythm), flame: @flame }, @tempo)
 }
 
-pub fn begin_lesson() {
-  claim (old @kitchen).turns_to(@kitchen, Recipe {
-    ..old @kitchen.recipe,
-    rhythm: @kitchen.recipe.rhythm,
-  })
+// ## A lesson
 
-  claim @kitchen.recipe.rhythm.is_silent()
-    and @kitchen.recipe.rhythm.steps.size == old @kitchen.recipe.rhythm.steps.size
-  claim @listening == Lesson {}
-  claim @kitchen.sitting_out == Parts {}
+pub fn begin_lesson() {
+  claim takes_over([:rhythm, :sitting_out, :lesson], old @state, @state)
+  claim @state.rhythm().is_silent() and @state.step_count() == old @state.step_count()
+  claim @state.lesson == Lesson {} and @state.sitting_out() == Parts {}
 
   hush()
-  @listening = Lesson {}
+  @state.lesson = Lesson {}
 }
 
 // A tap in a lesson. Returns whether she struck at once.
 pub fn hear(part: Part, time: Int) -> Bool {
-  claim result == not (old @kitchen).is_striking(part)
-    and (old @kitchen).brings_back(@kitchen, part)
-  claim if result {
-    is_knocked(old @kitchen.pot, @kitchen.pot, part, @kitchen.recipe)
-  } else {
-    @kitchen.pot == old @kitchen.pot
-  }
-
-  claim @kitchen.recipe == old @kitchen.recipe and @kitchen.tempo == old @kitchen.tempo
-  claim old @listening is some(before)
-    and @listening is some(after)
+  claim changes_only([:lesson, :sitting_out, :pot], old @state, @state)
+  claim (old @state.kitchen).brings_back(@state.kitchen, part)
+  claim result == not (old @state.kitchen).is_striking(part)
+  claim (old @state.kitchen).strikes_if(result, @state.kitchen, part)
+  claim old @state.lesson is some(before)
+    and @state.lesson is some(after)
     and after.taps
       == (if before.length_at(time) is none { [] } else { before.taps }) + [Tap { part, time }]
 
-  edit heard = @listening else panic("she isn't listening")
+  edit heard = @state.lesson else panic("she isn't listening")
   heard.hear(Tap { part, time })
-  @kitchen.strike(part)
+  @state.kitchen.strike(part)
 }
 
 // The press that ends a bar, so many `seconds` after the latest frame. Returns the parts that she
 // struck.
 pub fn end_bar(time: Int, seconds: F64) -> List<Part> {
-  claim old @listening is some(before)
-    and match before.outcome(time, old @kitchen.recipe.rhythm.steps.size) {
-      :no_bar => @listening is none and identical(@kitchen, old @kitchen)
-      :too_short => @listening == Lesson { has_missed: true } and identical(@kitchen, old @kitchen)
-      :learned(bar) => @listening is none
-        and (old @kitchen).comes_in(@kitchen, bar, result)
-        and keeps_up(@kitchen.recipe.rhythm, before.taps, time)
-        and @original is none
-    }
+  claim old @state.lesson is some(before) and match before.outcome(time, old @state.step_count()) {
+    :no_bar => @state.lesson is none and identical(@state.kitchen, old @state.kitchen)
+    :too_short =>
+      @state.lesson == Lesson { has_missed: true } and identical(@state.kitchen, old @state.kitchen)
+    :learned(bar) => @state.lesson is none
+      and (old @state.kitchen).comes_in(@state.kitchen, bar, result)
+      and keeps_up(@state.rhythm(), before.taps, time)
+      and @state.original is none
+  }
 
-  heard = @listening.take() else panic("she isn't listening")
+  heard = @state.lesson.take() else panic("she isn't listening")
   match heard.outcome(time, @rhythm.steps.size) {
     :no_bar => {}
-    :too_short => @listening = Lesson { has_missed: true }
+    :too_short => @state.lesson = Lesson { has_missed: true }
     :learned(bar) => {
-      @original = none
-      return @kitchen.come_in(bar, seconds)
+      @state.original = none
+      return @state.kitchen.come_in(bar, seconds)
     }
   }
 

@@ -36,7 +36,7 @@ pub fn ladle() {
   claim never uses Pot.knock
   claim never uses session.pass_time
 
-  serving = Serving(session.kitchen.pot, session.kitchen.played(), session.tempo)
+  serving = Serving(session.state.kitchen.pot, session.state.kitchen.played(), session.tempo)
   if not serve(serving) { toasts.show(no_room) }
 }
 

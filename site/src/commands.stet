@@ -74,7 +74,7 @@ pub fn run(chosen: Action, press: KeyEvent) {
 }
 
 pub fn tap(part: Part, time: F64) {
-  offset = session.state.kitchen.ticks_after(frames.seconds_after_latest(time))
+  offset = session.state.kitchen.offset_of(frames.seconds_after_latest(time))
   if pantry.tap(part, frames.whole_milliseconds(time), offset) { sound_stroke(part) }
 }
 

@@ -1,42 +1,34 @@
 // The recipe that she's playing and the pot that she's playing it to, as time passes.
+import ./frame_clock { FrameClock, Offset }
 import ./habits
 import ./lesson { Bar }
 import ./pot { Pot, follows }
 import ./puffs { Flowed }
 import ./recipe { Recipe, ticks_per_phrase }
-import ./rhythm { Part, Parts, Tempo, Voice, fastest_tempo, her_tempo, parts, ticks_per_bar }
+import ./rhythm { Part, Parts, Tempo, Voice, her_tempo, parts, ticks_per_bar }
 import ./specks { Soup }
 
 // A pause of a bar and a half ends a tapped pattern.
-const lesson_pause = ticks_per_bar * 3 / 2
+const long_pause = ticks_per_bar * 3 / 2
 
 // Sound and pictures reach a person a little late, so their taps come this many ticks late too.
 const tap_lag = 2
 
-// The pot stands still between frames, so a tap may come so many ticks after its time, or before.
-pub type Offset = Int where -fastest_tempo <= it <= fastest_tempo
-
-// `spare` is the part of a tick that has passed since the last whole one. It only smooths the
-// picture, so the marks don't depend on the frame rate. `ticks_alone` is how long she has been
-// cooking by herself, and is none once a person has taken over.
 pub type Kitchen {
   pub recipe: Recipe,
   // She skips these parts, though the recipe keeps all of their steps.
   pub readonly sitting_out: Parts = Parts {},
   // It only says how soon each tick comes, so it's no part of a recipe.
   pub readonly tempo: Tempo = her_tempo,
-  pub readonly pot: Pot,
-  flowed: Flowed = 0,
-  pub readonly spare: F64 = 0.0,
-  // The seconds after the latest frame that don't count, since her phrase began again meanwhile.
-  waiting: F64 = 0.0,
-  ticks: Int = 0,
-  seconds: F64 = 0.0,
-  // How many ticks passed in the latest frame that had any.
-  frame_ticks: Size = 0,
+  // How long she has been cooking by herself. It's none once a person has taken over.
   pub readonly ticks_alone: Int? = none,
+  pub readonly pot: Pot,
+  // How far the broth has gone round, which says which specks are passing the spot.
+  flowed: Flowed = 0,
+  pub readonly clock: FrameClock = FrameClock(),
+  // When each part was last tapped, by the clock's `ticks`. One that never was has no entry.
+  tapped_at: Map<Part, Int> = Map(),
   pub readonly is_on_left_foot: Bool = false,
-  last_taps: Map<Part, Int> = Map(),
 }
   // Her own cooking is at her own tempo, and has every part.
   claim @ticks_alone is none or (@tempo == her_tempo and @sitting_out == Parts {})
@@ -48,7 +40,7 @@ pub fn Kitchen.new(recipe: Recipe) -> Kitchen {
   var kitchen = Kitchen.empty(recipe)
   phrases = pot.journey.ceil_div(recipe.flame * ticks_per_phrase)
   for _ in 0..phrases * ticks_per_phrase { kitchen.tick() }
-  kitchen.seconds = F64(kitchen.ticks) / F64(her_tempo)
+  kitchen.clock.catch_up(her_tempo)
   kitchen
 }
 
@@ -136,41 +128,37 @@ pub spec fn Kitchen.keeps_out_for(self, ticks: Int) -> Bool {
 
 // Returns how many ticks have passed.
 pub fn Kitchen.pass_time(edit self, seconds: F64) -> Int {
-  claim (old self).comes_to(self, result) and @frame_ticks >= result
-  claim @ticks == old @ticks + result and identical(@last_taps, old @last_taps)
+  claim (old self).comes_to(self, result) and @clock.frame_ticks >= result
+  claim @clock.ticks == old @clock.ticks + result and identical(@tapped_at, old @tapped_at)
   claim @tempo == old @tempo and @sitting_out == old @sitting_out
   claim @keeps_out_for(result)
 
   // However long a part sits out, it loses none of its steps.
   claim @sitting_out == Parts {} or @recipe == old @recipe
 
-  before = @ticks
-  @seconds += seconds
-  @spare += max(seconds - @waiting, 0.0) * F64(@tempo)
-  @waiting = max(@waiting - seconds, 0.0)
-  while @spare >= 1.0 {
+  due = @clock.begin_frame(seconds, @tempo)
+  for done in 0..due {
     // Only the ticks so far have changed the pot or the recipe.
-    invariant (old self).comes_to(self, @ticks - before)
-    invariant @keeps_out_for(@ticks - before)
+    invariant (old self).comes_to(self, done) and @clock.ticks == old @clock.ticks + done
+    invariant @keeps_out_for(done)
 
     @tick()
-    @spare -= 1.0
   }
 
-  if @ticks > before { @frame_ticks = @ticks - before }
-  @ticks - before
+  due
 }
 
 // Whether she has played this voice since the frame before, even in answer to a tap.
 pub fn Kitchen.has_just_played(self, voice: Voice) -> Bool {
-  claim result == @pot.marks.any(mark => mark.beat.voice == voice and mark.age <= @frame_ticks)
+  claim result
+    == @pot.marks.any(mark => mark.beat.voice == voice and mark.age <= @clock.frame_ticks)
 
-  @pot.ticks_since(voice) is some(ago) and ago <= @frame_ticks
+  @pot.ticks_since(voice) is some(ago) and ago <= @clock.frame_ticks
 }
 
 pub fn Kitchen.tick(edit self) {
   claim (old self).ticks_to(self)
-  claim @ticks == old @ticks + 1 and identical(@last_taps, old @last_taps)
+  claim @clock.ticks == old @clock.ticks + 1 and identical(@tapped_at, old @tapped_at)
   claim @tempo == old @tempo
 
   // She skips the parts that sit out, and plays each of the others on just its own steps.
@@ -184,7 +172,7 @@ pub fn Kitchen.tick(edit self) {
   // The broth goes as far as the marks do.
   claim @flowed == (old @flowed + old @recipe.flame) % puffs.loop_length
 
-  @ticks += 1
+  @clock.count_tick()
   @pot.advance(@played())
   @flowed = (@flowed + @recipe.flame) % puffs.loop_length
   if @pot.ticks_since(:heel) == 0 { @change_feet() }
@@ -196,24 +184,23 @@ pub fn Kitchen.tick(edit self) {
 
 fn Kitchen.change_feet(edit self) { @is_on_left_foot = not @is_on_left_foot }
 
-pub fn Kitchen.ticks_after(self, seconds: F64) -> Offset {
-  ticks = (@spare + (seconds - @waiting) * F64(@tempo)).floor()
-  ticks.to_int_clamped(-fastest_tempo, fastest_tempo)
-}
+// Where a tap falls among the ticks, given its seconds after the latest frame.
+pub fn Kitchen.offset_of(self, seconds: F64) -> Offset { @clock.offset_of(seconds, @tempo) }
 
 // Whether no part has been tapped for a bar and a half.
 pub fn Kitchen.has_paused(self, offset: Offset) -> Bool {
   claim result == every part: Part {
-    @last_taps.get(part) is not some(then) or 2 * (@ticks + offset - then) >= 3 * ticks_per_bar
+    @tapped_at.get(part) is not some(then)
+      or 2 * (@clock.ticks + offset - then) >= 3 * ticks_per_bar
   }
 
-  @last_taps.all((_, then) => @ticks + offset - then >= lesson_pause)
+  @tapped_at.all((_, then) => @clock.ticks + offset - then >= long_pause)
 }
 
 // She learns a stroke on the nearest step. The first tap after a pause begins that part afresh.
 pub spec fn Kitchen.learns(self, next: Kitchen, part: Part, offset: Offset) -> Bool {
   pattern = @recipe.rhythm.steps
-  is_afresh = @last_taps.get(part) is not some(then) or @ticks + offset - then >= lesson_pause
+  is_afresh = @tapped_at.get(part) is not some(then) or @clock.ticks + offset - then >= long_pause
   next.recipe == Recipe { ..@recipe, rhythm: next.recipe.rhythm }
     and next.recipe.rhythm.steps.size == pattern.size
     and every k in 0..pattern.size {
@@ -240,18 +227,20 @@ pub fn Kitchen.tap(edit self, part: Part, offset: Offset = 0) -> Bool {
   claim (old self).learns(self, part, offset) and (old self).brings_back(self, part)
   claim result == (old self).answers(part, offset)
   claim (old self).strikes_if(result, self, part)
-  claim @ticks_alone == old @ticks_alone and @flowed == old @flowed and @ticks == old @ticks
+  claim @ticks_alone == old @ticks_alone
+    and @flowed == old @flowed
+    and @clock.ticks == old @clock.ticks
   claim @tempo == old @tempo
   claim every other: Part {
-    @last_taps.get(other)
-      == if other == part { some(@ticks + offset) } else { (old @last_taps).get(other) }
+    @tapped_at.get(other)
+      == if other == part { some(@clock.ticks + offset) } else { (old @tapped_at).get(other) }
   }
 
   @sitting_out.set(part, false)
-  now = @ticks + offset
-  is_going_on = @last_taps.get(part) is some(then) and now - then < lesson_pause
+  now = @clock.ticks + offset
+  is_going_on = @tapped_at.get(part) is some(then) and now - then < long_pause
   if not is_going_on { @recipe.rhythm.clear(part) }
-  @last_taps[part] = now
+  @tapped_at[part] = now
 
   nearest = @step_tapped(offset)
   @recipe.rhythm.set(nearest, part, true)
@@ -304,26 +293,24 @@ pub spec fn Kitchen.comes_in(self, next: Kitchen, bar: Bar, struck: [Part]) -> B
     }
     and every part: Part {
       struck.has(part) == (bar.opening.has(part) and not @is_striking(part))
-        and next.last_taps.get(part) == next.ticks
+        and next.tapped_at.get(part) == next.clock.ticks
     }
 }
 
 // The press came so many seconds after the latest frame. Returns the parts that she struck.
 pub fn Kitchen.come_in(edit self, bar: Bar, seconds: F64) -> List<Part> {
   claim (old self).comes_in(self, bar, result)
-  claim @flowed == old @flowed and @ticks == old @ticks
+  claim @flowed == old @flowed and @clock.ticks == old @clock.ticks
 
   @set_tempo(bar.tempo)
   @recipe.rhythm = bar.rhythm
   @bring_all_back()
   @pot.restart_phrase()
-
-  // The soup can't go back, so it waits until her next tick is a whole tick after the press.
-  @waiting = seconds + @spare / F64(@tempo)
+  @clock.restart_at(seconds, @tempo)
 
   var struck = List<Part>()
   for part in parts {
-    @last_taps[part] = @ticks
+    @tapped_at[part] = @clock.ticks
     if bar.opening.has(part) and @strike(part) { struck.push(part) }
   }
 
@@ -342,14 +329,10 @@ fn Kitchen.step_tapped(self, offset: Offset) -> Int {
 pub fn Kitchen.soup(self) -> Soup {
   claim result.marks == @pot.marks and result.flame == @recipe.flame and result.flowed == @flowed
 
-  Soup { marks: @pot.marks, flame: @recipe.flame, flowed: @flowed, spare: F32(@spare) }
+  Soup { marks: @pot.marks, flame: @recipe.flame, flowed: @flowed, spare: F32(@clock.spare) }
 }
-
-// The seconds that move the flames and the steam, whatever her tempo. They begin again each hour,
-// to fit an F32.
-pub fn Kitchen.time(self) -> F32 { F32(@seconds % 3600.0) }
 
 // How far she is through the bar, from 0.0 to 1.0.
 pub fn Kitchen.bar_progress(self) -> F32 {
-  (F32(@pot.tick % ticks_per_bar) + F32(@spare)) / ticks_per_bar
+  (F32(@pot.tick % ticks_per_bar) + F32(@clock.spare)) / ticks_per_bar
 }

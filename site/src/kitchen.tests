@@ -67,8 +67,8 @@ test "uneven frames neither gain time nor lose it" (frames: List<u8>, tempo: Tem
   for frame in frames {
     ticks += kitchen.pass_time(F64(frame) / 1024.0)
     elapsed += frame
-    expect ticks == elapsed * tempo / 1024 and 0.0 <= kitchen.spare < 1.0
-    expect kitchen.time() == F32(elapsed) / 1024  // The steam takes no notice of her tempo.
+    expect ticks == elapsed * tempo / 1024 and 0.0 <= kitchen.clock.spare < 1.0
+    expect kitchen.clock.time() == F32(elapsed) / 1024  // The steam takes no notice of her tempo.
   }
 }
 
@@ -114,7 +114,7 @@ fn tap_between_frames(edit kitchen: Kitchen, times: [Int], frame: Int, delay: In
       latest_frame += frame
     }
 
-    _ = kitchen.tap(:clack, offset: kitchen.ticks_after(F64(time - latest_frame) / 1024.0))
+    _ = kitchen.tap(:clack, offset: kitchen.offset_of(F64(time - latest_frame) / 1024.0))
   }
 }
 
@@ -155,7 +155,7 @@ test "at any frame rate, she learns the steps that were meant, and plays each on
   expect kitchen.recipe.rhythm == meant
 
   last_tick = (5 * meter.size - 6) * meant.ticks_per_step()
-  while kitchen.ticks < last_tick { kitchen.tick() }
+  while kitchen.clock.ticks < last_tick { kitchen.tick() }
   expect kitchen.pot.marks.size == times.size
 }
 
@@ -186,14 +186,14 @@ test "her phrase is timed from the press, wherever that falls among the frames" 
   var kitchen = playing(rest, rest)
   kitchen.set_tempo(tempo)
   _ = kitchen.pass_time(1.0 + F64(frame) / 1024.0)
-  (flowed, spare) = (kitchen.flowed, kitchen.spare)
+  (flowed, spare) = (kitchen.flowed, kitchen.clock.spare)
   expect kitchen.come_in(my_bar, F64(press) / 1024.0) == [:clack, :heel]
-  expect kitchen.flowed == flowed and kitchen.spare == spare
+  expect kitchen.flowed == flowed and kitchen.clock.spare == spare
 
   // At this tempo a tick is 8 of these units.
   for since_press in frame - press..2000 by frame {
     _ = kitchen.pass_time(F64(frame) / 1024.0)
-    expect kitchen.pot.tick == max(since_press, 0) / 8 and 0.0 <= kitchen.spare < 1.0
+    expect kitchen.pot.tick == max(since_press, 0) / 8 and 0.0 <= kitchen.clock.spare < 1.0
   }
 }
 
@@ -217,7 +217,7 @@ test "every part then counts as just tapped, for a bar and a half" {
 test "a tap before the next frame is timed from the press too" {
   var kitchen = playing(rest, rest)
   _ = kitchen.come_in(my_bar, 0.125)
-  _ = kitchen.tap(:roll, offset: kitchen.ticks_after(0.24))
+  _ = kitchen.tap(:roll, offset: kitchen.offset_of(0.24))
   expect kitchen.recipe.rhythm.steps.find_where(step => step.roll) == 1
 }
 

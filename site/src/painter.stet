@@ -37,7 +37,7 @@ pub fn Painter.draw(
   pixel_size = layout.view.size.y / F32(frame.height)
   frame.render_to_screen(black, (edit pass) => {
     pass.camera = layout.camera(layout.room)
-    room.draw(edit pass, kitchen.time(), kitchen.bar_progress())
+    room.draw(edit pass, kitchen.clock.time(), kitchen.bar_progress())
     shapes.draw(edit pass, granny.figure(pose) + cat.figure(pose))
     @draw_stove(edit pass, layout, kitchen, pixel_size)
     @bowls.draw(edit pass, layout, setting)
@@ -51,7 +51,7 @@ fn Painter.draw_stove(
   kitchen: Kitchen,
   pixel_size: F32,
 ) {
-  (contents, time) = (kitchen.soup(), kitchen.time())
+  (contents, time) = (kitchen.soup(), kitchen.clock.time())
   pass.camera = layout.camera(layout.pot)
   stove.draw_top(edit pass, layout.pot.inward(layout.stove_corner), contents.flame, time)
   soup.draw(edit pass, @specks, contents.turns())

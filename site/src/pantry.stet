@@ -1,6 +1,6 @@
 // The shelf that the browser keeps, and the controls that would lose a pattern without it.
 import storage
-import ./kitchen { Offset }
+import ./frame_clock { Offset }
 import ./pot { Pot }
 import ./recipe { Recipe }
 import ./rhythm { Part, StepCount, Tempo }

@@ -47,12 +47,12 @@ pub fn Pose.new(kitchen: Kitchen, delight: F32 = 0) -> Pose {
     planted_foot: if kitchen.is_on_left_foot { -1 } else { 1 },
     delight,
     bar: kitchen.bar_progress(),
-    time: kitchen.time(),
+    time: kitchen.clock.time(),
   }
 }
 
 fn stroke_of(kitchen: Kitchen, voice: Voice) -> Stroke {
-  spare = F32(kitchen.spare)
+  spare = F32(kitchen.clock.spare)
   var since = F32(min(kitchen.pot.ticks_since(voice) else horizon, horizon)) + spare
 
   // A slow frame would miss the blow, so she holds it for the first one that shows its mark.

@@ -5,7 +5,8 @@
 import shading { saturate }
 import ./bloom
 import ./changes { State, changes_only, starts_over, takes_over }
-import ./kitchen { Kitchen, Offset }
+import ./frame_clock { Offset }
+import ./kitchen { Kitchen }
 import ./lesson { Lesson, Tap, keeps_up, longest_bar }
 import ./recipe { Recipe, highest_flame, lowest_flame, seed_count }
 import ./rhythm {

@@ -67,13 +67,13 @@ test "the bubbles are in the picture, and some go when the flame is turned down"
   (tab, frame_seconds) = (open_kitchen(), 0.016)
   var kitchen = Kitchen(habits.recipe_after(0))
   _ = kitchen.pass_time(frame_seconds)
-  first = bubbles(kitchen.soup(), kitchen.time())
+  first = bubbles(kitchen.soup(), kitchen.clock.time())
   for ripe in [8, 10, 20, 53] { expect is_glinting(tab, first[ripe]) }
 
   tab.type("Flame", "30")
   wait(17ms)
   kitchen.recipe.flame = 30
   _ = kitchen.pass_time(frame_seconds)
-  gone = bubbles(Soup { ..kitchen.soup(), flame: 120 }, kitchen.time())[20]
+  gone = bubbles(Soup { ..kitchen.soup(), flame: 120 }, kitchen.clock.time())[20]
   expect gone.glint > 0 and not is_glinting(tab, gone)
 }

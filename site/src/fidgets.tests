@@ -2,7 +2,7 @@
 import ./kitchen { Kitchen }
 import ./lesson { Bar }
 import ./recipe { Flame, Recipe, Seed }
-import ./rhythm { Part, Rhythm, Step, Tempo, parts }
+import ./rhythm { Part, Rhythm, Step, Tempo }
 
 pub table Meter | size: Int {
   jig           | 12
@@ -38,7 +38,7 @@ pub fn Fidget.apply(self, edit kitchen: Kitchen) {
     :switch_part(part) => kitchen.switch_part(part)
     :tap_in_lesson(part) => _ = kitchen.strike(part)
     :come_in(whim, tempo, press) => {
-      opening = parts.filter(part => whim.steps[0].has(part))
+      opening = whim.steps[0]
       _ = kitchen.come_in(Bar { rhythm: whim.recipe().rhythm, tempo, opening }, F64(press) / 1024.0)
     }
   }

@@ -175,7 +175,7 @@ type Press = Int where -256 <= it <= 256
 const my_bar = Bar {
   rhythm: Rhythm.written("x..x..x.........", "x.......x.......", rest),
   tempo: 128,
-  opening: [:clack, :heel],
+  opening: Parts { clack: true, heel: true },
 }
 
 test "her phrase is timed from the press, wherever that falls among the frames" (
@@ -209,7 +209,7 @@ test "as she comes in, the marks stay where they are, and no tick gets two of a 
 test "every part then counts as just tapped, for a bar and a half" {
   (pause, clacks) = each((359, "x..x..x.x......."), (360, "........x......."))
   var kitchen = playing(rest, rest)
-  _ = kitchen.come_in(Bar { ..my_bar, opening: [] }, 0.0)
+  _ = kitchen.come_in(Bar { ..my_bar, opening: Parts {} }, 0.0)
   tap_after(edit kitchen, [pause])
   expect kitchen.recipe.rhythm == Rhythm.written(clacks, "x.......x.......", rest)
 }

@@ -1,6 +1,6 @@
 // She listens to one bar, and works out its tempo and its steps. Times are in milliseconds, and say
 // when a key or a finger landed, so nothing here depends on the frames or on her present tempo.
-import ./rhythm { Part, Rhythm, StepCount, Tempo, nearest_step, parts }
+import ./rhythm { Part, Parts, Rhythm, StepCount, Tempo, nearest_step, parts }
 
 const shortest_bar = 1500
 pub const longest_bar = 4000
@@ -12,7 +12,7 @@ pub data Tap { part: Part, time: Int }
 pub data Lesson { taps: List<Tap> = [], has_missed: Bool = false }
 
 // `opening` has the parts that she plays as she comes in.
-pub data Bar { rhythm: Rhythm, tempo: Tempo, opening: List<Part> }
+pub data Bar { rhythm: Rhythm, tempo: Tempo, opening: Parts }
 
 pub type Outcome = no_bar | too_short | learned(Bar)
 
@@ -62,10 +62,11 @@ pub fn Lesson.outcome(self, time: Int, count: StepCount) -> Outcome {
   if length < shortest_bar { return :too_short }
 
   rhythm = put_in_time(@taps, length, count)
-  opening = parts.filter(part => {
-    rhythm.steps[0].has(part)
-      and not @taps.any(tap => tap.part == part and 2 * count * (time - tap.time) <= length)
-  })
+  var opening: Parts = rhythm.steps[0]
+  for part in parts {
+    is_just_tapped = @taps.any(tap => tap.part == part and 2 * count * (time - tap.time) <= length)
+    if is_just_tapped { opening.set(part, false) }
+  }
 
   :learned(Bar { rhythm, tempo: (240_000 + length / 2) / length, opening })
 }

@@ -18,7 +18,8 @@ test "she puts a ragged bar in time, at its own tempo" {
     (:clack, 0), (:heel, 10), (:clack, 470), (:clack, 880), (:heel, 1230), (:roll, 1780),
   ]
   rhythm = Rhythm.written("x..x..x.........", "x.......x.......", "............x...")
-  expect learned(taps, 2400) == Bar { rhythm, tempo: 100, opening: [:clack, :heel] }
+  expect learned(taps, 2400)
+    == Bar { rhythm, tempo: 100, opening: Parts { clack: true, heel: true } }
 }
 
 test "four steady clacks at 90 are four steps" {
@@ -52,10 +53,10 @@ test "a tap after four seconds begins another bar" {
 
 test "a tap in the last half step is on the first, and she doesn't play it again" {
   early = learned([(:heel, 0), (:clack, 0), (:clack, 1549)], 1600)
-  expect early.rhythm.steps[15].clack and early.opening == [:clack, :heel]
+  expect early.rhythm.steps[15].clack and early.opening == Parts { clack: true, heel: true }
   late = learned([(:heel, 0), (:clack, 1550)], 1600)
   expect late.rhythm == Rhythm.written("x...............", "x...............", rest)
-  expect late.opening == [:heel]
+  expect late.opening == Parts { heel: true }
 }
 
 type Length = Int where 1500 <= it <= 4000

@@ -29,11 +29,7 @@ main { display: grid; grid-template: minmax(min(15rem, 75dvh), 1fr) auto / minma
 }
 
 /* These act as a finger lands, before anyone can know that it will slide, so they never scroll. */
-canvas, .instant, input[type="range"] { touch-action: none; }
-
-/* This wraps a button, and reaches a pixel past commands.stet's `near_miss`, since a browser rounds
-   its edges. */
-.instant { flex: none; display: flex; padding: 4px; margin: -4px; }
+canvas, input[type="range"] { touch-action: none; }
 
 .toasts { --toasts-inset: 1rem 1rem auto auto; }
 

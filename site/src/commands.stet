@@ -86,24 +86,6 @@ pub fn teach(time: F64) {
 
 fn sound_stroke(part: Part) { speaker.play(Cue { sound: :stroke(part) }) }
 
-// A finger may miss a button by this many pixels, so that one between two pads still plays.
-const near_miss = 3.0
-
-// A browser also hands a button the touches that land farther off, where they may scroll the page.
-pub fn lands_on_button(press: PointerEvent) -> Bool {
-  press.button == 0
-    and -near_miss <= press.x <= press.width + near_miss
-    and -near_miss <= press.y <= press.height + near_miss
-}
-
-// A button clicks only when Space is let go, which is too late for a beat, and it clicks again as
-// Enter repeats. So this takes over both keys, and says whether one has just landed.
-pub fn takes_as_click(press: KeyEvent) -> Bool {
-  if press.key is not " " | "Enter" { return false }
-  press.prevent_default()
-  not press.repeat
-}
-
 // Her feet play a heel, her open hand a roll, and the rest of her a clack, as the pot does too.
 // `uv` runs from (0, 0) to (1, 1) across the picture.
 pub fn part_touched(layout: Layout, uv: Vec2) -> Part? {

@@ -2,6 +2,7 @@
 // that has the part sit out.
 import widgets/shortcuts { KeyCaps }
 import ./commands { key_for, switch_key_for, switch_label }
+import ./instant { InstantButton }
 import ./rhythm { Part, parts }
 import ./session
 import ./timing { Timing }
@@ -24,19 +25,10 @@ view Line(part: Part) {
   sits_out = session.sitting_out.has(part)
 
   <div class="line" class.out={sits_out} data-part={part.name}>
-    // A tap counts when the finger or key lands. A click with no count comes from a screen reader.
-    <div class="instant">
-      <button
-        class="pad"
-        aria-label="Tap: {title(part)}"
-        on.pointerdown={if commands.lands_on_button(event) { commands.tap(part, event.time_stamp) }}
-        on.keydown={if commands.takes_as_click(event) { commands.tap(part, event.time_stamp) }}
-        on.click={if event.click_count == 0 { commands.tap(part, event.time_stamp) }}
-      >
-        {title(part)}
-        <span class="wide-only"><KeyCaps keys={key_for(part)}/></span>
-      </button>
-    </div>
+    <InstantButton class="pad" aria-label="Tap: {title(part)}" on.press={commands.tap(part, value)}>
+      {title(part)}
+      <span class="wide-only"><KeyCaps keys={key_for(part)}/></span>
+    </InstantButton>
     for number, step in session.rhythm.steps key number {
       <input
         type="checkbox"

@@ -1,23 +1,19 @@
 // How she keeps time.
 import ./commands
+import ./instant { InstantButton }
 import ./pantry
 import ./rhythm { fastest_tempo, slowest_tempo, step_counts }
 import ./session
 
 pub view Timing() {
   <div class="timing">
-    // As on a pad, a press counts when it lands.
-    <div class="instant">
-      <button
-        class="small teach"
-        class.primary={session.is_listening}
-        on.pointerdown={if commands.lands_on_button(event) { commands.teach(event.time_stamp) }}
-        on.keydown={if commands.takes_as_click(event) { commands.teach(event.time_stamp) }}
-        on.click={if event.click_count == 0 { commands.teach(event.time_stamp) }}
-      >
-        if session.is_listening { "That’s my bar" } else { "Teach her" }
-      </button>
-    </div>
+    <InstantButton
+      class="small teach"
+      class.primary={session.is_listening}
+      on.press={commands.teach(value)}
+    >
+      if session.is_listening { "That’s my bar" } else { "Teach her" }
+    </InstantButton>
     <div class="segmented" role="group" aria-label="Meter" data-tip="Steps to the bar">
       for count in step_counts {
         <button

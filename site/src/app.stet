@@ -19,6 +19,7 @@ import ./servings { Row }
 import ./session
 import ./speaker { Loudspeaker, WebAudio }
 import ./supper { BowlButtons }
+import ./touch
 
 // Once she has filled the pot that the page opens on, only a tap, the press that ends a bar or
 // passing time makes a mark.
@@ -92,13 +93,6 @@ task play {
   }
 }
 
-fn touch(event: PointerEvent) {
-  uv = vec2(F32(event.x / event.width), F32(event.y / event.height))
-  if event.button == 0 and commands.part_touched(@layout, uv) is some(part) {
-    commands.tap(part, event.time_stamp)
-  }
-}
-
 view Page() {
   // No control hurries the pot.
   claim never uses Kitchen.pass_time
@@ -122,7 +116,7 @@ view Page() {
         role="img"
         aria-label="A turning pot of pea soup, seen from above. Beside it, Grand-maman plays the spoons and taps her heels, and each beat leaves a mark in the soup."
         on.mount={@screen = element}
-        on.pointerdown={touch(event)}
+        on.pointerdown={touch.land(@layout, event)}
       ></canvas>
       <BowlButtons layout={@layout}/>
       if @has_gpu == false {

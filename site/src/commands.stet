@@ -1,8 +1,6 @@
-// What the keys do, and what a touch on the picture does.
-import shading { Vec2 }
+// What the keys do, and what a tap or a press of Teach her does, however it was made.
 import widgets/shortcuts { Command, Keys }
 import ./frames
-import ./layout { Layout }
 import ./pantry
 import ./rhythm { Part }
 import ./session
@@ -73,9 +71,17 @@ pub fn run(chosen: Action, press: KeyEvent) {
   }
 }
 
+// `time` is when the tap landed, by the browser's clock. A lesson counts it in milliseconds, since
+// her tempo isn't known yet. Otherwise it's counted in her ticks.
 pub fn tap(part: Part, time: F64) {
-  offset = session.state.kitchen.offset_of(frames.seconds_after_latest(time))
-  if pantry.tap(part, frames.whole_milliseconds(time), offset) { sound_stroke(part) }
+  has_struck = if session.is_listening {
+    session.hear(part, frames.whole_milliseconds(time))
+  } else {
+    pantry.tap(part, session.state.kitchen.offset_of(frames.seconds_after_latest(time)))
+  }
+
+  pantry.note_tap()
+  if has_struck { sound_stroke(part) }
 }
 
 pub fn teach(time: F64) {
@@ -85,15 +91,3 @@ pub fn teach(time: F64) {
 }
 
 fn sound_stroke(part: Part) { speaker.play(Cue { sound: :stroke(part) }) }
-
-// Her feet play a heel, her open hand a roll, and the rest of her a clack, as the pot does too.
-// `uv` runs from (0, 0) to (1, 1) across the picture.
-pub fn part_touched(layout: Layout, uv: Vec2) -> Part? {
-  point = layout.view.top_left + uv * layout.view.size
-  if layout.pot.inward(point).length() < 1.1 { return :clack }
-
-  at = layout.room.inward(point)
-  if at.x.abs() > 23 or at.y < -43 or at.y > 31 { return none }
-  if at.y > 13 { return :heel }
-  if at.x > 6 and -21 < at.y < -8 { :roll } else { :clack }
-}

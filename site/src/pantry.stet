@@ -11,8 +11,10 @@ import ./supper
 live saved = storage.slot("shelf", Shelf {})
 pub live is_empty = @saved.value.recipe is none
 
-// It's true from Take it back until the next tap.
-var has_taken_back = false
+// A tap usually sets a pattern aside only after a pause. But one that's been taken back may have
+// left the shelf, and a tap soon afterward would spoil it for good. So this is true from Take it
+// back until the next tap, which then sets it aside with or without a pause.
+var has_just_taken_back = false
 
 // The browser sends this for a reload too, but not for a tab that's only hidden.
 task set_aside_on_leaving {
@@ -43,7 +45,7 @@ pub fn take_back() {
   if @is_empty { return }
   (present, present_tempo, row) = (session.state.kitchen.recipe, session.tempo, supper.setting.row)
   (recipe, tempo) = @saved.change(it => it.take_back(present, present_tempo, row)) else return
-  @has_taken_back = true
+  @has_just_taken_back = true
   session.start_over(recipe, tempo)
 }
 
@@ -78,10 +80,11 @@ pub fn let_her_cook() {
   session.let_her_cook()
 }
 
-// Returns whether she struck at once.
-pub fn tap(part: Part, time: Int, offset: Offset) -> Bool {
-  is_first_since_taking_back = replace(edit @has_taken_back, false)
-  if session.is_listening { return session.hear(part, time) }
-  if is_first_since_taking_back or session.state.kitchen.has_paused(offset) { set_aside() }
+// A tap outside a lesson. Returns whether she struck at once.
+pub fn tap(part: Part, offset: Offset) -> Bool {
+  if @has_just_taken_back or session.state.kitchen.has_paused(offset) { set_aside() }
   session.tap(part, offset)
 }
+
+// This follows every tap, in a lesson or not.
+pub fn note_tap() { @has_just_taken_back = false }

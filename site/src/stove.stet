@@ -16,7 +16,9 @@ const flame_blue = srgb(0x2f6bff)
 const flame_core = srgb(0xa8f0ff)
 const flame_tip = srgb(0xffa53a)
 
-const pot_radius: F32 = 1.1
+// This is to the outside of its wall.
+pub const pot_radius: F32 = 1.1
+
 const jet_count: F32 = 72
 const toward_light = vec2(-0.6, -0.8)
 

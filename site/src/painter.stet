@@ -8,7 +8,7 @@ import ./bowls { Bowls, Setting }
 import ./cat
 import ./granny
 import ./kitchen { Kitchen }
-import ./layout { Layout }
+import ./layout { Edge, Layout }
 import ./pose { Pose }
 import ./room
 import ./shapes
@@ -53,7 +53,8 @@ fn Painter.draw_stove(
 ) {
   (contents, time) = (kitchen.soup(), kitchen.clock.time())
   pass.camera = layout.camera(layout.pot)
-  stove.draw_top(edit pass, layout.pot.inward(layout.stove_corner), contents.flame, time)
+  edge = Edge { ..layout.stove_edge, point: layout.pot.inward(layout.stove_edge.point) }
+  stove.draw_top(edit pass, edge, contents.flame, time)
   soup.draw(edit pass, @specks, contents.turns())
   surface.draw_ripples(edit pass, contents, time)
   stove.draw_pot(edit pass, pixel_size / layout.pot.scale)

@@ -6,6 +6,7 @@ import shading {
   Quad, Rgb, Rgba, Vec2, abs, black, cos, direction, exp, floor, fract, noise, saturate, sin,
   smoothstep, srgb, vec2, white,
 }
+import ./layout { Edge }
 import ./recipe { Flame, highest_flame }
 
 const iron = srgb(0x23262e)
@@ -22,12 +23,12 @@ pub const pot_radius: F32 = 1.1
 const jet_count: F32 = 72
 const toward_light = vec2(-0.6, -0.8)
 
-// Draws what's under the soup. The stove ends at `corner`.
-pub fn draw_top(edit pass: RenderPass, corner: Vec2, flame: Flame, time: F32) {
+// Draws what's under the soup. The stove covers the picture as far as its `edge`.
+pub fn draw_top(edit pass: RenderPass, edge: Edge, flame: Flame, time: F32) {
   heat = F32(flame) / F32(highest_flame)
   pass.fill_with_alpha(:alpha, pixel => {
     at = pixel.position_2d()
-    beyond = max(at.x - corner.x, at.y - corner.y)
+    beyond = (at - edge.point).dot(edge.outward)
     if beyond > 0 { return black.with_alpha(0.55 * exp(-beyond * 16)) }
 
     trim = nickel * (0.15 + 0.85 * saturate(sin(-beyond * 85)))

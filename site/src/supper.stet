@@ -5,7 +5,7 @@ import storage
 import widgets/floating { Placement }
 import widgets/toasts
 import ./bowls { Ladling, Setting }
-import ./layout { Layout, bowl_rim, strip_height }
+import ./layout { Layout }
 import ./pantry
 import ./pot { Pot }
 import ./servings { BowlNumber, Row, Serving, bowl_count }
@@ -77,28 +77,16 @@ fn is_focus_visible() -> Bool { document.active_element?.matches(":focus-visible
 // A bowl's tooltip leaves room for an Eat button that's beneath it.
 pub fn tip_placement(layout: Layout) -> Placement {
   usual = Placement { align: :center }
-  if layout.has_strip and @admired is not none {
-    Placement { ..usual, gap: strip_height }
-  } else {
-    usual
-  }
+  if @admired is none { return usual }
+  Placement { ..usual, gap: max(usual.gap, layout.eat_buttons.beneath) }
 }
 
 pub view BowlButtons(layout: Layout) {
   for number in 0..bowl_count {
     serving = @row.value.bowls[number] else continue
-    place = layout.bowl(number)
-    percent = (place.origin - layout.view.top_left) / layout.view.size * 100
-    width = place.scale * bowl_rim * 2
-    button = layout.eat_button(number)
-    button_offset = (button.origin - place.origin) / width * 100
+    (bowl, button) = (layout.bowl_in_picture(number), layout.eat_button_in_bowl(number))
 
-    <div
-      class="bowl"
-      style.left="{percent.x}%"
-      style.top="{percent.y}%"
-      style.width="{width / layout.view.size.x * 100}%"
-    >
+    <div class="bowl" style.left="{bowl.left}%" style.top="{bowl.top}%" style.width="{bowl.width}%">
       <button
         class="plain again"
         aria-label="Cook bowl {number + 1} again"
@@ -112,10 +100,10 @@ pub view BowlButtons(layout: Layout) {
       ></button>
       <button
         class="eat"
-        class.on-rim={not layout.has_strip}
-        style.left="{50 + button_offset.x}%"
-        style.top="{50 + button_offset.y}%"
-        style.width="{button.scale * 2 / width * 100}%"
+        class.on-rim={layout.eat_buttons.are_on_rims}
+        style.left="{button.left}%"
+        style.top="{button.top}%"
+        style.width="{button.width}%"
         aria-label="Eat bowl {number + 1}"
         data-tip="Eat it"
         on.click={eat(number)}

@@ -33,9 +33,19 @@ canvas, input[type="range"] { touch-action: none; }
 
 .toasts { --toasts-inset: 1rem 1rem auto auto; }
 
-/* On a sideways phone the panel stands beside the picture. controls.css and score.css follow suit. */
+/* All the rules for a sideways phone, where the panel stands beside the picture. Those that begin
+   with `main` do so to outrank the views' own sheets. */
 @media (min-width: 40rem) and (max-height: 30rem) {
   main { grid-template: auto / minmax(0, 1fr) 23rem; }
   .scene { position: sticky; top: 0; height: 100dvh; }
   .toasts { --toasts-inset: 1rem auto auto 1rem; max-width: calc(100vw - 25rem); }
+
+  /* The panel has to fit in a height of 360 pixels. */
+  main .controls { align-content: space-evenly; gap: 0.2rem; padding: 0.2rem 0.5rem; border-top: none; border-left: 3px solid #8a5426; }
+  main .controls button.small { min-height: 0; height: 2rem; }
+  main .controls .notches button.small { height: 1.6rem; }
+
+  /* It's only as wide as an upright phone's. */
+  main .pad { width: 4.3rem; }
+  main .pad .wide-only { display: none; }
 }

@@ -33,10 +33,3 @@
 @media (max-width: 30rem) {
   .controls { padding-inline: 0.5rem; }
 }
-
-/* Beside the picture, it has to fit in a height of 360 pixels too. */
-@media (min-width: 40rem) and (max-height: 30rem) {
-  .controls { align-content: space-evenly; gap: 0.2rem; padding: 0.2rem 0.5rem; border-top: none; border-left: 3px solid #8a5426; }
-  .controls :global(button.small) { min-height: 0; height: 2rem; }
-  .controls .notches button { height: 1.6rem; }
-}

@@ -1,4 +1,4 @@
-// The panel under the picture.
+// The panel of controls, which is under the picture, or beside it on a sideways phone.
 import icons { Icon }
 import ./help { HelpButton }
 import ./pantry

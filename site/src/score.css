@@ -56,9 +56,3 @@
 /* The label gives a finger the whole height of the line. */
 .sit-out { flex: none; display: flex; align-items: center; align-self: stretch; padding-left: 0.2rem; }
 .sit-out input { margin: 0; }
-
-/* Beside the picture, the panel is only as wide as an upright phone's. */
-@media (min-width: 40rem) and (max-height: 30rem) {
-  .pad { width: 4.3rem; }
-  .pad .wide-only { display: none; }
-}

@@ -1,12 +1,15 @@
 import shading { vec2 }
 import test_tabs { BrowserTab, css, open_tab, role, wait }
-import ./layout { Place }
-import ./looking {
-  color_in, colors_in, is_blue, is_carrot, is_herb, is_pea, is_red, is_white, layout_of,
-  open_kitchen, skip, spoke, steps_of, touch_at,
-}
-import ./sounds { Cue, Sound }
 import ./current
+import ./layout { Place }
+import ./page_tests/helpers/panel { steps_of }
+import ./page_tests/helpers/picture {
+  color_in, colors_in, is_blue, is_carrot, is_herb, is_pea, is_red, is_white, layout_of, spoke,
+  touch_at,
+}
+import ./page_tests/helpers/tabs { open_kitchen, skip }
+import ./sounds { Cue, Sound }
+import ./speaker { Loudspeaker }
 
 with test_tabs
 

@@ -1,9 +1,9 @@
 import shading { vec2 }
 import test_tabs { BrowserTab, css, open_tab, wait }
-import ./looking {
-  open_kitchen, open_unwatched, steps_of, touch_at, layout_of, in_window, finger_at, open_phone,
-  shown,
-}
+import ./page_tests/helpers/panel { shown, steps_of }
+import ./page_tests/helpers/picture { in_window, layout_of, touch_at }
+import ./page_tests/helpers/tabs { open_kitchen, open_phone, open_unwatched }
+import ./page_tests/helpers/window { finger_at }
 
 with test_tabs
 

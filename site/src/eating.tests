@@ -1,10 +1,10 @@
 // Eating a bowl on purpose, and never by accident.
 import shading { vec2 }
 import test_tabs { BoundingBox, BrowserTab, css, role, wait }
-import ./looking {
-  finger_at, in_window, layout_of, make_q, open_kitchen, open_phone, pattern_q, scrolled, shown,
-  steps_of,
-}
+import ./page_tests/helpers/panel { make_q, pattern_q, shown, steps_of }
+import ./page_tests/helpers/picture { in_window, layout_of }
+import ./page_tests/helpers/tabs { open_kitchen, open_phone }
+import ./page_tests/helpers/window { finger_at, scrolled }
 
 with test_tabs
 

@@ -1,7 +1,9 @@
 import json
 import shading { vec2 }
 import test_tabs { BrowserTab, css, open_tab, wait }
-import ./looking { layout_of, make_q, open_unwatched, pattern_q, shown, steps_of, touch_at }
+import ./page_tests/helpers/panel { make_q, pattern_q, shown, steps_of }
+import ./page_tests/helpers/picture { layout_of, touch_at }
+import ./page_tests/helpers/tabs { open_unwatched }
 import ./recipe { Recipe }
 import ./rhythm { Rhythm }
 import ./servings { Row, Serving }

@@ -1,9 +1,9 @@
 // Sitting out, on the page.
 import shading { vec2 }
 import test_tabs { BrowserTab, css, open_tab, wait }
-import ./looking {
-  layout_of, make_q, open_unwatched, pattern_q, shown, sitting_out, steps_of, switches, touch_at,
-}
+import ./page_tests/helpers/panel { make_q, pattern_q, shown, sitting_out, steps_of, switches }
+import ./page_tests/helpers/picture { layout_of, touch_at }
+import ./page_tests/helpers/tabs { open_unwatched }
 import ./rhythm { Voice }
 import ./sounds { Cue }
 import ./speaker { Loudspeaker }

@@ -2,12 +2,11 @@
 import json
 import shading { vec2 }
 import test_tabs { BrowserTab, css, open_tab, wait }
-import ./looking {
-  colors_in, is_carrot, is_pea, layout_of, make_q, open_kitchen, open_unwatched, pattern_q, shown,
-  skip,
-}
+import ./page_tests/helpers/panel { make_q, pattern_q, shown }
+import ./page_tests/helpers/picture { colors_in, is_carrot, is_pea, layout_of }
+import ./page_tests/helpers/tabs { open_kitchen, open_unwatched, skip }
 import ./servings { Row }
-import ./sounds { Sound }
+import ./sounds { Cue, Sound }
 import ./speaker { Loudspeaker }
 
 with test_tabs

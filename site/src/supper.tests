@@ -1,10 +1,11 @@
 import json
 import shading { vec2 }
 import test_tabs { BrowserTab, css, open_tab, role, wait }
-import ./looking {
-  colors_in, is_white, layout_of, open_kitchen, open_unwatched, shown, sitting_out, skip,
-}
+import ./page_tests/helpers/panel { shown, sitting_out }
+import ./page_tests/helpers/picture { colors_in, is_white, layout_of }
+import ./page_tests/helpers/tabs { open_kitchen, open_unwatched, skip }
 import ./recipe { Recipe }
+import ./servings { Row, Serving }
 
 with test_tabs
 

@@ -1,6 +1,7 @@
 import test_tabs { BrowserTab, wait }
 import ./kitchen { Kitchen }
-import ./looking { color_in, layout_of, open_kitchen }
+import ./page_tests/helpers/picture { color_in, layout_of }
+import ./page_tests/helpers/tabs { open_kitchen }
 import ./puffs { Flowed }
 import ./recipe { Flame }
 import ./pot

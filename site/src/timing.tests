@@ -1,5 +1,6 @@
 import test_tabs { BrowserTab, css, open_tab, wait }
-import ./looking { make_q, open_unwatched, pattern_q, shown, sitting_out }
+import ./page_tests/helpers/panel { make_q, pattern_q, shown, sitting_out }
+import ./page_tests/helpers/tabs { open_unwatched }
 
 with test_tabs
 

@@ -1,34 +1,18 @@
 import shading { vec2 }
-import test_tabs { BrowserTab, css, open_tab, role, wait }
+import test_tabs { css, open_tab, role, wait }
 import ./current
-import ./layout { Place }
-import ./page_tests/helpers/panel { steps_of }
+import ./page_tests/helpers/listener { Listener, sounds_so_far }
+import ./page_tests/helpers/panel { lining_up, press_all, resting, step_now, steps_of }
 import ./page_tests/helpers/picture {
-  color_in, colors_in, is_blue, is_carrot, is_herb, is_pea, is_red, is_white, layout_of, spoke,
+  by_heel, by_knee, color_in, colors_in, flame_tip, her_foot, her_shawl, is_blue, is_carrot,
+  is_herb, is_pea, is_red, is_white, layout_of, on_knee, open_mouth, petals, raised_brow, spoke,
   touch_at,
 }
-import ./page_tests/helpers/tabs { open_kitchen, skip }
-import ./sounds { Cue, Sound }
+import ./page_tests/helpers/tabs { open_kitchen, open_unwatched, skip }
+import ./sounds { Sound }
 import ./speaker { Loudspeaker }
 
 with test_tabs
-
-const flame_tip = vec2(0.052, 1.176)
-const open_mouth = vec2(0, -22.3)
-const raised_brow = vec2(24.6, 16.4)
-
-// Names what lies on each of some spokes that are spaced evenly round a soup, with a letter each.
-// It looks at their outer part, since farther in the fringes of two petals touch.
-fn petals(tab: BrowserTab, place: Place, count: Size) -> Text {
-  letters = List.filled_by(count, k => {
-    colors = spoke(tab, place, F32(k) / F32(count) + 0.004, 0.58, 0.76)
-    if colors.count(is_herb) >= 4 { return "h" }
-    if colors.count(is_carrot) >= 4 { return "c" }
-    if colors.count(is_pea) >= 4 { "p" } else { "." }
-  })
-
-  letters.join("")
-}
 
 test "a browser with no GPU is told what's missing" {
   expect open_tab("/").is_visible("This page needs WebGPU.")
@@ -39,9 +23,9 @@ test "the page opens on a rosette of her first tune, which turns once to a bar" 
   tab = open_kitchen()
   expect petals(tab, layout_of(tab).pot, 16) == "c.h.c.h.c.h.c.h."
   expect spoke(tab, layout_of(tab).pot, 0.04, 0.5, 0.7).count(is_pea) >= 5
-  expect tab.attribute(css("[data-part=heel] .now"), "aria-label") == "Heel on step 1"
+  expect step_now(tab) == "Heel on step 1"
   skip(tab, 134ms)  // This is a sixteenth of a bar.
-  expect tab.attribute(css("[data-part=heel] .now"), "aria-label") == "Heel on step 2"
+  expect step_now(tab) == "Heel on step 2"
   expect petals(tab, layout_of(tab).pot, 16) == ".c.h.c.h.c.h.c.h"
 }
 
@@ -83,8 +67,7 @@ test "she sits beside the pot, and her spoons, heel and fingers flash as they st
   set_time_limit(40m)
   tab = open_kitchen()
   room = layout_of(tab).room
-  (on_knee, by_knee, by_heel) = (vec2(7, 1.8), vec2(12.2, 2.6), vec2(0, 26.6))
-  expect is_red(color_in(tab, room, vec2(-10, -19)))  // This is her shawl.
+  expect is_red(color_in(tab, room, her_shawl))
   expect is_white(color_in(tab, room, on_knee))
   expect is_pea(color_in(tab, room, by_knee)) and is_carrot(color_in(tab, room, by_heel))
 
@@ -119,7 +102,6 @@ test "in a crooked tune or a jig, the next frame has a late tap's stroke and its
   // At this flame the soup turns 7/15 of the way round in a second. The heart of a fresh puff is
   // paler than carrot, so this looks beside it.
   mark_at = current.place(F32(7) / 15 / F32(frames_per_second), inward: 0.3)
-  (on_knee, by_knee, by_heel) = (vec2(7, 1.8), vec2(12.2, 2.6), vec2(0, 26.6))
   before = colors_in(tab, scene.room, [on_knee, by_knee, by_heel])
   expect not is_white(before[0]) and not is_pea(before[1]) and not is_carrot(before[2])
   expect not is_carrot(color_in(tab, scene.pot, mark_at))
@@ -136,7 +118,7 @@ test "at half the flame, the fire shrinks and the petals double" {
   set_time_limit(40m)
   tab = open_kitchen()
   tab.click("Half a turn to a bar")
-  expect tab.is_visible("0.500 turns to a bar") and tab.is_visible("The beats are lining up…")
+  expect tab.is_visible("0.500 turns to a bar") and tab.is_visible(lining_up)
 
   skip(tab, 42_857ms)  // This is twenty bars.
   expect tab.is_visible("A rosette of 16 petals!")
@@ -147,12 +129,11 @@ test "at half the flame, the fire shrinks and the petals double" {
 test "when the spoons and the roll sit out, only carrot is left, and only her heel flashes" {
   set_time_limit(40m)
   tab = open_kitchen()
-  for key in ["1", "3"] { tab.press(key) }
+  press_all(tab, ["1", "3"])
   skip(tab, 25_720ms)  // This is twelve bars.
   scene = layout_of(tab)
   expect petals(tab, scene.pot, 8) == "c.c.c.c."
     and not spoke(tab, scene.pot, 0.04, 0.5, 0.7).any(is_pea)
-  (on_knee, by_knee, by_heel) = (vec2(7, 1.8), vec2(12.2, 2.6), vec2(0, 26.6))
   seen = colors_in(tab, scene.room, [on_knee, by_knee, by_heel])
   expect not is_white(seen[0]) and not is_pea(seen[1]) and is_carrot(seen[2])
 }
@@ -192,7 +173,7 @@ test "when she's hushed the soup clears, and a pattern tapped on her then grows 
   set_time_limit(40m)
   tab = open_kitchen()
   tab.click("Hush")
-  expect tab.is_visible("She’s resting. Tap her a pattern.")
+  expect tab.is_visible(resting)
   skip(tab, 25_714ms)  // This is twelve bars.
   expect petals(tab, layout_of(tab).pot, 8) == "........"
 
@@ -200,8 +181,8 @@ test "when she's hushed the soup clears, and a pattern tapped on her then grows 
   broth = spoke(tab, layout_of(tab).pot, 0.3, 0.7, 0.78)
   expect List.filled_by(9, k => (broth[k + 1].r - broth[k].r).abs()).sum() > 40
 
-  (lap, foot, open_hand) = (vec2(0, 0), vec2(8, 24), vec2(13, -15))
-  for point in [lap, foot, open_hand] {
+  (lap, open_hand) = (vec2(0, 0), vec2(13, -15))
+  for point in [lap, her_foot, open_hand] {
     touch_at(tab, layout_of(tab).room, point)
     skip(tab, 536ms)  // This is a quarter of a bar.
   }
@@ -313,9 +294,9 @@ test "the announcement, her singing and the cat all wait for new petals to grow"
   tab = open_kitchen()
   room = layout_of(tab).room
   for number in [2, 4, 6, 8] { tab.click("Heel on step {number}") }
-  expect tab.is_visible("The beats are lining up…")
+  expect tab.is_visible(lining_up)
   skip(tab, 17s)
-  expect tab.is_visible("The beats are lining up…")
+  expect tab.is_visible(lining_up)
   expect color_in(tab, room, open_mouth).g > 140 and color_in(tab, room, raised_brow).r < 195
   skip(tab, 3s)
   expect tab.is_visible("A rosette of 12 petals!")
@@ -328,9 +309,9 @@ test "a tune that begins on nearly bare broth isn't announced until it has fille
   tab.click("Hush")
   skip(tab, 22s)
   tab.click("Next tune")
-  expect tab.is_visible("The beats are lining up…")
+  expect tab.is_visible(lining_up)
   skip(tab, 17s)
-  expect tab.is_visible("The beats are lining up…")
+  expect tab.is_visible(lining_up)
   skip(tab, 3s)
   expect tab.is_visible("A rosette of 8 petals!")
 }
@@ -338,7 +319,7 @@ test "a tune that begins on nearly bare broth isn't announced until it has fille
 test "the rosette comes back when a step is unticked in time, and outlasts a new seed" {
   tab = open_tab("/")
   tab.click("Heel on step 10")
-  expect tab.is_visible("The beats are lining up…")
+  expect tab.is_visible(lining_up)
   tab.click("Heel on step 10")
   expect tab.is_visible("A rosette of 8 petals!")
   tab.click("Seed 6")
@@ -358,7 +339,7 @@ test "on a phone, the pot is above her and the controls fit" {
   tab = open_kitchen(390, 780)
   scene = layout_of(tab)
   expect scene.pot.origin.y < scene.room.origin.y and petals(tab, scene.pot, 8) == "chchchch"
-  expect is_red(color_in(tab, scene.room, vec2(-10, -19)))
+  expect is_red(color_in(tab, scene.room, her_shawl))
   expect tab.has_text(css(".scene p"), "Tap her a pattern,")
   expect not tab.overflows_horizontally(css("html"))
 }
@@ -380,33 +361,26 @@ test "a beat sends out a ripple, and steam drifts over the stove" {
   expect colors_in(tab, pot, upstream).all(color => color.r < 200)
 }
 
-type Listener {}
-
-Listener is Loudspeaker {
-  fn emit(self, _cue: Cue) {}
-}
-
 test "the sound switch silences her strokes, her humming and the answer to a tap"
     with Loudspeaker = Listener {} {
   set_time_limit(40m)
-  tab = open_kitchen(500, 500)
-  tab.set_gpu_drawing(false)
+  tab = open_unwatched(500, 500)
   switch = role(:button, "Sound")
   expect tab.attribute(switch, "aria-pressed") == "true"
   wait(300ms)
   var heard: List<Sound> = [:stroke(:clack), :hum(4), :stroke(:roll)]
-  expect Loudspeaker.emit.calls.map(call => call.args.cue.sound) == heard
+  expect sounds_so_far() == heard
 
   tab.click(switch)
   expect tab.attribute(switch, "aria-pressed") == "false"
   tab.press("f")
   wait(536ms)  // This is a quarter of a bar.
-  expect Loudspeaker.emit.calls.size == heard.size
+  expect sounds_so_far().size == heard.size
 
   // Nothing was saved up. The stray heel has spoiled the flower, so she no longer hums.
   tab.click(switch)
   tab.click("Tap: Heel")
   wait(268ms)
   heard += [:stroke(:heel), :stroke(:clack)]
-  expect Loudspeaker.emit.calls.map(call => call.args.cue.sound) == heard
+  expect sounds_so_far() == heard
 }

@@ -1,5 +1,6 @@
 import ./fidgets { Meter, Whim }
 import ./kitchen { Kitchen }
+import ./rhythm { rest }
 import ./recipe { Flame, Seed }
 import ./rhythm { Rhythm, her_tempo }
 import ./tunes
@@ -181,8 +182,7 @@ test flames_lining_up {
 
 // At this flame a potful has 4.8 of its marks to a spoke.
 test "two clacks that are three steps apart get the same verdict, wherever in the bar they come" {
-  rest = "..............."
-  rhythm = Rhythm.written(each("..x..x.........", "...x..x........"), rest, rest)
+  rhythm = Rhythm.written(each("..x..x.........", "...x..x........"), rest[..15], rest[..15])
   kitchen = Kitchen(Recipe { rhythm, flame: 100, seed: 0 })
   expect judge(kitchen.pot, kitchen.recipe) == :too_slow
 }

@@ -1,8 +1,8 @@
 import shading { vec2 }
 import test_tabs { BrowserTab, css, open_tab, wait }
-import ./page_tests/helpers/panel { shown, steps_of }
-import ./page_tests/helpers/picture { in_window, layout_of, touch_at }
-import ./page_tests/helpers/tabs { open_kitchen, open_phone, open_unwatched }
+import ./page_tests/helpers/panel { reel, resting, shown, steps_of }
+import ./page_tests/helpers/picture { click_pot, her_foot, in_window, layout_of, touch_at }
+import ./page_tests/helpers/tabs { open_phone, open_unwatched }
 import ./page_tests/helpers/window { finger_at }
 
 with test_tabs
@@ -12,8 +12,7 @@ type Tapper = key | pad | pot
 test "a tap counts from when it was made, and not from the latest frame" {
   set_time_limit(40m)
   tapper = each(Tapper.key, Tapper.pad, Tapper.pot)
-  tab = open_kitchen(500, 500)
-  tab.set_gpu_drawing(false)
+  tab = open_unwatched(500, 500)
   tab.set_frame_rate(5)
   tab.click("Hush")
 
@@ -23,7 +22,7 @@ test "a tap counts from when it was made, and not from the latest frame" {
   match tapper {
     :key => tab.press("j")
     :pad => tab.click("Tap: Spoons")
-    :pot => touch_at(tab, layout_of(tab).pot, vec2(0, 0))
+    :pot => click_pot(tab)
   }
 
   expect tab.attribute(css("[data-part=clack] .now"), "aria-label") == "Spoons on step 1"
@@ -110,11 +109,10 @@ test "no other key repeats" {
 
 test "holding J for a bar teaches her one step, and holding B fills one more bowl" {
   set_time_limit(40m)
-  tab = open_kitchen(500, 500)
-  tab.set_gpu_drawing(false)
+  tab = open_unwatched(500, 500)
   tab.press("b")
   tab.press("h")
-  expect tab.is_visible("She’s resting. Tap her a pattern.")
+  expect tab.is_visible(resting)
   for key in ["j", "b"] {
     tab.key_down(key)
     for _ in 0..8 {
@@ -184,7 +182,7 @@ test "every way of tapping counts as it lands, and holding it or letting go adds
   tab.set_frame_rate(10)
   pad = "Tap: Heel"
   on_pad = (10.0, 10.0)
-  on_shoe = in_window(tab, layout_of(tab).room, vec2(8, 24))
+  on_shoe = in_window(tab, layout_of(tab).room, her_foot)
   ways: List<(Press, Text, (F64, F64))> = [
     (:key("f"), pad, on_pad),
     (:key("space"), pad, on_pad),
@@ -208,8 +206,7 @@ test "every way of tapping counts as it lands, and holding it or letting go adds
 
 test "a click on the scenery, or a right-click on what plays her, does nothing" {
   set_time_limit(40m)
-  tab = open_kitchen(1280, 720)
-  tab.set_gpu_drawing(false)
+  tab = open_unwatched(1280, 720)
   scene = layout_of(tab)
   (clock, night_window, cat) = (vec2(-31, -32), vec2(31, -27), vec2(29.5, 21))
   for point in [clock, night_window, cat] { touch_at(tab, scene.room, point) }
@@ -220,8 +217,7 @@ test "a click on the scenery, or a right-click on what plays her, does nothing" 
   tab.point_at(css("canvas"), x, y)
   for target in [css("canvas"), "Tap: Spoons", "Teach her"] { tab.right_click(target) }
 
-  expect shown(tab)
-    == "Spoons 1 3 5 7 9 11 13 15, Heel 1 5 9 13, Roll 3 7 11 15; 1.000 turns to a bar; Seed 6"
+  expect shown(tab) == reel
   expect tab.is_visible("Le Reel de la soupe") and tab.is_checked("Let her cook")
   expect tab.is_visible("Teach her")
 }

@@ -1,7 +1,6 @@
-import json
 import test_tabs { css, open_tab }
+import ./page_tests/helpers/saved_bowls { lay_table }
 import ./recipe { Recipe }
-import ./servings { Row, Serving }
 
 with test_tabs
 
@@ -34,10 +33,8 @@ test "the arrows take the flame no farther than its ends" {
 
 test "the seed after 999 is 0" {
   set_time_limit(5m)
-  var row = Row()
-  _ = row.serve(Serving { recipe: Recipe { ..tunes.all[0].recipe, seed: 999 }, marks: [] }, 0)
   tab = open_tab("/")
-  tab.store(:local, "bowls", json.encode(row))
+  lay_table(tab, [Recipe { ..tunes.all[0].recipe, seed: 999 }])
   tab.click("Cook bowl 1 again")
   tab.click("Seed 999")
   expect tab.is_visible("Seed 0")

@@ -1,9 +1,9 @@
 // Eating a bowl on purpose, and never by accident.
 import shading { vec2 }
 import test_tabs { BoundingBox, BrowserTab, css, role, wait }
-import ./page_tests/helpers/panel { make_q, pattern_q, shown, steps_of }
+import ./page_tests/helpers/panel { make_my_pattern, my_pattern, press_all, shown, steps_of }
 import ./page_tests/helpers/picture { in_window, layout_of }
-import ./page_tests/helpers/tabs { open_kitchen, open_phone }
+import ./page_tests/helpers/tabs { open_phone, open_unwatched }
 import ./page_tests/helpers/window { finger_at, scrolled }
 
 with test_tabs
@@ -29,18 +29,17 @@ test "on a phone with six bowls, a finger on either shoe teaches her a heel" {
 test "in a short window, a click on the middle of a bowl has her cook it again" {
   set_time_limit(40m)
   (width, height) = each((800, 490), (683, 485), (768, 495))
-  tab = open_kitchen(width, height)
-  tab.set_gpu_drawing(false)
-  make_q(tab)
+  tab = open_unwatched(width, height)
+  make_my_pattern(tab)
   tab.set_frame_rate(5)
   wait(30s)
-  for key in ["b", "n"] { tab.press(key) }
+  press_all(tab, ["b", "n"])
 
   (x, y) = in_window(tab, layout_of(tab).bowl(0), vec2(0, 0))
   tab.point_at(css("html"), x, y + scrolled(tab))
   tab.pointer_down()
   tab.pointer_up()
-  expect tab.count(css(".bowl")) == 1 and shown(tab) == pattern_q
+  expect tab.count(css(".bowl")) == 1 and shown(tab) == my_pattern
 }
 
 // How far a point is from the nearest part of a box.
@@ -109,13 +108,12 @@ test "a finger, the mouse or the keyboard eats just the bowl that's meant, and U
   eater = each("finger", "mouse", "keyboard")
   tab = match eater {
     "finger" => open_phone(390, 844)
-    "mouse" => open_kitchen(800, 490)
-    else => open_kitchen(1280, 720)
+    "mouse" => open_unwatched(800, 490)
+    else => open_unwatched(1280, 720)
   }
 
-  tab.set_gpu_drawing(false)
   ladle_six(tab)
-  make_q(tab)
+  make_my_pattern(tab)
   row = tab.stored(:local, "bowls")
   match eater {
     "finger" => tab.tap("Eat bowl 4")
@@ -132,7 +130,7 @@ test "a finger, the mouse or the keyboard eats just the bowl that's meant, and U
   }
 
   expect [1, 2, 3, 4, 5, 6].filter(number => not tab.is_visible("Cook bowl {number} again")) == [4]
-  expect shown(tab) == pattern_q
+  expect shown(tab) == my_pattern
   tab.click("Undo")
   expect tab.stored(:local, "bowls") == row
 }

@@ -1,7 +1,5 @@
 // What the tests in kitchen/ share.
-import ./rhythm { Rhythm }
-
-const rest = "................"
+import ./rhythm { Rhythm, rest }
 
 fn playing(clacks: Str, heels: Str) -> Kitchen {
   Kitchen.empty(Recipe { rhythm: Rhythm.written(clacks, heels, rest), flame: 120, seed: 1 })

@@ -1,6 +1,5 @@
 import ./fidgets { Meter }
-
-const rest = "................"
+import ./rhythm { rest }
 
 fn after_hearing(taps: [(Part, Int)]) -> Lesson {
   var lesson = Lesson {}

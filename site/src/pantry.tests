@@ -1,16 +1,13 @@
-import json
-import shading { vec2 }
 import test_tabs { BrowserTab, css, open_tab, wait }
-import ./page_tests/helpers/panel { make_q, pattern_q, shown, steps_of }
-import ./page_tests/helpers/picture { layout_of, touch_at }
+import ./page_tests/helpers/panel { make_my_pattern, my_pattern, shown, steps_of }
+import ./page_tests/helpers/picture { click_pot }
+import ./page_tests/helpers/saved_bowls { lay_table }
 import ./page_tests/helpers/tabs { open_unwatched }
+import ./page_tests/helpers/window { expect_in_view_and_apart }
 import ./recipe { Recipe }
-import ./rhythm { Rhythm }
-import ./servings { Row, Serving }
+import ./rhythm { Rhythm, rest }
 
 with test_tabs
-
-fn click_pot(tab: BrowserTab) { touch_at(tab, layout_of(tab).pot, vec2(0, 0)) }
 
 test "three clacks that a stray click on the pot has replaced can be taken back" {
   set_time_limit(40m)
@@ -101,13 +98,11 @@ fn Deed.apply(self, tab: BrowserTab) {
   }
 }
 
-// The one bowl has a roll on step 5, and a flame and a seed that no test chooses.
-fn lay_table(tab: BrowserTab) {
-  rest = "................"
-  recipe = Recipe { rhythm: Rhythm.written(rest, rest, "....x..........."), flame: 33, seed: 500 }
-  var row = Row()
-  _ = row.serve(Serving { recipe, marks: [] }, 0)
-  tab.store(:local, "bowls", json.encode(row))
+// It has a roll on step 5, and a flame and a seed that no test chooses.
+const in_the_bowl = Recipe {
+  rhythm: Rhythm.written(rest, rest, "....x..........."),
+  flame: 33,
+  seed: 500,
 }
 
 type Pattern = mine | silent | hers | in_a_bowl
@@ -118,7 +113,7 @@ test "just the deeds that are meant to set a pattern aside do, and only if it's 
   tab = open_unwatched()
   tab.set_frame_rate(4)
   for deed in Deed.all {
-    lay_table(tab)
+    lay_table(tab, [in_the_bowl])
     tab.press("h")
     tab.click("Heel on step 2")
     earlier = shown(tab)
@@ -141,23 +136,14 @@ test "just the deeds that are meant to set a pattern aside do, and only if it's 
   }
 }
 
-const pattern_p = "Spoons 1 4 7, Heel 1, Roll; 0.500 turns to a bar; Seed 6"
-
-fn make_p(tab: BrowserTab) {
-  tab.click("Hush")
-  for number in [1, 4, 7] { tab.click("Spoons on step {number}") }
-  tab.click("Heel on step 1")
-  tab.click("Half a turn to a bar")
-}
-
 test "until something has been set aside, the button is disabled and Z does nothing" {
   set_time_limit(5m)
   tab = open_tab("/")
   tab.press("z")
   expect tab.is_disabled("Take it back") and tab.is_checked("Let her cook")
-  make_p(tab)
+  make_my_pattern(tab)
   tab.press("z")
-  expect tab.is_disabled("Take it back") and shown(tab) == pattern_p
+  expect tab.is_disabled("Take it back") and shown(tab) == my_pattern
   expect tab.stored_keys(:local).is_empty()
 }
 
@@ -165,27 +151,27 @@ test "my pattern outlasts all the tunes, hushes or reloads that follow it" {
   set_time_limit(40m)
   deed = each(Deed.next_tune, Deed.hush, Deed.let_her_cook, Deed.reload)
   tab = open_unwatched()
-  make_p(tab)
+  make_my_pattern(tab)
   for _ in 0..3 {
     deed.apply(tab)
     wait(50ms)
   }
 
-  expect shown(tab) != pattern_p and tab.is_enabled("Take it back")
+  expect shown(tab) != my_pattern and tab.is_enabled("Take it back")
   expect tab.is_checked("Let her cook") == (deed is :let_her_cook | :reload)
   tab.press("z")
-  expect shown(tab) == pattern_p and not tab.is_checked("Let her cook")
+  expect shown(tab) == my_pattern and not tab.is_checked("Let her cook")
 }
 
 test "a run of taps sets my pattern aside once, and two patterns of mine swap" {
   set_time_limit(40m)
   tab = open_unwatched()
-  make_p(tab)
+  make_my_pattern(tab)
   click_pot(tab)
   wait(500ms)
   tab.press("f")
   tab.click("Take it back")
-  expect shown(tab) == pattern_p
+  expect shown(tab) == my_pattern
   tab.click("Take it back")
   expect shown(tab) == "Spoons 1, Heel 5, Roll; 0.500 turns to a bar; Seed 6"
 }
@@ -193,22 +179,22 @@ test "a run of taps sets my pattern aside once, and two patterns of mine swap" {
 test "a pattern that's in a bowl doesn't push out one that isn't" {
   set_time_limit(40m)
   tab = open_unwatched()
-  make_p(tab)
+  make_my_pattern(tab)
   tab.set_frame_rate(5)
   wait(30s)
   tab.click("Ladle a bowl")
   tab.click("Roll on step 3")
   tab.click("Cook bowl 1 again")
-  expect shown(tab) == pattern_p
+  expect shown(tab) == my_pattern
   tab.click("Next tune")
   tab.click("Take it back")
-  expect shown(tab) == "Spoons 1 4 7, Heel 1, Roll 3; 0.500 turns to a bar; Seed 6"
+  expect shown(tab) == "Spoons 1 3 4 9 16, Heel 1, Roll 3; 0.500 turns to a bar; Seed 6"
 }
 
 test "with two tabs, the pattern that was set aside last is kept, even by closing one" {
   set_time_limit(5m)
   (first, second) = (open_tab("/"), open_tab("/"))
-  make_p(first)
+  make_my_pattern(first)
   second.click("Roll on step 1")
   second.press("up")
   other = shown(second)
@@ -219,25 +205,25 @@ test "with two tabs, the pattern that was set aside last is kept, even by closin
 
   // Switching Let her cook off, or closing a tab that has no pattern, sets nothing aside.
   first.click("Let her cook")
-  make_p(second)
+  make_my_pattern(second)
   second.close()
   first.click("Let her cook")
   open_tab("/").close()
   third = open_tab("/")
   expect third.is_visible("Le Reel de la soupe") and third.is_checked("Let her cook")
   third.press("z")
-  expect shown(third) == pattern_p
+  expect shown(third) == my_pattern
 }
 
 test "my pattern can be taken back even if the browser can't save it" {
   set_time_limit(5m)
   tab = open_tab("/")
   tab.set_storage_full(true)
-  make_p(tab)
+  make_my_pattern(tab)
   tab.click("Hush")
   expect tab.is_visible("Your changes couldn't be saved on this device.")
   tab.click("Take it back")
-  expect shown(tab) == pattern_p
+  expect shown(tab) == my_pattern
 }
 
 test "on a phone, the button fits beside the name of every tune, and stays where it is" {
@@ -245,13 +231,12 @@ test "on a phone, the button fits beside the name of every tune, and stays where
   width = each(320, 390)
   tab = open_tab("/")
   tab.resize(width, 780)
-  make_p(tab)
+  make_my_pattern(tab)
   button = tab.bounding_box("Take it back")
-  expect button.x + button.width <= F64(width) and button.y + button.height <= 780.0
   for _ in 0..7 {
     tab.click("Next tune")
     expect tab.bounding_box("Take it back") == button
-    expect not button.overlaps(tab.bounding_box(css("h1")))
+    expect_in_view_and_apart([button], width, 780, others: [tab.bounding_box(css("h1"))])
     expect not tab.overflows_horizontally(css("html"))
   }
 }
@@ -260,14 +245,14 @@ test "a pattern that's set aside keeps its tempo, and two of mine swap theirs" {
   set_time_limit(5m)
   deed = each(Deed.next_tune, Deed.let_her_cook, Deed.reload)
   tab = open_tab("/")
-  make_p(tab)
+  make_my_pattern(tab)
   tab.type("Tempo", "80")
   deed.apply(tab)
   tab.click("Roll on step 2")
   tab.type("Tempo", "150")
   other = shown(tab)
   tab.press("z")
-  expect shown(tab) == pattern_p and tab.value("Tempo") == "80"
+  expect shown(tab) == my_pattern and tab.value("Tempo") == "80"
   tab.press("z")
   expect shown(tab) == other and tab.value("Tempo") == "150"
 }
@@ -275,7 +260,7 @@ test "a pattern that's set aside keeps its tempo, and two of mine swap theirs" {
 test "the first tap after Take it back sets my pattern aside, however soon it comes" {
   set_time_limit(40m)
   tab = open_unwatched()
-  make_q(tab)
+  make_my_pattern(tab)
   click_pot(tab)
   wait(300ms)
   tab.press("z")
@@ -286,5 +271,5 @@ test "the first tap after Take it back sets my pattern aside, however soon it co
   // The second tap doesn't.
   tab.press("k")
   tab.press("z")
-  expect shown(tab) == pattern_q
+  expect shown(tab) == my_pattern
 }

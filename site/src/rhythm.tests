@@ -1,3 +1,6 @@
+// A line of sixteen steps with no stroke, for the tests that write out a rhythm.
+pub const rest = "................"
+
 const jig = Rhythm.written("x.....x.....", "x..x........", "...........x")
 
 test "a written rhythm has its strokes where the crosses are" {

@@ -1,38 +1,17 @@
 // Sitting out, on the page.
-import shading { vec2 }
-import test_tabs { BrowserTab, css, open_tab, wait }
-import ./page_tests/helpers/panel { make_q, pattern_q, shown, sitting_out, steps_of, switches }
-import ./page_tests/helpers/picture { layout_of, touch_at }
+import test_tabs { css, open_tab, wait }
+import ./page_tests/helpers/listener { Listener, strokes_in }
+import ./page_tests/helpers/panel {
+  lining_up, make_my_pattern, my_pattern, press_all, reel, resting, shown, sitting_out, steps_of,
+  switches,
+}
+import ./page_tests/helpers/picture { her_foot, layout_of, touch_at }
 import ./page_tests/helpers/tabs { open_unwatched }
+import ./page_tests/helpers/window { expect_in_view_and_apart }
 import ./rhythm { Voice }
-import ./sounds { Cue }
 import ./speaker { Loudspeaker }
 
 with test_tabs
-
-const reel =
-  "Spoons 1 3 5 7 9 11 13 15, Heel 1 5 9 13, Roll 3 7 11 15; 1.000 turns to a bar; Seed 6"
-
-const lining_up = "The beats are lining up…"
-
-type Listener {}
-
-Listener is Loudspeaker {
-  fn emit(self, _cue: Cue) {}
-}
-
-// The strokes that she sounds while so much time passes.
-fn strokes_in(time: Duration) -> List<Voice> {
-  before = Loudspeaker.emit.calls.size
-  wait(time)
-  Loudspeaker.emit.calls[before..].filter_map(call => {
-    if call.args.cue.sound is :stroke(voice) { voice } else { none }
-  })
-}
-
-fn press_all(tab: BrowserTab, keys: [Str]) {
-  for key in keys { tab.press(key) }
-}
 
 test "her heels make a flower alone, and another when the spoons are back"
     with Loudspeaker = Listener {} {
@@ -61,7 +40,7 @@ test "with every part out she rests, and nothing has been set aside" {
   set_time_limit(5m)
   tab = open_tab("/")
   for switch in switches { tab.click(switch) }
-  expect tab.is_visible("She’s resting. Tap her a pattern.") and tab.is_disabled("Take it back")
+  expect tab.is_visible(resting) and tab.is_disabled("Take it back")
   expect shown(tab) == reel and not tab.is_checked("Let her cook")
   tab.press("2")
   expect tab.is_visible(lining_up) and sitting_out(tab) == "13"
@@ -73,7 +52,7 @@ test "a step, the meter, the seed, the flame and the tempo all leave a part out"
     with Loudspeaker = Listener {} {
   set_time_limit(40m)
   tab = open_unwatched()
-  make_q(tab)
+  make_my_pattern(tab)
   tab.press("1")
   for control in ["Spoons on step 6", "12 steps", "Seed 6", "A third of a turn to a bar"] {
     tab.click(control)
@@ -91,11 +70,11 @@ test "a step, the meter, the seed, the flame and the tempo all leave a part out"
 test "Next tune and Take it back bring every part back, and dimmed steps are set aside too" {
   set_time_limit(5m)
   tab = open_tab("/")
-  make_q(tab)
+  make_my_pattern(tab)
   press_all(tab, ["1", "n"])
   expect tab.is_visible("Le Reel de la soupe") and sitting_out(tab) == ""
   press_all(tab, ["3", "z"])
-  expect shown(tab) == pattern_q and sitting_out(tab) == ""
+  expect shown(tab) == my_pattern and sitting_out(tab) == ""
 }
 
 test "so do the other controls that give her a new start, and none loses a silenced pattern" {
@@ -103,12 +82,12 @@ test "so do the other controls that give her a new start, and none loses a silen
   control = each("Hush", "Let her cook", "Teach her", "Cook bowl 1 again", "reload")
   tab = open_tab("/")
   tab.click("Ladle a bowl")
-  make_q(tab)
+  make_my_pattern(tab)
   press_all(tab, ["1", "2", "3"])
   if control == "reload" { tab.reload() } else { tab.click(control) }
   expect sitting_out(tab) == ""
   tab.press("z")
-  expect shown(tab) == pattern_q
+  expect shown(tab) == my_pattern
 }
 
 test "a part stays out through Z with nothing to take back, and a switch ends no run of meters" {
@@ -116,11 +95,11 @@ test "a part stays out through Z with nothing to take back, and a switch ends no
   tab = open_tab("/")
   press_all(tab, ["2", "z", "b", "up"])
   expect sitting_out(tab) == "2"
-  make_q(tab)
+  make_my_pattern(tab)
   tab.click("12 steps")
   tab.press("1")
   tab.click("16 steps")
-  expect shown(tab) == pattern_q and sitting_out(tab) == "1"
+  expect shown(tab) == my_pattern and sitting_out(tab) == "1"
 }
 
 test "a tap brings its own part back, and begins it afresh as usual" {
@@ -132,7 +111,7 @@ test "a tap brings its own part back, and begins it afresh as usual" {
   match tapper {
     "key" => tab.press("f")
     "pad" => tab.click("Tap: Heel")
-    else => touch_at(tab, layout_of(tab).room, vec2(8, 24))
+    else => touch_at(tab, layout_of(tab).room, her_foot)
   }
 
   expect steps_of(tab, "Heel") == [5] and sitting_out(tab) == "3"
@@ -192,10 +171,7 @@ test "on a phone the switches are in view, and overlap no other control" {
     others = tab.bounding_boxes(css("button, input:not(.sit-out input), .her-turn"))
     boxes = tab.bounding_boxes(css(".sit-out"))
     expect boxes.size == 3 and not tab.overflows_horizontally(css("html"))
-    for k, box in boxes {
-      expect box.width >= 24.0 and box.height >= 24.0 and box.x >= 0.0 and box.y >= 0.0
-      expect box.x + box.width <= F64(width) and box.y + box.height <= F64(height)
-      expect not (others + boxes[..k]).any(other => other.overlaps(box))
-    }
+    expect boxes.all(box => box.width >= 24.0 and box.height >= 24.0)
+    expect_in_view_and_apart(boxes, width, height, others: others)
   }
 }

@@ -1,27 +1,20 @@
 // Small windows, where a finger has to both play her and scroll the page.
 import shading { vec2 }
-import test_tabs { BoundingBox, BrowserTab, css, wait }
-import ./page_tests/helpers/panel { make_q, pattern_q, shown, steps_of }
+import test_tabs { BrowserTab, css, wait }
+import ./page_tests/helpers/panel { make_my_pattern, my_pattern, shown, steps_of }
 import ./page_tests/helpers/picture { in_window, layout_of }
 import ./page_tests/helpers/tabs { open_phone }
-import ./page_tests/helpers/window { finger_at, scrolled }
+import ./page_tests/helpers/window {
+  expect_in_view_and_apart, finger_at, is_within, scroll_to_top, scrolled,
+}
 
 with test_tabs
-
-fn scroll_to_top(tab: BrowserTab) { tab.scroll_by(css(".controls"), 0.0, -1000.0) }
-
-fn is_within(box: BoundingBox, width: Int, height: Int) -> Bool {
-  box.x >= 0.0
-    and box.y >= 0.0
-    and box.x + box.width <= F64(width)
-    and box.y + box.height <= F64(height)
-}
 
 test "a drag from the pot is one clack, where the finger landed, and the page stays still" {
   set_time_limit(40m)
   (width, height) = each((844, 390), (320, 568))
   tab = open_phone(width, height)
-  make_q(tab)
+  make_my_pattern(tab)
   scroll_to_top(tab)
   wait(536ms)  // This is a quarter of a bar.
 
@@ -32,7 +25,7 @@ test "a drag from the pot is one clack, where the finger landed, and the page st
   tab.finger_up()
   expect scrolled(tab) == 0.0 and steps_of(tab, "Spoons") == [5]
   tab.click("Take it back")
-  expect shown(tab) == pattern_q
+  expect shown(tab) == my_pattern
 }
 
 test "on a sideways phone, the picture and every control are in view, with nothing to scroll" {
@@ -40,18 +33,15 @@ test "on a sideways phone, the picture and every control are in view, with nothi
   (width, height) = each((667, 375), (740, 360), (844, 390), (915, 412))
   tab = open_phone(width, height)
   for _ in 0..6 { tab.press("b") }
-  make_q(tab)
+  make_my_pattern(tab)
   tab.scroll_by(css(".controls"), 1000.0, 1000.0)
   expect scrolled(tab) == 0.0 and not tab.overflows_horizontally(css("html"))
 
   (picture, panel) = (tab.bounding_box(css("canvas")), tab.bounding_box(css(".controls")))
-  expect is_within(picture, width, height) and not picture.overlaps(panel)
+  expect_in_view_and_apart([picture], width, height, others: [panel])
   expect tab.count(css(".bowl")) == 6
   expect tab.bounding_boxes(css(".step")).all(box => box.width >= 11.0)
-  boxes = tab.bounding_boxes(css("button, input"))
-  for k, box in boxes {
-    expect is_within(box, width, height) and not boxes[..k].any(other => other.overlaps(box))
-  }
+  expect_in_view_and_apart(tab.bounding_boxes(css("button, input")), width, height)
 }
 
 // All that the page shows, and what it has set aside.
@@ -93,7 +83,7 @@ test "wherever a drag begins, it never both scrolls the page and changes anythin
 test "a touch that lands beside a pad or Teach her, where the page can scroll, plays nothing" {
   set_time_limit(40m)
   tab = open_phone(320, 480)
-  make_q(tab)
+  make_my_pattern(tab)
   scroll_to_top(tab)
   before = everything(tab)
   for box in tab.bounding_boxes(css(".pad, .teach")) {
@@ -102,11 +92,11 @@ test "a touch that lands beside a pad or Teach her, where the page can scroll, p
   }
 }
 
-test "however small the window, a finger can scroll to every control and back, and keep Q" {
+test "however small the window, a finger can scroll to every control and back, and keep my pattern" {
   set_time_limit(40m)
   (width, height) = each((320, 480), (320, 200), (568, 240), (667, 280))
   tab = open_phone(width, height)
-  make_q(tab)
+  make_my_pattern(tab)
   scroll_to_top(tab)
   controls = css(".controls button, .controls input")
   var unseen = List.filled_by(tab.count(controls), k => k)
@@ -133,5 +123,5 @@ test "however small the window, a finger can scroll to every control and back, a
     wait(5s)
   }
 
-  expect scrolled(tab) == 0.0 and shown(tab) == pattern_q and tab.is_disabled("Take it back")
+  expect scrolled(tab) == 0.0 and shown(tab) == my_pattern and tab.is_disabled("Take it back")
 }

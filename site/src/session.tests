@@ -1,19 +1,19 @@
 // Lessons, on the page.
-import json
-import shading { vec2 }
 import test_tabs { BrowserTab, css, open_tab, wait }
-import ./page_tests/helpers/panel { make_q, pattern_q, shown }
-import ./page_tests/helpers/picture { colors_in, is_carrot, is_pea, layout_of }
+import ./page_tests/helpers/listener { Listener, sounds_so_far }
+import ./page_tests/helpers/panel {
+  lining_up, make_my_pattern, my_pattern, press_all, reel_steps, resting, shown,
+}
+import ./page_tests/helpers/picture { by_heel, by_knee, colors_in, is_carrot, is_pea, layout_of }
+import ./page_tests/helpers/saved_bowls { saved_row }
 import ./page_tests/helpers/tabs { open_kitchen, open_unwatched, skip }
-import ./servings { Row }
-import ./sounds { Cue, Sound }
+import ./sounds { Sound }
 import ./speaker { Loudspeaker }
 
 with test_tabs
 
 const asking = "She’s listening. Play one bar."
 const asking_again = "A bar lasts 1½ to 4 seconds. Try again."
-const resting = "She’s resting. Tap her a pattern."
 
 table button_for(key: Str) -> Str {
   "j"  => "Tap: Spoons"
@@ -42,12 +42,6 @@ const my_bar: [(Str, Int); 6] = [
   ("j", 0), ("f", 10), ("j", 470), ("j", 880), ("f", 1230), ("k", 1780),
 ]
 
-type Listener {}
-
-Listener is Loudspeaker {
-  fn emit(self, _cue: Cue) {}
-}
-
 test "she answers each tap of my bar, comes in on my beat, and grows its flower"
     with Loudspeaker = Listener {} {
   set_time_limit(40m)
@@ -62,26 +56,25 @@ test "she answers each tap of my bar, comes in on my beat, and grows its flower"
     :stroke(:clack), :stroke(:heel), :stroke(:clack), :stroke(:clack), :stroke(:heel),
     :stroke(:roll),
   ]
-  expect Loudspeaker.emit.calls.map(call => call.args.cue.sound) == heard
+  expect sounds_so_far() == heard
 
   // The bowl shows which marks are newer than the last of her own.
   tab.press("b")
-  row = json.decode<Row>(tab.stored(:local, "bowls") else panic("nothing is saved"))
-  marks = row.bowls[0]?.marks else panic("the bowl is empty")
+  marks = saved_row(tab).bowls[0]?.marks else panic("the bowl is empty")
   expect marks.filter(mark => mark.age < 250).map(mark => Sound.stroke(mark.beat.voice)) == heard
 
   play(tab, [("t", 620)])
   expect learned(tab) == "Spoons 1 4 7, Heel 1 9, Roll 13 at 100"
-  expect says(tab) == ["The beats are lining up…", "Teach her"]
+  expect says(tab) == [lining_up, "Teach her"]
   heard += [:stroke(:clack), :stroke(:heel)]
   wait(449ms)
-  expect Loudspeaker.emit.calls.map(call => call.args.cue.sound) == heard
+  expect sounds_so_far() == heard
   wait(18ms)  // The next clack is due at 450, and this is one frame later.
-  expect Loudspeaker.emit.calls.map(call => call.args.cue.sound) == heard + [:stroke(:clack)]
+  expect sounds_so_far() == heard + [:stroke(:clack)]
 
   tab.set_frame_rate(5)
   wait(20s)
-  expect tab.is_visible("The beats are lining up…")
+  expect tab.is_visible(lining_up)
   wait(1533ms)
   expect tab.is_visible("A rosette of 5 petals!")
 }
@@ -105,11 +98,11 @@ test "she doesn't repeat a clack that I've only just played, and my next tap add
   tab.click("12 steps")
   tab.press("t")
   play(tab, [("j", 0), ("j", 340), ("j", 500), ("j", 1010), ("j", 1960)])
-  before = Loudspeaker.emit.calls.size
+  before = sounds_so_far().size
   play(tab, [("t", 40)])
   expect learned(tab) == "Spoons 1 3 4 7, Heel, Roll at 120"
   wait(300ms)
-  expect Loudspeaker.emit.calls.size == before
+  expect sounds_so_far().size == before
   play(tab, [("j", 1200)])
   expect learned(tab) == "Spoons 1 3 4 7 10, Heel, Roll at 120"
 
@@ -132,13 +125,12 @@ test "the next frame shows her answering a tap in a lesson, and then coming in" 
   set_time_limit(40m)
   tab = open_kitchen()
   room = layout_of(tab).room
-  (by_knee, by_heel) = (vec2(12.2, 2.6), vec2(0, 26.6))
   tab.press("t")
   for keys in [["j", "f"][..], ["t"][..]] {
     skip(tab, 2s)
     before = colors_in(tab, room, [by_knee, by_heel])
     expect not is_pea(before[0]) and not is_carrot(before[1])
-    for key in keys { tab.press(key) }
+    press_all(tab, keys)
     wait(17ms)
     after = colors_in(tab, room, [by_knee, by_heel])
     expect is_pea(after[0]) and is_carrot(after[1])
@@ -181,28 +173,26 @@ test "she waits as long as it takes for my first tap" {
 test "a lesson sets my pattern aside with its tempo, and Next tune ends it" {
   set_time_limit(5m)
   tab = open_tab("/")
-  make_q(tab)
+  make_my_pattern(tab)
   tab.type("Tempo", "80")
   play(tab, [("t", 0), ("j", 0), ("n", 0)])
   expect tab.is_visible("Le Reel de la soupe") and tab.value("Tempo") == "80"
   expect tab.is_visible("Teach her")
   tab.type("Tempo", "150")
   tab.press("z")
-  expect shown(tab) == pattern_q and tab.value("Tempo") == "80"
+  expect shown(tab) == my_pattern and tab.value("Tempo") == "80"
 }
-
-const reel = "Spoons 1 3 5 7 9 11 13 15, Heel 1 5 9 13, Roll 3 7 11 15"
 
 test "six controls end a lesson with nothing learned, and then act as usual" {
   set_time_limit(10m)
   tab = open_tab("/")
   tab.click("Ladle a bowl")
-  make_q(tab)
+  make_my_pattern(tab)
   tab.type("Tempo", "80")
   for (control, outcome) in [
     ("Hush", "Spoons, Heel, Roll at 80"),
-    ("Next tune", "{reel} at 80"),
-    ("Cook bowl 1 again", "{reel} at 112"),
+    ("Next tune", "{reel_steps} at 80"),
+    ("Cook bowl 1 again", "{reel_steps} at 112"),
     ("Take it back", "Spoons 1 3 4 9 16, Heel 1, Roll at 80"),
     ("Heel on step 2", "Spoons, Heel 2, Roll at 80"),
     ("Let her cook", "Spoons, Heel, Roll at 112"),
@@ -247,9 +237,9 @@ test "the others leave it going, and she learns in the meter that's chosen by th
 test "after Take it back and a lesson, adding to my bar doesn't push out what was set aside" {
   set_time_limit(5m)
   tab = open_tab("/")
-  make_q(tab)
+  make_my_pattern(tab)
   play(tab, [("h", 0), ("z", 0), ("t", 0), ("j", 0), ("t", 2000), ("k", 2000), ("z", 2000)])
-  expect shown(tab) == pattern_q
+  expect shown(tab) == my_pattern
 }
 
 test "a finger, Space or Enter counts once, from when it lands and not when it's lifted" {

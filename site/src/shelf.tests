@@ -1,6 +1,6 @@
+import ./rhythm { rest }
 import ./servings { Serving, bowl_count }
 
-const rest = "................"
 const one_clack = Rhythm.written("x...............", rest, rest)
 
 test "neither a silence nor any of her tunes is mine" {

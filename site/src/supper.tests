@@ -1,11 +1,11 @@
-import json
 import shading { vec2 }
 import test_tabs { BrowserTab, css, open_tab, role, wait }
-import ./page_tests/helpers/panel { shown, sitting_out }
+import ./page_tests/helpers/panel { press_all, resting, shown, sitting_out }
 import ./page_tests/helpers/picture { colors_in, is_white, layout_of }
+import ./page_tests/helpers/saved_bowls { lay_table, recipe_in, saved_seeds }
 import ./page_tests/helpers/tabs { open_kitchen, open_unwatched, skip }
 import ./recipe { Recipe }
-import ./servings { Row, Serving }
+import ./servings { bowl_count }
 
 with test_tabs
 
@@ -14,21 +14,12 @@ with test_tabs
 const first_seed = 20
 
 fn open_full_table() -> BrowserTab {
-  var full = Row()
-  for number in 0..bowl_count {
-    recipe = Recipe { ..tunes.all[0].recipe, seed: first_seed + number }
-    _ = full.serve(Serving { recipe, marks: [] }, number)
-  }
-
   tab = open_tab("/")
-  tab.store(:local, "bowls", json.encode(full))
-  tab
-}
+  lay_table(tab, List.filled_by(bowl_count, number => {
+    Recipe { ..tunes.all[0].recipe, seed: first_seed + number }
+  }))
 
-// The seed of each bowl that the browser has saved.
-fn saved_seeds(tab: BrowserTab) -> List<Int?> {
-  saved = json.decode<Row>(tab.stored(:local, "bowls") else panic("nothing is saved"))
-  saved.bowls.map(bowl => bowl.map(serving => Int(serving.recipe.seed)))
+  tab
 }
 
 test "Undo puts a serving back in its own bowl" {
@@ -120,15 +111,9 @@ test "a bowl that another tab eats is put down" {
   tab = open_with_two_bowls()
   tab.hover("Cook bowl 1 again")
   expect held_up(tab) == [true, false]
-  tab.store(:local, "bowls", json.encode(Row()))
+  lay_table(tab, [])
   tab.hover("Hush")
   expect held_up(tab) == [false, false]
-}
-
-// What a bowl's tooltip says that it will cook.
-fn recipe_in(tab: BrowserTab, bowl: Int) -> Text {
-  tip = tab.attribute("Cook bowl {bowl} again", "data-tip") else panic("it has no tooltip")
-  tip.strip_prefix("Cook this again: ") else panic("it names no recipe")
 }
 
 test "a bowl cooks the flower that it shows, though she has turned the flame down since" {
@@ -187,19 +172,19 @@ test "a bowl cooks what she was playing, without a part that sat out" {
   set_time_limit(40m)
   tab = open_unwatched()
   tab.set_frame_rate(5)
-  for key in ["1", "b"] { tab.press(key) }
+  press_all(tab, ["1", "b"])
   wait(6400ms)  // No recipe has had more than three of the last six turns.
   tab.click("Seed 6")
   wait(200ms)
   tab.press("b")
   wait(7s)
-  for key in ["1", "2", "b"] { tab.press(key) }
+  press_all(tab, ["1", "2", "b"])
 
-  rest = "Heel 1 5 9 13, Roll 3 7 11 15; 1.000 turns to a bar"
+  others = "Heel 1 5 9 13, Roll 3 7 11 15; 1.000 turns to a bar"
   for (bowl, recipe) in [
-    (1, "Spoons 1 3 5 7 9 11 13 15, {rest}; Seed 6"),
-    (2, "Spoons, {rest}; Seed 7"),
-    (3, "Spoons, {rest}; Seed 7"),
+    (1, "Spoons 1 3 5 7 9 11 13 15, {others}; Seed 6"),
+    (2, "Spoons, {others}; Seed 7"),
+    (3, "Spoons, {others}; Seed 7"),
   ] {
     tab.click("Cook bowl {bowl} again")
     expect (bowl, shown(tab), sitting_out(tab)) == (bowl, recipe, "")
@@ -242,13 +227,13 @@ test "a bowl that's ladled long after every part has sat out cooks silence" {
   set_time_limit(40m)
   tab = open_unwatched()
   tab.set_frame_rate(5)
-  for key in ["1", "2", "3"] { tab.press(key) }
+  press_all(tab, ["1", "2", "3"])
   wait(8s)
   tab.click("Ladle a bowl")
   expect recipe_in(tab, 1) == "A tune of your own, 1.000 turns to a bar, seed 6, tempo 112"
   tab.click("Cook bowl 1 again")
   expect tab.count(css(".step:checked")) == 0 and sitting_out(tab) == ""
-  expect tab.is_visible("She’s resting. Tap her a pattern.") and tab.is_disabled("Take it back")
+  expect tab.is_visible(resting) and tab.is_disabled("Take it back")
 }
 
 test "a row that can't be read leaves the table empty, and the next save keeps its text" {

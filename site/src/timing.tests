@@ -1,10 +1,11 @@
 import test_tabs { BrowserTab, css, open_tab, wait }
-import ./page_tests/helpers/panel { make_q, pattern_q, shown, sitting_out }
+import ./page_tests/helpers/panel {
+  lining_up, make_my_pattern, my_pattern, shown, sitting_out, step_now,
+}
 import ./page_tests/helpers/tabs { open_unwatched }
+import ./page_tests/helpers/window { expect_in_view_and_apart }
 
 with test_tabs
-
-fn step_now(tab: BrowserTab) -> Text? { tab.attribute(css("[data-part=heel] .now"), "aria-label") }
 
 test "the slider runs from 60 to 160, opens at 112, and shows its number" {
   set_time_limit(5m)
@@ -30,7 +31,7 @@ test "the soup keeps pace with her at the slowest tempo and the fastest" {
   tab.type("Tempo", "160")
   tab.click("Half a turn to a bar")
   wait(25s)
-  expect tab.is_visible("The beats are lining up…")
+  expect tab.is_visible(lining_up)
   wait(3s)
   expect tab.is_visible("A rosette of 16 petals!")
 }
@@ -58,7 +59,7 @@ fn meter(tab: BrowserTab) -> Int {
   boxes
 }
 
-fn with_spoons(steps: Str) -> Text { pattern_q.replace("1 3 4 9 16", steps) }
+fn with_spoons(steps: Str) -> Text { my_pattern.replace("1 3 4 9 16", steps) }
 
 test "the choice of meter shows the present one, and only another stops her cooking" {
   set_time_limit(5m)
@@ -77,7 +78,7 @@ test "the choice of meter shows the present one, and only another stops her cook
 test "each new meter starts from the same original, which is set aside once" {
   set_time_limit(5m)
   tab = open_tab("/")
-  make_q(tab)
+  make_my_pattern(tab)
   for (count, spoons) in [(12, "1 3 7 12"), (15, "1 3 4 9 15"), (16, "1 3 4 9 16")] {
     tab.click("{count} steps")
     expect meter(tab) == count and shown(tab) == with_spoons(spoons)
@@ -86,13 +87,13 @@ test "each new meter starts from the same original, which is set aside once" {
   tab.click("12 steps")
   tab.click("15 steps")
   tab.click("Take it back")
-  expect meter(tab) == 16 and shown(tab) == pattern_q
+  expect meter(tab) == 16 and shown(tab) == my_pattern
 }
 
 test "the original outlasts whatever leaves the rhythm alone" {
   set_time_limit(5m)
   tab = open_tab("/")
-  make_q(tab)
+  make_my_pattern(tab)
   tab.click("12 steps")
   tab.type("Tempo", "90")
   for control in ["One turn to a bar", "Seed 6", "Ladle a bowl", "12 steps", "16 steps"] {
@@ -105,7 +106,7 @@ test "the original outlasts whatever leaves the rhythm alone" {
 test "once something else has changed the rhythm, even back again, a new meter starts afresh" {
   set_time_limit(5m)
   tab = open_tab("/")
-  make_q(tab)
+  make_my_pattern(tab)
   tab.click("12 steps")
   for control in each(
     ["Roll on step 2", "Roll on step 2"],
@@ -140,10 +141,7 @@ test "on a phone the controls fit, and stay where they are through a lesson" {
   controls = css(".timing button, .timing input, .tempo span, .pad")
   boxes = tab.bounding_boxes(controls)
   expect boxes.size == 9 and tab.bounding_box("Tempo").width >= 116.0
-  for k, box in boxes {
-    expect box.x >= 0.0 and box.x + box.width <= F64(width) and box.y + box.height <= F64(height)
-    expect not boxes[..k].any(other => other.overlaps(box))
-  }
+  expect_in_view_and_apart(boxes, width, height)
 
   tab.type("Tempo", "60")
   for key in ["t", "j", "t"] {

@@ -1,4 +1,4 @@
-import ../rhythm { Rhythm }
+import ../rhythm { Rhythm, rest }
 
 // A busy page may hear of a press only after a later frame.
 type Press = Int where -256 <= it <= 256

@@ -1,4 +1,5 @@
 import ../fidgets { Whim }
+import ../rhythm { rest }
 
 // Each is a part to switch, and then the ticks that pass.
 type Switches = List<(Part, u8)> where it.size <= 12

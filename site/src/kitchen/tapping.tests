@@ -1,5 +1,5 @@
 import ../fidgets { Meter }
-import ../rhythm { Rhythm, Step }
+import ../rhythm { Rhythm, Step, rest }
 
 test "she puts a ragged pattern in time, in place of that part's old one" {
   var kitchen = playing("xxx.............", "x.......x.......")

@@ -1,3 +1,4 @@
+import ../rhythm { rest }
 import ../tunes
 
 test "uneven frames neither gain time nor lose it" (frames: List<u8>, tempo: Tempo) {

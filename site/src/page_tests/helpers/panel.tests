@@ -1,24 +1,39 @@
 // Reading the controls, and working them.
 import test_tabs { BrowserTab, css }
 
-// The steps that the page shows as played, in one part's line.
-pub fn steps_of(tab: BrowserTab, part: Str) -> List<Int> {
-  List.filled_by(16, k => k + 1).filter(number => tab.is_checked("{part} on step {number}"))
+pub const resting = "She’s resting. Tap her a pattern."
+pub const lining_up = "The beats are lining up…"
+
+// The steps of her first tune, and then its whole recipe, as `shown` gives it.
+pub const reel_steps = "Spoons 1 3 5 7 9 11 13 15, Heel 1 5 9 13, Roll 3 7 11 15"
+pub const reel = "{reel_steps}; 1.000 turns to a bar; Seed 6"
+
+pub fn press_all(tab: BrowserTab, keys: [Str]) {
+  for key in keys { tab.press(key) }
+}
+
+// The steps that the page shows as played, in the line with this title. Each question is slow, so
+// it stops at the last of them.
+pub fn steps_of(tab: BrowserTab, title: Str) -> List<Int> {
+  played = tab.count(css("[aria-label^='{title} on step']:checked"))
+  var steps = List<Int>(), number = 0
+  while steps.size < played {
+    number += 1
+    if tab.is_checked("{title} on step {number}") { steps.push(number) }
+  }
+
+  steps
+}
+
+// The label of the box that she's on, in the heel's line.
+pub fn step_now(tab: BrowserTab) -> Text? {
+  tab.attribute(css("[data-part=heel] .now"), "aria-label")
 }
 
 // The recipe that the page shows, as in "Spoons 1 4, Heel 1, Roll; 0.500 turns to a bar; Seed 6".
 pub fn shown(tab: BrowserTab) -> Text {
-  lines = [("clack", "Spoons"), ("heel", "Heel"), ("roll", "Roll")].map(((part, title)) => {
-    var line: Text = title, number = 0, left = tab.count(css("[data-part={part}] .step:checked"))
-    while left > 0 {
-      number += 1
-      if tab.is_checked("{title} on step {number}") {
-        line += " {number}"
-        left -= 1
-      }
-    }
-
-    line
+  lines = ["Spoons", "Heel", "Roll"].map(title => {
+    title + steps_of(tab, title).map(number => " {number}").join("")
   })
 
   speed = tab.texts(css(".speed"))[0]
@@ -33,9 +48,9 @@ pub fn sitting_out(tab: BrowserTab) -> Text {
 }
 
 // A pattern that each meter writes differently, as `shown` gives it.
-pub const pattern_q = "Spoons 1 3 4 9 16, Heel 1, Roll; 0.500 turns to a bar; Seed 6"
+pub const my_pattern = "Spoons 1 3 4 9 16, Heel 1, Roll; 0.500 turns to a bar; Seed 6"
 
-pub fn make_q(tab: BrowserTab) {
+pub fn make_my_pattern(tab: BrowserTab) {
   tab.click("Hush")
   for number in [1, 3, 4, 9, 16] { tab.click("Spoons on step {number}") }
   tab.click("Heel on step 1")

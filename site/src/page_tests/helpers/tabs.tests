@@ -17,8 +17,8 @@ pub fn open_kitchen(width: Int = 950, height: Int = 676) -> BrowserTab {
 }
 
 // Time passes in it, but nothing is drawn, which is much quicker.
-pub fn open_unwatched() -> BrowserTab {
-  tab = open_kitchen(500, 700)
+pub fn open_unwatched(width: Int = 500, height: Int = 700) -> BrowserTab {
+  tab = open_kitchen(width, height)
   tab.set_gpu_drawing(false)
   tab
 }

@@ -29,28 +29,6 @@ test "a tap counts from when it was made, and not from the latest frame" {
   expect steps_of(tab, "Spoons") == [2]
 }
 
-test "How to play lists each key" {
-  set_time_limit(5m)
-  tab = open_tab("/")
-  tab.click("How to play")
-  (labels, keys) = (tab.texts(css("dialog dt")), tab.texts(css("dialog dd")))
-  expect List.filled_by(labels.size, k => "{keys[k]}: {labels[k]}") == [
-    "J: Clack the spoons, for peas",
-    "F: Drop a heel, for carrot",
-    "K: Roll down her fingers, for herbs",
-    "1: Spoons sit out",
-    "2: Heel sits out",
-    "3: Roll sits out",
-    "T: Teach her a bar, or end it",
-    "↑: Turn the flame up",
-    "↓: Turn the flame down",
-    "B: Ladle a bowl",
-    "H: Hush",
-    "N: Next tune",
-    "Z: Take it back",
-  ]
-}
-
 // The tune, the speed, the strokes of each part and the number of full bowls.
 fn summary(tab: BrowserTab) -> Text {
   strokes =

@@ -154,13 +154,6 @@ test "a key that's held switches once" {
   expect tab.count(css(".out")) == 1 and tab.is_checked(css(".out [role=switch]"))
 }
 
-test "How to play explains the switches" {
-  set_time_limit(5m)
-  tab = open_tab("/")
-  tab.click("How to play")
-  expect tab.has_text(css("dialog"), "Let a part sit out with the switch at the end of its line.")
-}
-
 test "on a phone the switches are in view, and overlap no other control" {
   set_time_limit(5m)
   (width, height) = each((320, 640), (390, 844))

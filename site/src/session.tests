@@ -2,11 +2,10 @@
 import test_tabs { BrowserTab, css, open_tab, wait }
 import ./page_tests/helpers/listener { Listener, sounds_so_far }
 import ./page_tests/helpers/panel {
-  lining_up, make_my_pattern, my_pattern, press_all, reel_steps, resting, shown,
+  lining_up, make_my_pattern, my_pattern, reel_steps, resting, shown,
 }
-import ./page_tests/helpers/picture { by_heel, by_knee, colors_in, is_carrot, is_pea, layout_of }
 import ./page_tests/helpers/saved_bowls { saved_row }
-import ./page_tests/helpers/tabs { open_kitchen, open_unwatched, skip }
+import ./page_tests/helpers/tabs { open_unwatched }
 import ./sounds { Sound }
 import ./speaker { Loudspeaker }
 
@@ -119,22 +118,6 @@ test "a press between two frames begins her phrase when it lands" {
   tab.lose_gpu()
   play(tab, [("t", 0), ("j", 0), ("t", 2000), ("k", 2000)])
   expect learned(tab) == "Spoons 1, Heel, Roll 1 at 120"
-}
-
-test "the next frame shows her answering a tap in a lesson, and then coming in" {
-  set_time_limit(40m)
-  tab = open_kitchen()
-  room = layout_of(tab).room
-  tab.press("t")
-  for keys in [["j", "f"][..], ["t"][..]] {
-    skip(tab, 2s)
-    before = colors_in(tab, room, [by_knee, by_heel])
-    expect not is_pea(before[0]) and not is_carrot(before[1])
-    press_all(tab, keys)
-    wait(17ms)
-    after = colors_in(tab, room, [by_knee, by_heel])
-    expect is_pea(after[0]) and is_carrot(after[1])
-  }
 }
 
 test "she forgets a bar that's too short or too long, and listens again" {

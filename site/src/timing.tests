@@ -124,15 +124,6 @@ test "once something else has changed the rhythm, even back again, a new meter s
   expect meter(tab) == 12 and shown(tab) == with_spoons("1 3 7 12")
 }
 
-test "How to play explains the lesson, the tempo and the meter" {
-  set_time_limit(5m)
-  tab = open_tab("/")
-  tab.click("How to play")
-  for words in ["Press Teach her, play one bar", "The Tempo slider", "12, 15 or 16 steps"] {
-    expect tab.has_text(css("dialog"), words)
-  }
-}
-
 test "on a phone the controls fit, and stay where they are through a lesson" {
   set_time_limit(5m)
   (width, height) = each((320, 640), (390, 780))

@@ -1,6 +1,5 @@
 import shading { vec2 }
 import test_tabs { css, open_tab, wait }
-import ./page_tests/helpers/panel { steps_of }
 import ./page_tests/helpers/picture { color_in, her_shawl, is_red, is_white, layout_of, petals }
 import ./page_tests/helpers/tabs { open_kitchen, skip }
 
@@ -23,18 +22,6 @@ test "she knows other tunes, and leaves the flame as it is" {
   expect tab.is_visible("Le Reel de la soupe") and tab.is_visible("Seed 7")
   tab.click("Next tune")
   expect tab.is_visible("La Marguerite") and tab.is_visible("0.500 turns to a bar")
-}
-
-test "a pad or a key teaches her one part, and a box changes one step" {
-  tab = open_tab("/")
-  expect steps_of(tab, "Heel") == [1, 5, 9, 13] and steps_of(tab, "Roll") == [3, 7, 11, 15]
-  tab.click("Tap: Roll")
-  expect steps_of(tab, "Heel") == [1, 5, 9, 13] and steps_of(tab, "Roll") == [1]
-  tab.press("f")
-  tab.click("Heel on step 4")
-  expect steps_of(tab, "Heel") == [1, 4] and tab.is_visible("A tune of your own")
-  tab.press("down")
-  expect tab.value("Flame") == "119"
 }
 
 test "a bowl is kept after a reload, and has her cook its recipe again" {

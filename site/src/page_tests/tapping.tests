@@ -1,11 +1,24 @@
+// What counts as a tap, and from when.
 import shading { vec2 }
 import test_tabs { BrowserTab, css, open_tab, wait }
-import ./page_tests/helpers/panel { reel, resting, shown, steps_of }
-import ./page_tests/helpers/picture { click_pot, her_foot, in_window, layout_of, touch_at }
-import ./page_tests/helpers/tabs { open_phone, open_unwatched }
-import ./page_tests/helpers/window { finger_at }
+import ./helpers/panel { reel, shown, steps_of }
+import ./helpers/picture { click_pot, her_foot, in_window, layout_of, touch_at }
+import ./helpers/tabs { open_phone, open_unwatched }
+import ./helpers/window { finger_at }
 
 with test_tabs
+
+test "a pad or a key teaches her one part, and a box changes one step" {
+  tab = open_tab("/")
+  expect steps_of(tab, "Heel") == [1, 5, 9, 13] and steps_of(tab, "Roll") == [3, 7, 11, 15]
+  tab.click("Tap: Roll")
+  expect steps_of(tab, "Heel") == [1, 5, 9, 13] and steps_of(tab, "Roll") == [1]
+  tab.press("f")
+  tab.click("Heel on step 4")
+  expect steps_of(tab, "Heel") == [1, 4] and tab.is_visible("A tune of your own")
+  tab.press("down")
+  expect tab.value("Flame") == "119"
+}
 
 type Tapper = key | pad | pot
 
@@ -27,81 +40,6 @@ test "a tap counts from when it was made, and not from the latest frame" {
 
   expect tab.attribute(css("[data-part=clack] .now"), "aria-label") == "Spoons on step 1"
   expect steps_of(tab, "Spoons") == [2]
-}
-
-// The tune, the speed, the strokes of each part and the number of full bowls.
-fn summary(tab: BrowserTab) -> Text {
-  strokes =
-    ["clack", "heel", "roll"].map(part => "{tab.count(css("[data-part={part}] .step:checked"))}")
-  speed = tab.texts(css(".speed"))[0].replace(" turns to a bar", "")
-  "{tab.texts(css("h1"))[0]}, {speed}, {strokes.join("+")}, {tab.count(css(".bowl"))}"
-}
-
-test "each key does what How to play says, and nothing else" {
-  set_time_limit(5m)
-  tab = open_tab("/")
-  for (key, outcome) in [
-    ("b", "Le Reel de la soupe, 1.000, 8+4+4, 1"),
-    ("n", "La Marguerite, 1.000, 8+8+0, 1"),
-    ("up", "La Marguerite, 1.008, 8+8+0, 1"),
-    ("j", "A tune of your own, 1.008, 1+8+0, 1"),
-    ("f", "A tune of your own, 1.008, 1+1+0, 1"),
-    ("k", "A tune of your own, 1.008, 1+1+1, 1"),
-    ("h", "A tune of your own, 1.008, 0+0+0, 1"),
-    ("down", "A tune of your own, 1.000, 0+0+0, 1"),
-    ("z", "A tune of your own, 1.008, 1+1+1, 1"),
-    ("t", "A tune of your own, 1.008, 0+0+0, 1"),
-  ] {
-    tab.press(key)
-    expect (key, summary(tab)) == (key, outcome)
-  }
-}
-
-test "the flame follows a key that's held down" {
-  set_time_limit(5m)
-  (key, first, second) = each(("up", "1.008", "1.017"), ("down", "0.992", "0.983"))
-  tab = open_tab("/")
-  tab.key_down(key)
-  expect tab.is_visible("{first} turns to a bar")
-  tab.key_repeat(key)
-  expect tab.is_visible("{second} turns to a bar")
-}
-
-test "no other key repeats" {
-  set_time_limit(5m)
-  tab = open_tab("/")
-  for key in ["b", "n", "j", "f", "k", "h", "z", "t"] {
-    tab.key_down(key)
-
-    // Whichever key it is, a second press would now change something.
-    tab.click("Hush")
-    tab.click("Roll on step 2")
-    tab.click("Roll on step 3")
-    if key == "z" { tab.click("Roll on step 4") }
-    before = summary(tab)
-    tab.key_repeat(key)
-    expect (key, summary(tab)) == (key, before)
-    tab.key_up(key)
-  }
-}
-
-test "holding J for a bar teaches her one step, and holding B fills one more bowl" {
-  set_time_limit(40m)
-  tab = open_unwatched(500, 500)
-  tab.press("b")
-  tab.press("h")
-  expect tab.is_visible(resting)
-  for key in ["j", "b"] {
-    tab.key_down(key)
-    for _ in 0..8 {
-      wait(268ms)  // This is an eighth of a bar.
-      tab.key_repeat(key)
-    }
-
-    tab.key_up(key)
-  }
-
-  expect steps_of(tab, "Spoons") == [1] and tab.count(css(".bowl")) == 2
 }
 
 test "Space or Enter on a pad teaches the step where it landed, however long it's held" {

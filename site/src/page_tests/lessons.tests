@@ -1,13 +1,11 @@
-// Lessons, on the page.
+// Teaching her a bar.
 import test_tabs { BrowserTab, css, open_tab, wait }
-import ./page_tests/helpers/listener { Listener, sounds_so_far }
-import ./page_tests/helpers/panel {
-  lining_up, make_my_pattern, my_pattern, reel_steps, resting, shown,
-}
-import ./page_tests/helpers/saved_bowls { saved_row }
-import ./page_tests/helpers/tabs { open_unwatched }
-import ./sounds { Sound }
-import ./speaker { Loudspeaker }
+import ../sounds { Sound }
+import ../speaker { Loudspeaker }
+import ./helpers/listener { Listener, sounds_so_far }
+import ./helpers/panel { lining_up, make_my_pattern, my_pattern, reel_steps, resting, shown }
+import ./helpers/saved_bowls { saved_row }
+import ./helpers/tabs { open_unwatched }
 
 with test_tabs
 

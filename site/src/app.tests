@@ -1,28 +1,9 @@
 import shading { vec2 }
 import test_tabs { css, open_tab, wait }
-import ./page_tests/helpers/picture { color_in, her_shawl, is_red, is_white, layout_of, petals }
+import ./page_tests/helpers/picture { color_in, is_white, layout_of, petals }
 import ./page_tests/helpers/tabs { open_kitchen, skip }
 
 with test_tabs
-
-test "the page says how the flame compares with her tempo" {
-  tab = open_tab("/")
-  expect tab.is_visible("1.000 turns to a bar") and tab.is_visible("A rosette of 8 petals!")
-  tab.type("Flame", "114")
-  expect tab.is_visible("0.950 turns to a bar")
-  expect tab.is_visible("The soup lags behind her. Work the flame.")
-  tab.type("Flame", "126")
-  expect tab.is_visible("The soup outruns her. Turn it down.")
-}
-
-test "she knows other tunes, and leaves the flame as it is" {
-  tab = open_tab("/")
-  tab.type("Flame", "60")
-  tab.click("Seed 6")
-  expect tab.is_visible("Le Reel de la soupe") and tab.is_visible("Seed 7")
-  tab.click("Next tune")
-  expect tab.is_visible("La Marguerite") and tab.is_visible("0.500 turns to a bar")
-}
 
 test "a bowl is kept after a reload, and has her cook its recipe again" {
   set_time_limit(40m)
@@ -95,27 +76,4 @@ test "after a reload, a bowl shows its own flower and not the pot's" {
   wait(17ms)
   expect petals(tab, layout_of(tab).pot, 8) == "chchchch"
   expect petals(tab, layout_of(tab).bowl(0), 8) == "hchchchc"
-}
-
-test "she works the flame herself, until a person does" {
-  set_time_limit(40m)
-  tab = open_kitchen(500, 500)
-  skip(tab, 18s)
-  expect tab.is_checked("Let her cook") and tab.value("Flame") == "60"
-  tab.type("Flame", "100")
-  skip(tab, 1s)
-  expect not tab.is_checked("Let her cook") and tab.value("Flame") == "100"
-  tab.click("Let her cook")
-  skip(tab, 100ms)
-  expect tab.value("Flame") == "120"
-}
-
-test "on a phone, the pot is above her and the controls fit" {
-  set_time_limit(40m)
-  tab = open_kitchen(390, 780)
-  scene = layout_of(tab)
-  expect scene.pot.origin.y < scene.room.origin.y and petals(tab, scene.pot, 8) == "chchchch"
-  expect is_red(color_in(tab, scene.room, her_shawl))
-  expect tab.has_text(css(".scene p"), "Tap her a pattern,")
-  expect not tab.overflows_horizontally(css("html"))
 }

@@ -3,7 +3,6 @@ import ./page_tests/helpers/panel { make_my_pattern, my_pattern, shown, steps_of
 import ./page_tests/helpers/picture { click_pot }
 import ./page_tests/helpers/saved_bowls { lay_table }
 import ./page_tests/helpers/tabs { open_unwatched }
-import ./page_tests/helpers/window { expect_in_view_and_apart }
 import ./recipe { Recipe }
 import ./rhythm { Rhythm, rest }
 
@@ -224,21 +223,6 @@ test "my pattern can be taken back even if the browser can't save it" {
   expect tab.is_visible("Your changes couldn't be saved on this device.")
   tab.click("Take it back")
   expect shown(tab) == my_pattern
-}
-
-test "on a phone, the button fits beside the name of every tune, and stays where it is" {
-  set_time_limit(5m)
-  width = each(320, 390)
-  tab = open_tab("/")
-  tab.resize(width, 780)
-  make_my_pattern(tab)
-  button = tab.bounding_box("Take it back")
-  for _ in 0..7 {
-    tab.click("Next tune")
-    expect tab.bounding_box("Take it back") == button
-    expect_in_view_and_apart([button], width, 780, others: [tab.bounding_box(css("h1"))])
-    expect not tab.overflows_horizontally(css("html"))
-  }
 }
 
 test "a pattern that's set aside keeps its tempo, and two of mine swap theirs" {

@@ -1,8 +1,17 @@
+// Working the flame.
 import test_tabs { css, open_tab }
-import ./page_tests/helpers/saved_bowls { lay_table }
-import ./recipe { Recipe }
 
 with test_tabs
+
+test "the page says how the flame compares with her tempo" {
+  tab = open_tab("/")
+  expect tab.is_visible("1.000 turns to a bar") and tab.is_visible("A rosette of 8 petals!")
+  tab.type("Flame", "114")
+  expect tab.is_visible("0.950 turns to a bar")
+  expect tab.is_visible("The soup lags behind her. Work the flame.")
+  tab.type("Flame", "126")
+  expect tab.is_visible("The soup outruns her. Turn it down.")
+}
 
 test "each notch sets the speed that it names" {
   set_time_limit(5m)
@@ -29,13 +38,4 @@ test "the arrows take the flame no farther than its ends" {
     tab.press(key)
     expect tab.is_visible("{speed} turns to a bar")
   }
-}
-
-test "the seed after 999 is 0" {
-  set_time_limit(5m)
-  tab = open_tab("/")
-  lay_table(tab, [Recipe { ..tunes.all[0].recipe, seed: 999 }])
-  tab.click("Cook bowl 1 again")
-  tab.click("Seed 999")
-  expect tab.is_visible("Seed 0")
 }

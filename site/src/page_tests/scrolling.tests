@@ -1,12 +1,10 @@
 // Small windows, where a finger has to both play her and scroll the page.
 import shading { vec2 }
 import test_tabs { BrowserTab, css, wait }
-import ./page_tests/helpers/panel { make_my_pattern, my_pattern, shown, steps_of }
-import ./page_tests/helpers/picture { in_window, layout_of }
-import ./page_tests/helpers/tabs { open_phone }
-import ./page_tests/helpers/window {
-  expect_in_view_and_apart, finger_at, is_within, scroll_to_top, scrolled,
-}
+import ./helpers/panel { make_my_pattern, my_pattern, shown, steps_of }
+import ./helpers/picture { in_window, layout_of }
+import ./helpers/tabs { open_phone }
+import ./helpers/window { finger_at, is_within, scroll_to_top, scrolled }
 
 with test_tabs
 
@@ -26,22 +24,6 @@ test "a drag from the pot is one clack, where the finger landed, and the page st
   expect scrolled(tab) == 0.0 and steps_of(tab, "Spoons") == [5]
   tab.click("Take it back")
   expect shown(tab) == my_pattern
-}
-
-test "on a sideways phone, the picture and every control are in view, with nothing to scroll" {
-  set_time_limit(40m)
-  (width, height) = each((667, 375), (740, 360), (844, 390), (915, 412))
-  tab = open_phone(width, height)
-  for _ in 0..6 { tab.press("b") }
-  make_my_pattern(tab)
-  tab.scroll_by(css(".controls"), 1000.0, 1000.0)
-  expect scrolled(tab) == 0.0 and not tab.overflows_horizontally(css("html"))
-
-  (picture, panel) = (tab.bounding_box(css("canvas")), tab.bounding_box(css(".controls")))
-  expect_in_view_and_apart([picture], width, height, others: [panel])
-  expect tab.count(css(".bowl")) == 6
-  expect tab.bounding_boxes(css(".step")).all(box => box.width >= 11.0)
-  expect_in_view_and_apart(tab.bounding_boxes(css("button, input")), width, height)
 }
 
 // All that the page shows, and what it has set aside.

@@ -1,10 +1,11 @@
+// Setting a pattern aside, and taking it back.
 import test_tabs { BrowserTab, css, open_tab, wait }
-import ./page_tests/helpers/panel { make_my_pattern, my_pattern, shown, steps_of }
-import ./page_tests/helpers/picture { click_pot }
-import ./page_tests/helpers/saved_bowls { lay_table }
-import ./page_tests/helpers/tabs { open_unwatched }
-import ./recipe { Recipe }
-import ./rhythm { Rhythm, rest }
+import ../recipe { Recipe }
+import ../rhythm { Rhythm, rest }
+import ./helpers/panel { make_my_pattern, my_pattern, shown, steps_of }
+import ./helpers/picture { click_pot }
+import ./helpers/saved_bowls { lay_table }
+import ./helpers/tabs { open_unwatched }
 
 with test_tabs
 

@@ -1,10 +1,14 @@
-// Eating a bowl on purpose, and never by accident.
+// Eating a bowl on purpose and never by accident, and undoing that.
 import shading { vec2 }
-import test_tabs { BoundingBox, BrowserTab, css, role, wait }
-import ./page_tests/helpers/panel { make_my_pattern, my_pattern, press_all, shown, steps_of }
-import ./page_tests/helpers/picture { in_window, layout_of }
-import ./page_tests/helpers/tabs { open_phone, open_unwatched }
-import ./page_tests/helpers/window { finger_at, scrolled }
+import test_tabs { BoundingBox, BrowserTab, css, open_tab, role, wait }
+import ../recipe { Recipe }
+import ../servings { bowl_count }
+import ../tunes
+import ./helpers/panel { make_my_pattern, my_pattern, press_all, shown, steps_of }
+import ./helpers/picture { in_window, layout_of }
+import ./helpers/saved_bowls { lay_table, saved_seeds }
+import ./helpers/tabs { open_phone, open_unwatched }
+import ./helpers/window { finger_at, scrolled }
 
 with test_tabs
 
@@ -133,4 +137,61 @@ test "a finger, the mouse or the keyboard eats just the bowl that's meant, and U
   expect shown(tab) == my_pattern
   tab.click("Undo")
   expect tab.stored(:local, "bowls") == row
+}
+
+// Each serving has a seed of its own, by which it can be told from the others. One that's ladled
+// from the opening pot has seed 6.
+const first_seed = 20
+
+fn open_full_table() -> BrowserTab {
+  tab = open_tab("/")
+  lay_table(tab, List.filled_by(bowl_count, number => {
+    Recipe { ..tunes.all[0].recipe, seed: first_seed + number }
+  }))
+
+  tab
+}
+
+test "Undo puts a serving back in its own bowl" {
+  tab = open_full_table()
+  tab.click("Eat bowl 1")
+  tab.click("Dismiss")
+  tab.click("Eat bowl 4")
+  tab.click("Undo")
+  expect saved_seeds(tab) == [none, 21, 22, 23, 24, 25]
+}
+
+test "if the table has filled meanwhile, Undo waits for as long as it takes to make room" {
+  tab = open_full_table()
+  tab.click("Eat bowl 3")
+  tab.click("Ladle a bowl")
+  tab.click("Undo")
+  wait(10m)
+  expect tab.is_visible("Put bowl 3 back")
+  tab.click("Eat bowl 5")
+  tab.click("Put bowl 3 back")
+  expect saved_seeds(tab) == [20, 21, 6, 23, 22, 25]
+}
+
+test "whatever another tab has ladled meanwhile, Undo loses no serving and moves no other" {
+  set_time_limit(5m)
+  (eaten, ladled) = (each(0, 3, 5), each(0..=3))
+  (tab, other) = (open_full_table(), open_tab("/"))
+  tab.click("Eat bowl 3")
+  tab.click("Dismiss")
+  tab.click("Eat bowl {eaten + 1}")
+  for _ in 0..ladled { other.click("Ladle a bowl") }
+
+  var expected = saved_seeds(tab)
+  tab.click("Undo")
+  if not expected.has(none) {
+    tab.click("Put bowl {eaten + 1} back")  // There's still no room, so the offer has to stand.
+    tab.click("Eat bowl 2")
+    tab.click("Put bowl {eaten + 1} back")
+    expected[1] = none
+  }
+
+  place = if expected[eaten] is none { eaten } else { expected.find(none) else panic("no room") }
+  expected[place] = first_seed + eaten
+  expect saved_seeds(tab) == expected
 }

@@ -220,6 +220,12 @@ pub fn hear(part: Part, time: Int) -> Bool {
 // The press that ends a bar, so many `seconds` after the latest frame. Returns the parts that she
 // struck.
 pub fn end_bar(time: Int, seconds: F64) -> List<Part> {
+  claim changes_only(
+    [:lesson, :rhythm, :tempo, :original, :sitting_out, :who_cooks, :pot],
+    old @state,
+    @state,
+  )
+
   claim old @state.lesson is some(before) and match before.outcome(time, old @state.step_count()) {
     :no_bar => @state.lesson is none and identical(@state.kitchen, old @state.kitchen)
     :too_short =>

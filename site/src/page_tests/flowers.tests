@@ -1,12 +1,12 @@
 // Flowers grow in the pot, and the page, her singing and the cat announce them.
 import shading { vec2 }
-import test_tabs { open_tab }
+import test_tabs { open_tab, wait }
 import ./helpers/panel { lining_up, resting, step_now, steps_of }
 import ./helpers/picture {
   color_in, flame_tip, her_foot, is_blue, is_pea, is_white, layout_of, open_mouth, petals,
   raised_brow, spoke, touch_at,
 }
-import ./helpers/tabs { open_kitchen, skip }
+import ./helpers/tabs { open_kitchen, open_unwatched, skip }
 
 with test_tabs
 
@@ -108,4 +108,22 @@ test "the rosette comes back when a step is unticked in time, and outlasts a new
   expect tab.is_visible("A rosette of 8 petals!")
   tab.click("Seed 6")
   expect tab.is_visible("A rosette of 8 petals!")
+}
+
+// After 80 seconds of her own cooking, she's in another meter and at another flame.
+test "the first rosette in README.md grows as it says, whatever she was cooking" {
+  set_time_limit(40m)
+  tab = open_unwatched()
+  tab.set_frame_rate(4)
+  wait(each(0s, 80s))
+  for control in ["Hush", "16 steps", "One turn to a bar"] { tab.click(control) }
+  expect tab.is_visible(resting) and tab.is_visible("1.000 turns to a bar")
+  for number in [1, 5, 9, 13] { tab.click("Spoons on step {number}") }
+  for number in [3, 11] { tab.click("Heel on step {number}") }
+  expect tab.is_visible(lining_up)
+  wait(20s)
+  expect tab.is_visible("A rosette of 6 petals!")
+  tab.click("Half a turn to a bar")
+  wait(40s)
+  expect tab.is_visible("A rosette of 12 petals!")
 }
